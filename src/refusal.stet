@@ -1,0 +1,7 @@
+// Why a request was refused. The client gets the case's name and its explanation.
+pub table Refusal | explanation: Str {
+  bad_request     | "That isn't a request."
+  name_taken      | "There is already a block of that name."
+  too_many_blocks | "The building has as many blocks as it may."
+  unavailable     | "The change couldn't be saved, and wasn't made."
+}
