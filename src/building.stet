@@ -1,13 +1,8 @@
 // The blocks that a building is made of. Lengths are whole centimeters.
+import ./geometry { Coordinate }
+import ./names { Name }
 
-pub type Name = Text where is_name(it), "must be 1 to 32 lower-case letters, digits or dashes"
-
-fn is_name(text: Str) -> Bool {
-  1 <= text.size <= 32 and text.bytes.all(c => c is 'a'..='z' | '0'..='9' | '-')
-}
-
-// These ranges are far beyond any real plot: 10 km, and 100 storeys.
-pub type Coordinate = Int where -1_000_000 <= it <= 1_000_000
+// These ranges are far beyond any real building.
 pub type Length = Int where 1 <= it <= 1_000_000
 pub type Level = Int where -100 <= it <= 100
 pub type Floors = Int where 1 <= it <= 100

@@ -1,18 +1,29 @@
-// envelope --listen HOST:PORT --data DIR
+// envelope --listen HOST:PORT --site FILE --data DIR
 //
 // A server on which a consent meeting reshapes a building together. README.md has the protocol.
 import cli
 import net
+import settings
 import system
 import tasks
+import server/config
 import server/listener
+import server/rules
 import server/saved_state
+import ./site { Site }
 import ./state { database }
 import ./talk
 
 data Options is cli.Cli {
   listen: net.Address,  // where clients connect
+  site: cli.File,       // the office's site file
   data: cli.File,       // the folder that keeps the design
+}
+
+fn read_site(file: Path) -> Site {
+  site = settings.json_file<Site>(file)
+  if site.problem() is some(problem) { fail config.exit_error(2, "in the site file, {problem}") }
+  site
 }
 
 fn serve(address: net.Address) {
@@ -32,7 +43,9 @@ fn serve(address: net.Address) {
 fn main() {
   system.private_file_modes()
   options = cli.read<Options>("envelope")
+  site = read_site(options.site.path())
   with saved_state.Store = database.open_in(options.data.path()) {
+    database.change(rules.no_caller(), (state, _) => state.open(site))
     database.upkeep().run(() => serve(options.listen))
   }
 }

@@ -1,10 +1,16 @@
 // These tests run the real main on a simulated network, disk and clock.
-import server/scenarios { power_loss, start, write_bytes }
+import server/scenarios { power_loss, run_command, start, write_bytes, write_file }
+import ./samples
 
 with scenarios
 
 fn with_server(scenario: fn()) {
-  scenarios.run(main, settings: ["--listen", "127.0.0.1:8090", "--data", "data"], scenario)
+  scenarios.run(
+    main,
+    settings: ["--listen", "127.0.0.1:8090", "--site", "site.json", "--data", "data"],
+    files: [("site.json", samples.site_file)],
+    scenario,
+  )
 }
 
 // Sends a line on the named connection, which stays open, and returns the lines that come back.
@@ -28,5 +34,21 @@ test "a bad request is told what's wrong with it" {
   with_server(() => {
     expect send("ada", add_house.replace("1000", "0")).contains("width")
     expect send("ada", add_house) == `{"type":"accepted","revision":2}`
+  })
+}
+
+test "a changed site file makes a new revision" {
+  with_server(() => {
+    write_file("site.json", samples.site_file.replace(`"height": 1000`, `"height": 900`))
+    start([])
+    expect send("ada", add_house) == `{"type":"accepted","revision":3}`
+  })
+}
+
+test "the server doesn't start on a site file that has a slip" {
+  with_server(() => {
+    write_file("bad.json", samples.site_file.replace(`["otto"]`, `["ada"]`))
+    ended = run_command("--listen 127.0.0.1:8091 --site bad.json --data other")
+    expect ended.exit_code == 2 and ended.stderr.contains("ada is listed twice")
   })
 }

@@ -2,14 +2,26 @@
 import server/store
 import ./building { Block }
 import ./refusal { Refusal }
+import ./site { Site }
 
 pub const max_blocks = 64
 
-pub type Review { pub readonly revision: Int = 1, pub readonly blocks: List<Block> = [] }
+pub type Review {
+  pub readonly revision: Int = 1,
+  pub readonly site: Site,
+  pub readonly blocks: List<Block> = [],
+}
 
 pub Review is store.Row
 
-pub fn Review.new() -> Review { Review {} }
+pub fn Review.new(site: Site) -> Review { Review { site } }
+
+// Another site gives other findings, so it makes a new revision.
+pub fn Review.adopt(edit self, site: Site) {
+  if site == @site { return }
+  @revision += 1
+  @site = site
+}
 
 pub fn Review.add(edit self, block: Block) {
   if @blocks.any(other => other.name == block.name) { fail Refusal.name_taken }

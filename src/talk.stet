@@ -30,8 +30,7 @@ fn respond(line: [u8]) -> Message fails listener.EndReason {
 
   :add(block) = request
   revision = database.change(rules.no_caller(), (state, _) => {
-    state.review.add(block)
-    state.review.revision
+    state.revise(review => review.add(block))
   }) catch e {
     match e {
       Refusal(reason) => return protocol.refused(reason)

@@ -1,0 +1,76 @@
+// Exact geometry on the plan, in whole centimeters. x runs east, and y runs north.
+
+// 10 km either way, which is far beyond any real plot.
+pub type Coordinate = Int where -1_000_000 <= it <= 1_000_000
+
+pub data Point { x: Int, y: Int }
+pub data Segment { from: Point, to: Point }
+
+// ## Points and segments
+
+fn Point.squared_distance_to(self, other: Point) -> Int {
+  (@x - other.x) * (@x - other.x) + (@y - other.y) * (@y - other.y)
+}
+
+// How far `point` is to the left of the segment's line, times the segment's length.
+fn Segment.leftward(self, point: Point) -> Int {
+  (@to.x - @from.x) * (point.y - @from.y) - (@to.y - @from.y) * (point.x - @from.x)
+}
+
+// How far `point` is along the segment's line, times the segment's length.
+fn Segment.forward(self, point: Point) -> Int {
+  (@to.x - @from.x) * (point.x - @from.x) + (@to.y - @from.y) * (point.y - @from.y)
+}
+
+// Rounded down, so it's below a limit exactly when the true distance is.
+pub fn Segment.distance_to(self, point: Point) -> Int {
+  squared_length = @from.squared_distance_to(@to)
+  if @forward(point) <= 0 { return @from.squared_distance_to(point).isqrt() }
+  if @forward(point) >= squared_length { return @to.squared_distance_to(point).isqrt() }
+  offset = i128(@leftward(point))
+  Int(offset * offset / squared_length).isqrt()
+}
+
+fn Segment.has(self, point: Point) -> Bool {
+  @leftward(point) == 0
+    and min(@from.x, @to.x) <= point.x <= max(@from.x, @to.x)
+    and min(@from.y, @to.y) <= point.y <= max(@from.y, @to.y)
+}
+
+fn Segment.separates(self, other: Segment) -> Bool {
+  @leftward(other.from).sign() * @leftward(other.to).sign() < 0
+}
+
+fn Segment.meets(self, other: Segment) -> Bool {
+  (@separates(other) and other.separates(self))
+    or @has(other.from)
+    or @has(other.to)
+    or other.has(@from)
+    or other.has(@to)
+}
+
+// ## Outlines
+// An outline is a polygon's corners, in order either way round.
+
+pub fn edges(outline: [Point]) -> List<Segment> {
+  List.filled_by(outline.size, i => Segment {
+    from: outline[i],
+    to: outline[(i + 1) % outline.size],
+  })
+}
+
+// Whether the outline encloses one area, without crossing or touching itself.
+pub fn is_simple(outline: [Point]) -> Bool {
+  if outline.size < 3 { return false }
+  all = edges(outline)
+  for i, edge in all {
+    next = all[(i + 1) % all.size]
+    if edge.has(next.to) or next.has(edge.from) { return false }
+    for j in i + 2..all.size {
+      is_previous = i == 0 and j == all.size - 1
+      if not is_previous and edge.meets(all[j]) { return false }
+    }
+  }
+
+  true
+}
