@@ -1,4 +1,4 @@
-// envelope --listen HOST:PORT --site FILE --data DIR
+// TOKENS=name:token,… envelope --listen HOST:PORT --site FILE --data DIR
 //
 // A server on which a consent meeting reshapes a building together. README.md has the protocol.
 import cli
@@ -26,13 +26,13 @@ fn read_site(file: Path) -> Site {
   site
 }
 
-fn serve(address: net.Address) {
+fn serve(address: net.Address, tokens: config.Tokens) {
   has_listened = listener.serve(
     address.host,
     address.port,
     talk.options,
     port => Console.line("listening on {address.line_with_port(port)}"),
-    connection => talk.handle_connection(edit connection),
+    connection => talk.handle_connection(edit connection, tokens),
     talk.send_goodbye,
   )
   if not has_listened { tasks.quit(1) }
@@ -44,8 +44,9 @@ fn main() {
   system.private_file_modes()
   options = cli.read<Options>("envelope")
   site = read_site(options.site.path())
+  tokens = config.tokens_from_env("TOKENS")
   with saved_state.Store = database.open_in(options.data.path()) {
     database.change(rules.no_caller(), (state, _) => state.open(site))
-    database.upkeep().run(() => serve(options.listen))
+    database.upkeep().run(() => serve(options.listen, tokens))
   }
 }

@@ -1,6 +1,7 @@
 // The design under review, and the ways in which it may change. Each change makes a new revision.
 import server/store
 import ./building { Block }
+import ./names { Name }
 import ./refusal { Refusal }
 import ./site { Site }
 
@@ -23,7 +24,8 @@ pub fn Review.adopt(edit self, site: Site) {
   @site = site
 }
 
-pub fn Review.add(edit self, block: Block) {
+pub fn Review.add(edit self, by: Name, block: Block) {
+  if not @site.is_in_team(by) { fail Refusal.not_allowed }
   if @blocks.any(other => other.name == block.name) { fail Refusal.name_taken }
   if @blocks.size >= max_blocks { fail Refusal.too_many_blocks }
   @revision += 1

@@ -54,6 +54,19 @@ pub fn Site.sides(self) -> List<Side> {
   List.filled_by(lines.size, i => Side { line: lines[i], neighbor: @boundary[i].neighbor })
 }
 
+pub type Role = architect | officer | neighbor
+
+pub fn Site.role_of(self, person: Name) -> Role? {
+  if @architects.has(person) { return :architect }
+  if @officers.has(person) { return :officer }
+  if @neighbors.any(it => it.name == person) { :neighbor } else { none }
+}
+
+// Architects and officers may edit the building, and see every shadow.
+pub fn Site.is_in_team(self, person: Name) -> Bool {
+  @architects.has(person) or @officers.has(person)
+}
+
 pub fn Site.people(self) -> List<Name> { @architects + @officers + @neighbors.map(it => it.name) }
 
 // A unit vector that points at a sun.

@@ -2,35 +2,60 @@
 import error
 import json
 import net
+import server/auth_throttle
+import server/config
 import server/listener
 import server/rules
-import ./protocol { Accepted, Message, Refused, Request }
+import ./names { Name }
+import ./protocol { Accepted, Greeting, Message, Refused, Request, Welcome }
 import ./refusal { Refusal }
 import ./state { database }
 
 const max_line_size = 4_096
 
-pub const options: listener.Options = listener.Options { shutdown_timeout: 4s }
+pub const options: listener.Options = listener.Options { read_timeout: 60s, shutdown_timeout: 4s }
 
-pub fn handle_connection(edit connection: listener.Connection) {
+pub fn handle_connection(edit connection: listener.Connection, tokens: config.Tokens) {
+  connection.mark_idle()
+  greeting = connection.read_line(max_line_size)
+  welcome = admit(connection.socket, greeting, tokens) catch reason {
+    return send(edit connection, protocol.refused(reason))
+  }
+
+  send(edit connection, :welcome(welcome))
+  connection.idle_timeout = forever  // Most people only watch.
   loop {
     connection.mark_idle()
-    send(edit connection, respond(connection.read_line(max_line_size)))
+    line = connection.read_line(max_line_size)
+    send(edit connection, respond(welcome.name, line))
   }
+}
+
+fn admit(socket: net.Conn, line: [u8], tokens: config.Tokens) -> Welcome {
+  :join(join) = json.decode_strict<Greeting>(line) catch _ { fail Refusal.not_joined }
+  name = match auth_throttle.verify_token_text(socket, join.token, tokens) {
+    :valid(owner) => Name.of(owner) else fail Refusal.not_joined
+    :invalid => fail Refusal.not_joined
+    :try_later => fail Refusal.try_later
+  }
+
+  state = database.state()
+  site = state.review().site
+  Welcome { name, role: site.role_of(name) else fail Refusal.not_joined, site }
 }
 
 fn send(edit connection: listener.Connection, message: Message) {
   connection.send("{json.encode(message)}\n")
 }
 
-fn respond(line: [u8]) -> Message fails listener.EndReason {
+fn respond(person: Name, line: [u8]) -> Message fails listener.EndReason {
   request = json.decode_strict<Request>(line) catch e {
     return :refused(Refused { reason: :bad_request, detail: "{e}" })
   }
 
   :add(block) = request
   revision = database.change(rules.no_caller(), (state, _) => {
-    state.revise(review => review.add(block))
+    state.revise(review => review.add(person, block))
   }) catch e {
     match e {
       Refusal(reason) => return protocol.refused(reason)
