@@ -19,3 +19,28 @@ pub data Block {
   floors: Floors,
   roof: RoofHeight = 0,  // What the roof adds to the height. It has no floor area.
 }
+
+// New values for some of a block's fields. They take effect together, so a wall can be moved
+// without the building passing through a shape that nobody meant.
+pub data Reshaping {
+  x: Coordinate? = none,
+  y: Coordinate? = none,
+  width: Length? = none,
+  depth: Length? = none,
+  level: Level? = none,
+  floors: Floors? = none,
+  roof: RoofHeight? = none,
+}
+
+pub fn Block.reshaped(self, to: Reshaping) -> Block {
+  Block {
+    name: @name,
+    x: to.x else @x,
+    y: to.y else @y,
+    width: to.width else @width,
+    depth: to.depth else @depth,
+    level: to.level else @level,
+    floors: to.floors else @floors,
+    roof: to.roof else @roof,
+  }
+}

@@ -1,4 +1,5 @@
 // These tests run the real main on a simulated network, disk and clock.
+import tasks
 import server/scenarios { close, power_loss, run_command, start, write_bytes, write_file }
 import ./samples
 
@@ -97,5 +98,19 @@ test "anyone else is told nothing, and is disconnected" {
     expect reply.is_closed()
     expect reply.bytes().utf8_lossy().trim_end()
       == `{"type":"refused","reason":"not_joined","detail":"Begin by joining with your token."}`
+  })
+}
+
+const move_house = `{"type":"reshape","seen":2,"name":"house","to":{"x":200}}`
+
+test "when two people move a block at once, one of them is told that it has changed" {
+  with_server(() => {
+    simulate(only: [], () => {
+      for person in ["ada", "otto"] { _ = join(person) }
+      _ = send("ada", add_house)
+      replies = tasks.map(["ada", "otto"], person => send(person, move_house))
+      expect replies.count(reply => reply.contains(`{"type":"accepted","revision":3}`)) == 1
+      expect replies.count(reply => reply.contains(`"reason":"stale"`)) == 1
+    })
   })
 }

@@ -1,8 +1,9 @@
 // The messages on the wire. Each is one line of JSON, whose "type" says what it is.
 import json { Json }
-import ./building { Block }
+import ./building { Block, Reshaping }
 import ./names { Name }
 import ./refusal { Refusal }
+import ./review { Review }
 import ./site { Role, Site }
 
 // A connection's first line.
@@ -11,8 +12,20 @@ pub Greeting is Json { tag = :member("type") }
 
 pub data Join { token: Text }
 
-pub type Request = add(Block)
+pub type Request = add(Block) | reshape(Reshape) | remove(Remove)
 pub Request is Json { tag = :member("type") }
+
+// `seen` is the revision that the sender was looking at.
+pub data Reshape { seen: Int, name: Name, to: Reshaping }
+pub data Remove { seen: Int, name: Name }
+
+pub fn Request.apply(self, edit review: Review, by: Name) {
+  match self {
+    :add(block) => review.add(by, block)
+    :reshape(it) => review.reshape(by, it.seen, it.name, it.to)
+    :remove(it) => review.remove(by, it.seen, it.name)
+  }
+}
 
 pub type Message = welcome(Welcome) | accepted(Accepted) | refused(Refused)
 pub Message is Json { tag = :member("type") }

@@ -53,9 +53,8 @@ fn respond(person: Name, line: [u8]) -> Message fails listener.EndReason {
     return :refused(Refused { reason: :bad_request, detail: "{e}" })
   }
 
-  :add(block) = request
   revision = database.change(rules.no_caller(), (state, _) => {
-    state.revise(review => review.add(person, block))
+    state.revise(review => request.apply(edit review, person))
   }) catch e {
     match e {
       Refusal(reason) => return protocol.refused(reason)
