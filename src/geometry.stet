@@ -5,6 +5,7 @@ pub type Coordinate = Int where -1_000_000 <= it <= 1_000_000
 
 pub data Point { x: Int, y: Int }
 pub data Segment { from: Point, to: Point }
+pub data Rect { west: Int, south: Int, east: Int, north: Int } where west < east and south < north
 
 // ## Points and segments
 

@@ -1,6 +1,9 @@
 // These tests run the real main on a simulated network, disk and clock.
+import json
 import tasks
 import server/scenarios { close, power_loss, run_command, start, write_bytes, write_file }
+import ./protocol { Message }
+import ./report { Report }
 import ./samples
 
 with scenarios
@@ -31,6 +34,15 @@ fn send(connection: Str, line: Str) -> Text {
   write_bytes(connection, "{line}\n", 10s).bytes().utf8_lossy().trim_end()
 }
 
+fn receive(connection: Str) -> Text { write_bytes(connection, "", 1s).bytes().utf8_lossy() }
+
+fn reports_in(lines: Str) -> List<Report> {
+  lines.lines().filter_map(line => {
+    message = json.try_decode<Message>(line) else panic("that isn't a message: {line}")
+    if message is :report(it) { it } else { none }
+  })
+}
+
 // Joins on a new connection, which is named after the person.
 fn join(person: Str) -> Text {
   send(person, `{"type":"join","token":"TOKEN"}`.replace("TOKEN", token_of(person)))
@@ -42,7 +54,7 @@ const add_house =
 test "a confirmed block survives a power failure" {
   with_server(() => {
     _ = join("ada")
-    expect send("ada", add_house) == `{"type":"accepted","revision":2}`
+    expect send("ada", add_house).starts_with(`{"type":"accepted","revision":2}`)
     power_loss()
     close("ada")
     start([])
@@ -55,7 +67,7 @@ test "a bad request is told what's wrong with it" {
   with_server(() => {
     _ = join("ada")
     expect send("ada", add_house.replace("1000", "0")).contains("width")
-    expect send("ada", add_house) == `{"type":"accepted","revision":2}`
+    expect send("ada", add_house).starts_with(`{"type":"accepted","revision":2}`)
   })
 }
 
@@ -64,7 +76,7 @@ test "a changed site file makes a new revision" {
     write_file("site.json", samples.site_file.replace(`"height": 1000`, `"height": 900`))
     start([])
     _ = join("ada")
-    expect send("ada", add_house) == `{"type":"accepted","revision":3}`
+    expect send("ada", add_house).starts_with(`{"type":"accepted","revision":3}`)
   })
 }
 
@@ -112,5 +124,58 @@ test "when two people move a block at once, one of them is told that it has chan
       expect replies.count(reply => reply.contains(`{"type":"accepted","revision":3}`)) == 1
       expect replies.count(reply => reply.contains(`"reason":"stale"`)) == 1
     })
+  })
+}
+
+fn move_to(y: Int) -> Text { move_house.replace(`"x":200`, "\"y\":{y}") }
+
+test "everyone is sent each revision once, in order, with what was measured on it" {
+  with_server(() => {
+    simulate(only: [], () => {
+      for person in ["ada", "otto", "keller"] {
+        expect reports_in(join(person)).map(it => it.revision) == [1]
+      }
+
+      (to_ada, to_otto) = tasks.all(
+        () => send("ada", "{add_house}\n{move_to(600)}\n{move_to(700)}"),
+        () => send("otto", add_house.replace("house", "barn")),
+      )
+      reports = reports_in(receive("keller"))
+      expect reports.map(it => it.revision) == [2, 3, 4, 5]
+      for it in reports {
+        expect it.heights.map(height => height.measured)
+          == it.blocks.map(block => 700 - block.y / 10)
+      }
+
+      for (person, lines) in [("ada", to_ada), ("otto", to_otto)] {
+        expect reports_in("{lines}\n{receive(person)}".trim()).map(it => it.heights)
+          == reports.map(it => it.heights)
+      }
+    })
+  })
+}
+
+test "someone who stops reading holds nobody up, and catches up afterward" {
+  with_server(() => {
+    for person in ["ada", "keller"] { _ = join(person) }
+    _ = send("ada", add_house)
+    for y in 1..=400 { expect send("ada", move_to(y)).contains("accepted") }
+
+    revisions = reports_in(receive("keller")).map(it => it.revision)
+    expect revisions.is_sorted() and revisions.last() == 402 and revisions.size < 401
+  })
+}
+
+// This runs many times, with a crash, a power loss or a bad disk at each step in turn.
+test "whatever fails, a revision that anyone has heard of is kept" {
+  with_server(() => {
+    for person in ["ada", "keller"] { _ = join(person) }
+    heard = simulate(() => send("ada", add_house) + receive("keller"))
+
+    start([])
+    kept = reports_in(join("otto"))[0]
+    expect (kept.revision, kept.blocks.size) is (1, 0) | (2, 1)
+    if heard.contains(`"revision":2`) { expect kept.revision == 2 }
+    if heard.contains("unavailable") { expect kept.revision == 1 }
   })
 }

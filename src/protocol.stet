@@ -3,6 +3,7 @@ import json { Json }
 import ./building { Block, Reshaping }
 import ./names { Name }
 import ./refusal { Refusal }
+import ./report { Report }
 import ./review { Review }
 import ./site { Role, Site }
 
@@ -27,7 +28,7 @@ pub fn Request.apply(self, edit review: Review, by: Name) {
   }
 }
 
-pub type Message = welcome(Welcome) | accepted(Accepted) | refused(Refused)
+pub type Message = welcome(Welcome) | report(Report) | accepted(Accepted) | refused(Refused)
 pub Message is Json { tag = :member("type") }
 
 pub data Welcome { name: Name, role: Role, site: Site }

@@ -2,11 +2,17 @@
 import server/saved_state
 import server/store
 import ./refusal { Refusal }
+import ./report { Report }
 import ./review { Review }
 import ./site { Site }
 
-// There's no review until the first start has read a site file.
-pub type State { latest: Review? = none }
+// A client that falls further behind than this skips to the latest revision.
+const reports_kept = 64
+
+pub type State {
+  latest: Review? = none,  // There's none until the first start has read a site file.
+  reports: store.Table<Int, Report, store.Unsaved> = store.Table(),  // By revision.
+}
 
 pub State is store.Tables
 
@@ -24,6 +30,7 @@ pub State is saved_state.Stored {
 pub fn State.open(edit self, site: Site) {
   var review = @latest else Review.new(site)
   review.adopt(site)
+  @publish(report.measure(review))
   @latest = review
 }
 
@@ -35,5 +42,21 @@ pub fn State.review(self) -> read Review {
 pub fn State.revise(edit self, change: fn(edit Review) fails Refusal) -> Int {
   edit review = @latest else panic("the review is opened at the start")
   change(edit review)
-  review.revision
+  revision = review.revision
+  @publish(report.measure(review))
+  revision
+}
+
+// A report is published in the change that makes its revision, so nobody sees it before that's
+// saved, and no other change can come between the two.
+fn State.publish(edit self, take measured: Report) {
+  @reports.remove(measured.revision - reports_kept)
+  @reports.insert(measured.revision, measured)
+}
+
+// The next report for a client that has had the one on `revision`.
+pub fn State.report_after(self, revision: Int) -> Report {
+  @reports.get(revision + 1)
+    else @reports.get(@review().revision)
+    else panic("the latest revision has a report")
 }

@@ -24,10 +24,27 @@ pub fn handle_connection(edit connection: listener.Connection, tokens: config.To
 
   send(edit connection, :welcome(welcome))
   connection.idle_timeout = forever  // Most people only watch.
+  take_part(edit connection, welcome.name)
+}
+
+// Sends the latest report and then each new one, and answers requests in between.
+fn take_part(edit connection: listener.Connection, person: Name) {
+  var sent = database.state().review().revision - 1
   loop {
+    latest = database.state().review().revision
+    while sent < latest {
+      report = database.state().report_after(sent)
+      sent = report.revision
+      send(edit connection, :report(report))
+    }
+
+    news = database.watch(state => state.review().revision > sent) catch _ {
+      fail listener.EndReason.aborted
+    }
+
     connection.mark_idle()
-    line = connection.read_line(max_line_size)
-    send(edit connection, respond(welcome.name, line))
+    line = connection.read_line_or(max_line_size, news.key, () => news.is_due()) else continue
+    send(edit connection, respond(person, line))
   }
 }
 
