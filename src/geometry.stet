@@ -50,6 +50,68 @@ fn Segment.meets(self, other: Segment) -> Bool {
     or other.has(@to)
 }
 
+// ## Rectangles
+
+pub fn Rect.area(self) -> Int { (@east - @west) * (@north - @south) }
+
+// Whether it has the square centimeter whose south-west corner is (x, y).
+pub spec fn has_cell(rect: Rect, x: Int, y: Int) -> Bool {
+  rect.west <= x < rect.east and rect.south <= y < rect.north
+}
+
+pub spec fn times_covered(rects: [Rect], x: Int, y: Int) -> Int {
+  rects.count(rect => has_cell(rect, x, y))
+}
+
+// What's left of the rectangle outside `hole`, in pieces that don't overlap.
+fn Rect.without(self, hole: Rect) -> List<Rect> {
+  claim every x: Int {
+    every y: Int {
+      times_covered(result, x, y) == Int(has_cell(self, x, y) and not has_cell(hole, x, y))
+    }
+  }
+
+  (west, east) = (max(@west, hole.west), min(@east, hole.east))
+  (south, north) = (max(@south, hole.south), min(@north, hole.north))
+  if west >= east or south >= north { return [self] }
+
+  var pieces = List<Rect>()
+  if @west < west { pieces.push(Rect { ..self, east: west }) }
+  if east < @east { pieces.push(Rect { ..self, west: east }) }
+  if @south < south {
+    pieces.push(Rect { west, south: @south, east, north: south })
+  }
+
+  if north < @north {
+    pieces.push(Rect { west, south: north, east, north: @north })
+  }
+
+  pieces
+}
+
+pub fn cut_out(rects: [Rect], hole: Rect) -> List<Rect> {
+  claim every x: Int {
+    every y: Int {
+      times_covered(result, x, y)
+        == if has_cell(hole, x, y) { 0 } else { times_covered(rects, x, y) }
+    }
+  }
+
+  var pieces = List<Rect>()
+  for at, rect in rects {
+    invariant every x: Int {
+      every y: Int {
+        times_covered(pieces, x, y)
+          == if has_cell(hole, x, y) { 0 } else { times_covered(rects[..at], x, y) }
+      }
+    }
+
+    pieces.append(rect.without(hole))
+  }
+
+  pieces
+}
+
 // ## Outlines
 // An outline is a polygon's corners, in order either way round.
 

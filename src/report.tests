@@ -20,3 +20,13 @@ test "a block on an upper level is measured from the ground" {
   report = report_on([Block { ..block("attic", 500, 1000, 500, 500, 1), level: 3 }])
   expect report.heights[0].measured == 1200
 }
+
+test "the floor area may reach the limit, but not pass it by a square centimeter" {
+  house = block("house", 500, 500, 1500, 1000, 2)
+  within = report_on([house, block("core", 600, 600, 300, 300, 2)])
+  expect within.floor_area.measured == 3_000_000 and within.breaches == 0
+
+  over = report_on([house, block("post", 2000, 500, 1, 1, 1)])
+  expect over.floor_area.measured == 3_000_001 and over.floor_area.verdict is :breach
+  expect over.breaches == 1
+}
