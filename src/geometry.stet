@@ -54,6 +54,41 @@ fn Segment.meets(self, other: Segment) -> Bool {
 
 pub fn Rect.area(self) -> Int { (@east - @west) * (@north - @south) }
 
+pub fn Rect.corners(self) -> [Point; 4] {
+  [
+    Point { x: @west, y: @south },
+    Point { x: @east, y: @south },
+    Point { x: @east, y: @north },
+    Point { x: @west, y: @north },
+  ]
+}
+
+// Whether the line passes through its inside. Touching it isn't enough.
+fn Rect.is_crossed_by(self, line: Segment) -> Bool {
+  corners = @corners()
+  min(line.from.x, line.to.x) < @east
+    and max(line.from.x, line.to.x) > @west
+    and min(line.from.y, line.to.y) < @north
+    and max(line.from.y, line.to.y) > @south
+    and corners.any(corner => line.leftward(corner) > 0)
+    and corners.any(corner => line.leftward(corner) < 0)
+}
+
+// Rounded down, so it's below a limit exactly when the true distance is.
+pub fn Rect.distance_to(self, line: Segment) -> Int {
+  if @is_crossed_by(line) { return 0 }
+
+  // The shortest way between the two starts at an end of the line or at a corner.
+  var least = min(@distance_to_point(line.from), @distance_to_point(line.to))
+  for corner in @corners() { least = min(least, line.distance_to(corner)) }
+  least
+}
+
+fn Rect.distance_to_point(self, point: Point) -> Int {
+  nearest = Point { x: point.x.clamp(@west, @east), y: point.y.clamp(@south, @north) }
+  nearest.squared_distance_to(point).isqrt()
+}
+
 // Whether it has the square centimeter whose south-west corner is (x, y).
 pub spec fn has_cell(rect: Rect, x: Int, y: Int) -> Bool {
   rect.west <= x < rect.east and rect.south <= y < rect.north
@@ -136,4 +171,19 @@ pub fn is_simple(outline: [Point]) -> Bool {
   }
 
   true
+}
+
+// Whether all of `rect` is within a simple outline, which it may touch.
+pub fn encloses(outline: [Point], rect: Rect) -> Bool {
+  if edges(outline).any(edge => rect.is_crossed_by(edge)) { return false }
+
+  // It's now all on one side, so ask about its center. Doubling makes that a whole point.
+  center = Point { x: rect.west + rect.east, y: rect.south + rect.north }
+  doubled = outline.map(corner => Point { x: 2 * corner.x, y: 2 * corner.y })
+  edges(doubled).count(edge => edge.passes_east_of(center)) % 2 == 1
+}
+
+fn Segment.passes_east_of(self, point: Point) -> Bool {
+  (@from.y <= point.y < @to.y and @leftward(point) > 0)
+    or (@to.y <= point.y < @from.y and @leftward(point) < 0)
 }

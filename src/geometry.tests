@@ -25,3 +25,42 @@ test "an outline may be concave, but mustn't cross or touch itself" {
   expect not is_simple(outline_of([(0, 0), (4, 0), (4, 4), (0, 0)]))
   expect not is_simple(outline_of([(0, 0), (4, 0), (4, 4), (2, 0), (0, 4)]))
 }
+
+fn rect(west: Int, south: Int, east: Int, north: Int) -> Rect { Rect { west, south, east, north } }
+
+test "a rectangle is enclosed only if no part of it is outside" {
+  notched = outline_of([(0, 0), (10, 0), (10, 10), (6, 10), (6, 4), (4, 4), (4, 10), (0, 10)])
+  for outline in [notched, notched.reversed()] {
+    expect encloses(outline, rect(0, 0, 10, 4))
+    expect encloses(outline, rect(1, 2, 3, 6))       // Its center is level with two corners.
+    expect not encloses(outline, rect(1, 5, 9, 6))   // All four of its corners are inside.
+    expect not encloses(outline, rect(4, 4, 6, 10))  // It fills the notch.
+    expect not encloses(outline, rect(-5, -5, 15, 15))
+    expect not encloses(outline, rect(-5, 2, -1, 6))
+  }
+}
+
+type Small = Int where -12 <= it <= 12
+type Span = Int where 1 <= it <= 12
+
+test "a rectangle's distance is the least that a walk along the line finds" (
+  ends: [Small; 4],
+  x: Small,
+  y: Small,
+  width: Span,
+  depth: Span,
+) {
+  var least = F64.infinity()
+  for step in 0..=1000 {
+    at_x = F64(ends[0]) + F64(ends[2] - ends[0]) * F64(step) / 1000.0
+    at_y = F64(ends[1]) + F64(ends[3] - ends[1]) * F64(step) / 1000.0
+    across = max(max(F64(x) - at_x, at_x - F64(x + width)), 0.0)
+    along = max(max(F64(y) - at_y, at_y - F64(y + depth)), 0.0)
+    least = min(least, (across * across + along * along).sqrt())
+  }
+
+  // The walk can miss the nearest spot by half a step, which is under 0.02.
+  line = segment(ends[0], ends[1], ends[2], ends[3])
+  measured = F64(rect(x, y, x + width, y + depth).distance_to(line))
+  expect measured - 1e-9 <= least < measured + 1.02
+}

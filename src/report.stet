@@ -2,14 +2,24 @@
 // sent, and it has the revision's number and blocks.
 import ./building { Block }
 import ./floors { Storey }
+import ./geometry
 import ./names { Name }
 import ./review { Review }
-import ./site { Site }
+import ./site { Side, Site }
 
 pub type Verdict = ok | breach
 
 pub data HeightFinding { block: Name, measured: Int, limit: Int, verdict: Verdict }
 pub data FloorAreaFinding { measured: Int, limit: Int, verdict: Verdict, storeys: List<Storey> }
+
+pub data DistanceFinding {
+  side: Int,  // Side 0 runs from the boundary's first corner to its second.
+  neighbor: Name?,
+  measured: Int?,  // To the nearest block, if there's any.
+  limit: Int,
+  verdict: Verdict,
+  too_close: List<Name>,
+}
 
 pub data Report {
   revision: Int,
@@ -17,6 +27,8 @@ pub data Report {
   blocks: List<Block>,
   heights: List<HeightFinding>,
   floor_area: FloorAreaFinding,
+  distances: List<DistanceFinding>,
+  outside_plot: List<Name>,  // Each of these blocks is a breach.
 }
 
 pub fn measure(review: Review) -> Report {
@@ -26,8 +38,24 @@ pub fn measure(review: Review) -> Report {
   blocks = review.blocks()
   heights = blocks.map(block => check_height(site, block))
   floor_area = check_floor_area(site, blocks)
-  breaches = heights.count(it => it.verdict is :breach) + Int(floor_area.verdict is :breach)
-  Report { revision: review.revision, breaches, blocks, heights, floor_area }
+  sides = site.sides()
+  distances = List.filled_by(sides.size, i => check_distance(review, i, sides[i]))
+  outline = site.outline()
+  outside_plot =
+    blocks.filter(it => not geometry.encloses(outline, it.footprint())).map(it => it.name)
+  breaches = heights.count(it => it.verdict is :breach)
+    + Int(floor_area.verdict is :breach)
+    + distances.count(it => it.verdict is :breach)
+    + outside_plot.size
+  Report {
+    revision: review.revision,
+    breaches,
+    blocks,
+    heights,
+    floor_area,
+    distances,
+    outside_plot,
+  }
 }
 
 fn check_height(site: Site, block: Block) -> HeightFinding {
@@ -41,6 +69,15 @@ fn check_floor_area(site: Site, blocks: [Block]) -> FloorAreaFinding {
   measured = storeys.sum(storey => storey.area)
   limit = site.limits.floor_area
   FloorAreaFinding { measured, limit, verdict: at_most(limit, measured), storeys }
+}
+
+fn check_distance(review: Review, index: Int, side: Side) -> DistanceFinding {
+  blocks = review.blocks()
+  limit = review.site.limits.distance
+  measured = blocks.map(it => it.footprint().distance_to(side.line)).min()
+  too_close = blocks.filter(it => it.footprint().distance_to(side.line) < limit).map(it => it.name)
+  verdict: Verdict = if too_close.is_empty() { :ok } else { :breach }
+  DistanceFinding { side: index, neighbor: side.neighbor, measured, limit, verdict, too_close }
 }
 
 fn at_most(limit: Int, measured: Int) -> Verdict {

@@ -30,3 +30,31 @@ test "the floor area may reach the limit, but not pass it by a square centimeter
   expect over.floor_area.measured == 3_000_001 and over.floor_area.verdict is :breach
   expect over.breaches == 1
 }
+
+test "each side has the distance to its nearest block" {
+  report =
+    report_on([block("house", 400, 500, 1000, 800, 2), block("shed", 399, 1400, 100, 100, 1)])
+
+  // 1666.99 is rounded down.
+  expect report.distances.map(it => it.measured else -1) == [500, 1666, 500, 399]
+  expect report.distances.map(it => it.verdict) == [:ok, :ok, :ok, :breach]
+  expect report.distances[3].neighbor == "keller" and report.distances[3].too_close == ["shed"]
+  expect report.breaches == 1
+}
+
+// Meier's side leans east by 1 in 5, so these corners are 400.08 and 399.88 from it.
+test "the distance to a slanted side is measured square to it" {
+  expect report_on([block("house", 2192, 500, 500, 500, 1)]).distances[1].verdict is :ok
+  expect report_on([block("house", 2192, 499, 500, 500, 1)]).distances[1].verdict is :breach
+}
+
+test "a block that's far from every side, but outside the plot, is a breach" {
+  report = report_on([block("stray", -1500, 500, 500, 500, 1)])
+  expect report.distances.all(it => it.verdict is :ok)
+  expect report.outside_plot == ["stray"] and report.breaches == 1
+}
+
+test "an empty plot has no breach" {
+  report = report_on([])
+  expect report.breaches == 0 and report.distances.all(it => it.measured is none)
+}
