@@ -3,9 +3,14 @@
 // 10 km either way, which is far beyond any real plot.
 pub type Coordinate = Int where -1_000_000 <= it <= 1_000_000
 
-pub data Point { x: Int, y: Int }
+// The far wall of a block can be at twice a Coordinate, and `encloses` doubles that again.
+pub type Position = Int where -4_000_000 <= it <= 4_000_000
+
+pub data Point { x: Position, y: Position }
 pub data Segment { from: Point, to: Point }
-pub data Rect { west: Int, south: Int, east: Int, north: Int } where west < east and south < north
+
+pub data Rect { west: Position, south: Position, east: Position, north: Position }
+  where west < east and south < north
 
 // ## Points and segments
 
@@ -14,22 +19,37 @@ fn Point.squared_distance_to(self, other: Point) -> Int {
 }
 
 // How far `point` is to the left of the segment's line, times the segment's length.
-fn Segment.leftward(self, point: Point) -> Int {
+pub fn Segment.leftward(self, point: Point) -> Int {
   (@to.x - @from.x) * (point.y - @from.y) - (@to.y - @from.y) * (point.x - @from.x)
 }
 
 // How far `point` is along the segment's line, times the segment's length.
-fn Segment.forward(self, point: Point) -> Int {
+pub fn Segment.forward(self, point: Point) -> Int {
   (@to.x - @from.x) * (point.x - @from.x) + (@to.y - @from.y) * (point.y - @from.y)
 }
 
 // Rounded down, so it's below a limit exactly when the true distance is.
 pub fn Segment.distance_to(self, point: Point) -> Int {
+  claim never panics
+
   squared_length = @from.squared_distance_to(@to)
   if @forward(point) <= 0 { return @from.squared_distance_to(point).isqrt() }
   if @forward(point) >= squared_length { return @to.squared_distance_to(point).isqrt() }
   offset = i128(@leftward(point))
+
+  // By Pythagoras, the point is no further from the line than from its start, so this fits an Int.
+  spec from_start = @from.squared_distance_to(point)
+  prove offset * offset + @forward(point) * @forward(point) == from_start * squared_length
+  proof leg_is_shorter(offset, @forward(point), from_start, squared_length)
   Int(offset * offset / squared_length).isqrt()
+}
+
+proof fn leg_is_shorter(leg: Int, other: Int, squared_hypotenuse: Int, scale: Int) {
+  require scale > 0, leg * leg + other * other == squared_hypotenuse * scale
+  claim 0 <= leg * leg / scale <= squared_hypotenuse
+
+  prove leg * leg >= 0
+  prove other * other >= 0
 }
 
 fn Segment.has(self, point: Point) -> Bool {
@@ -63,6 +83,10 @@ pub fn Rect.corners(self) -> [Point; 4] {
   ]
 }
 
+pub fn Rect.contains(self, other: Rect) -> Bool {
+  @west <= other.west and other.east <= @east and @south <= other.south and other.north <= @north
+}
+
 // Whether the line passes through its inside. Touching it isn't enough.
 fn Rect.is_crossed_by(self, line: Segment) -> Bool {
   corners = @corners()
@@ -76,6 +100,8 @@ fn Rect.is_crossed_by(self, line: Segment) -> Bool {
 
 // Rounded down, so it's below a limit exactly when the true distance is.
 pub fn Rect.distance_to(self, line: Segment) -> Int {
+  claim never panics
+
   if @is_crossed_by(line) { return 0 }
 
   // The shortest way between the two starts at an end of the line or at a corner.

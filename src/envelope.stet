@@ -1,0 +1,133 @@
+// What a neighbor has agreed to, and whether a block stays within it.
+//
+// The building is "beside" a neighbor where it's closer to their shared boundary than the office's
+// limit. Each spot of it there has to be in or behind an agreed block that's at least as tall.
+import ./building { Solid }
+import ./geometry { Point, Rect, Segment }
+
+// The ground that's less than `width` from any of the lines.
+pub data Strip { lines: List<Segment>, width: Int }
+
+pub fn Strip.reaches(self, footprint: Rect) -> Bool {
+  @lines.any(line => footprint.distance_to(line) < @width)
+}
+
+// The blocks that reached into a neighbor's strip when they agreed.
+pub data Envelope { strip: Strip, solids: List<Solid> }
+
+pub fn Envelope.allows(self, solid: Solid) -> Bool {
+  // **Elsewhere.** A block that isn't beside the neighbor is allowed, whatever its size.
+  claim if not @strip.reaches(solid.footprint) { result }
+
+  // So is one that they agreed to, or any part of it.
+  claim if any agreed in @solids {
+    agreed.top >= solid.top and agreed.footprint.contains(solid.footprint)
+  } {
+    result
+  }
+
+  // **Closer or taller.** No block is allowed too close to a side, unless they agreed to one that
+  // was at least as close to that side and at least as tall.
+  claim if result {
+    every line in @strip.lines {
+      solid.footprint.distance_to(line) >= @strip.width or any agreed in @solids {
+        agreed.top >= solid.top and is_as_close(agreed.footprint, solid.footprint, line)
+      }
+    }
+  }
+
+  as_tall = @solids.filter(agreed => agreed.top >= solid.top).map(agreed => agreed.footprint)
+  @strip.lines.all(line => is_screened(solid.footprint, as_tall, line, @strip.width))
+}
+
+spec fn is_as_close(agreed: Rect, footprint: Rect, line: Segment) -> Bool {
+  agreed.contains(footprint) or agreed.distance_to(line) <= footprint.distance_to(line)
+}
+
+// Whether all of `footprint` that's within `width` of the line is in or behind the screens.
+fn is_screened(footprint: Rect, screens: [Rect], line: Segment, width: Int) -> Bool {
+  claim if footprint.distance_to(line) >= width { result }
+  claim if any screen in screens { screen.contains(footprint) } { result }
+  claim if result and footprint.distance_to(line) < width {
+    any screen in screens { is_as_close(screen, footprint, line) }
+  }
+
+  distance = footprint.distance_to(line)
+  if distance >= width or screens.any(screen => screen.contains(footprint)) { return true }
+  if screens.all(screen => screen.distance_to(line) > distance) { return false }
+
+  // A wall can also come closer to just a part of the line, by getting longer or by sliding along.
+  var exposed: List<Rect> = [footprint]
+  for screen in screens {
+    exposed = geometry.cut_out(exposed, stretched_back(screen, footprint, line, width))
+    exposed.retain(piece => piece.distance_to(line) < width)
+  }
+
+  exposed.all(piece => screens.any(screen => is_square_behind(piece, screen, line)))
+}
+
+// ## Behind a screen
+// There are two ways to be behind one: along an axis, as blocks are moved, or square to the line.
+// They're the same unless the line is slanted. Neither comes closer to any point of it.
+
+// Stretches the screen as far as `footprint` goes, in each direction that leads away from all of
+// the line that's within `width` of the footprint.
+fn stretched_back(screen: Rect, footprint: Rect, line: Segment, width: Int) -> Rect {
+  (line_west, line_east) = x_range(line, footprint.south - width, footprint.north + width)
+  (line_south, line_north) =
+    x_range(transposed(line), footprint.west - width, footprint.east + width)
+  Rect {
+    west: if line_west > screen.west { min(screen.west, footprint.west) } else { screen.west },
+    south: if line_south > screen.south {
+      min(screen.south, footprint.south)
+    } else {
+      screen.south
+    },
+    east: if line_east < screen.east { max(screen.east, footprint.east) } else { screen.east },
+    north: if line_north < screen.north {
+      max(screen.north, footprint.north)
+    } else {
+      screen.north
+    },
+  }
+}
+
+// The least and greatest x of the part of the line between two values of y, rounded down.
+fn x_range(line: Segment, south: Int, north: Int) -> (Int, Int) {
+  Segment { from, to } = line
+  if from.y == to.y { return (min(from.x, to.x), max(from.x, to.x)) }
+  (first, second) = (x_nearest(line, south), x_nearest(line, north))
+  (min(first, second), max(first, second))
+}
+
+fn x_nearest(line: Segment, y: Int) -> Int {
+  Segment { from, to } = line
+  along = y.clamp(min(from.y, to.y), max(from.y, to.y)) - from.y
+  from.x + ((to.x - from.x) * along).floor_div(to.y - from.y)
+}
+
+fn transposed(line: Segment) -> Segment {
+  Segment {
+    from: Point { x: line.from.y, y: line.from.x },
+    to: Point { x: line.to.y, y: line.to.x },
+  }
+}
+
+// Whether the shortest way from each point of `piece` to the line leads through the screen.
+fn is_square_behind(piece: Rect, screen: Rect, line: Segment) -> Bool {
+  corners = screen.corners()
+  is_on_left = corners.all(corner => line.leftward(corner) >= 0)
+  if not is_on_left and corners.any(corner => line.leftward(corner) > 0) { return false }
+
+  side = if is_on_left { 1 } else { -1 }
+  (away_x, away_y) = (side * (line.from.y - line.to.y), side * (line.to.x - line.from.x))
+  is_past_the_front = (away_x <= 0 or piece.west >= screen.west)
+    and (away_x >= 0 or piece.east <= screen.east)
+    and (away_y <= 0 or piece.south >= screen.south)
+    and (away_y >= 0 or piece.north <= screen.north)
+
+  is_past_the_front and piece.corners().all(point => {
+    corners.any(corner => line.forward(corner) <= line.forward(point))
+      and corners.any(corner => line.forward(corner) >= line.forward(point))
+  })
+}
