@@ -40,6 +40,8 @@ pub fn Envelope.allows(self, solid: Solid) -> Bool {
   @strip.lines.all(line => is_screened(solid.footprint, as_tall, line, @strip.width))
 }
 
+pub fn Envelope.allows_all(self, solids: [Solid]) -> Bool { solids.all(solid => @allows(solid)) }
+
 spec fn is_as_close(agreed: Rect, footprint: Rect, line: Segment) -> Bool {
   agreed.contains(footprint) or agreed.distance_to(line) <= footprint.distance_to(line)
 }

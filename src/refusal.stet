@@ -9,5 +9,8 @@ pub table Refusal  | explanation: Str {
   stale            | "That has changed since the revision that you saw."
   name_taken       | "There is already a block of that name."
   too_many_blocks  | "The building has as many blocks as it may."
+  nothing_close    | "No wall is too close to your boundary."
+  outside_plot     | "A block beside you is outside the plot, which no agreement can excuse."
+  no_agreement     | "You have no agreement that stands."
   unavailable      | "The change couldn't be saved, and wasn't made."
 }

@@ -1,6 +1,9 @@
 // The design under review, and the ways in which it may change. Each change makes a new revision.
 import server/store
-import ./building { Block, Reshaping }
+import ./agreement { Agreement }
+import ./building { Block, Reshaping, Solid }
+import ./envelope { Envelope, Strip }
+import ./geometry
 import ./names { Name }
 import ./refusal { Refusal }
 import ./site { Site }
@@ -13,7 +16,9 @@ pub data Placed { block: Block, changed_at: Int, changed_by: Name }
 pub type Review {
   pub readonly revision: Int = 1,
   pub readonly site: Site,
+  site_changed_at: Int = 1,
   pub readonly placed: List<Placed> = [],
+  pub readonly agreements: List<Agreement> = [],  // Each neighbor's latest.
 }
 
 pub Review is store.Row
@@ -22,11 +27,22 @@ pub fn Review.new(site: Site) -> Review { Review { site } }
 
 pub fn Review.blocks(self) -> List<Block> { @placed.map(it => it.block) }
 
-// Another site gives other findings, so it makes a new revision.
+pub fn Review.solids(self) -> List<Solid> { @placed.map(it => it.block.solid(@site.storey_height)) }
+
+// Another site gives other findings, so it makes a new revision. An agreement lapses if it was
+// about other ground, another boundary or another distance.
 pub fn Review.adopt(edit self, site: Site) {
   if site == @site { return }
   @revision += 1
+  for edit it in @agreements {
+    is_on_same_terms =
+      site.ground == @site.ground and strip_of(site, it.neighbor) == it.envelope.strip
+    if not is_on_same_terms { it = it.lapsed(@revision) }
+  }
+
   @site = site
+  @site_changed_at = @revision
+  @check_agreements()
 }
 
 // ## Editing the building
@@ -37,6 +53,7 @@ pub fn Review.add(edit self, by: Name, block: Block) {
   if @placed.size >= max_blocks { fail Refusal.too_many_blocks }
   @revision += 1
   @placed.push(Placed { block, changed_at: @revision, changed_by: by })
+  @check_agreements()
 }
 
 pub fn Review.reshape(edit self, by: Name, seen: Int, name: Name, to: Reshaping) {
@@ -44,6 +61,7 @@ pub fn Review.reshape(edit self, by: Name, seen: Int, name: Name, to: Reshaping)
   block = @placed[index].block.reshaped(to)
   @revision += 1
   @placed[index] = Placed { block, changed_at: @revision, changed_by: by }
+  @check_agreements()
 }
 
 pub fn Review.remove(edit self, by: Name, seen: Int, name: Name) {
@@ -64,4 +82,50 @@ fn Review.find_to_edit(self, by: Name, seen: Int, name: Name) -> Size {
 
 fn Review.check_exists(self, revision: Int) {
   if not 1 <= revision <= @revision { fail Refusal.no_such_revision }
+}
+
+// ## Agreements
+
+// Agrees to the blocks that are beside the neighbor, provided that they were so in revision `seen`.
+// The rest of the building may have changed meanwhile.
+pub fn Review.agree(edit self, neighbor: Name, seen: Int) {
+  if @site.role_of(neighbor) != :neighbor { fail Refusal.not_allowed }
+  @check_exists(seen)
+
+  strip = strip_of(@site, neighbor)
+  beside = @placed.filter(it => strip.reaches(it.block.footprint()))
+  if @site_changed_at > seen or beside.any(it => it.changed_at > seen) { fail Refusal.stale }
+  if beside.is_empty() { fail Refusal.nothing_close }
+  if not beside.all(it => geometry.encloses(@site.outline(), it.block.footprint())) {
+    fail Refusal.outside_plot
+  }
+
+  solids = beside.map(it => it.block.solid(@site.storey_height))
+  @revision += 1
+  @agreements.retain(it => it.neighbor != neighbor)
+  @agreements.push(Agreement {
+    neighbor,
+    envelope: Envelope { strip, solids },
+    agreed_at: @revision,
+  })
+}
+
+pub fn Review.withdraw(edit self, neighbor: Name) {
+  if not @is_agreed_by(neighbor) { fail Refusal.no_agreement }
+  @revision += 1
+  @agreements.retain(it => it.neighbor != neighbor)
+}
+
+pub fn Review.is_agreed_by(self, neighbor: Name) -> Bool {
+  @agreements.any(it => it.neighbor == neighbor and it.stands())
+}
+
+fn Review.check_agreements(edit self) {
+  solids = @solids()
+  @agreements = @agreements.map(it => it.after(solids, @revision))
+}
+
+fn strip_of(site: Site, neighbor: Name) -> Strip {
+  lines = site.sides().filter(side => side.neighbor == neighbor).map(side => side.line)
+  Strip { lines, width: site.limits.distance }
 }

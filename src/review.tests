@@ -37,3 +37,90 @@ test "an edit needs a member of the team, and a block to work on" {
   for i in 1..64 { review.add("ada", block("shed-{i}", 500, 500, 1, 1, 1)) }
   expect review.add("ada", block("barn", 500, 500, 1, 1, 1)) fails :too_many_blocks
 }
+
+// Revision 4, in which Keller has agreed to the house's west wall, at 2 m.
+fn with_agreement() -> Review {
+  var review = with_house()
+  review.reshape("ada", 2, "house", Reshaping { x: 200 })
+  review.agree("keller", 3)
+  review
+}
+
+test "an agreement lapses when the building comes closer or grows taller, and stays lapsed" {
+  var review = with_agreement()
+  to = each(
+    Reshaping { x: 199 },
+    Reshaping { roof: 1 },
+    Reshaping { level: 1 },
+    Reshaping { y: 501 },
+  )
+  review.reshape("ada", 4, "house", to)
+  expect review.agreements[0].lapsed_at == 5
+
+  review.reshape("ada", 5, "house", Reshaping { x: 200, y: 500, level: 0, roof: 0 })
+  expect review.agreements[0].lapsed_at == 5 and not review.is_agreed_by("keller")
+  review.agree("keller", 6)
+  expect review.agreements.size == 1 and review.is_agreed_by("keller")
+}
+
+test "a new block beside the neighbor makes it lapse too" {
+  var review = with_agreement()
+  review.add("ada", Block { ..block("attic", 399, 600, 300, 300, 1), level: 2 })
+  expect not review.is_agreed_by("keller")
+}
+
+test "an agreement survives changes elsewhere, and a retreat and return" {
+  var review = with_agreement()
+  review.add("ada", block("tower", 400, 600, 300, 300, 9))
+  review.add("ada", block("shed", 2000, 1700, 200, 200, 1))
+  review.agree("rossi", 6)
+  review.reshape("ada", 7, "shed", Reshaping { floors: 2 })
+  review.reshape("ada", 7, "house", Reshaping { width: 1500 })
+  review.reshape("ada", 7, "house", Reshaping { x: 900, floors: 1 })
+  review.reshape("ada", 7, "house", Reshaping { x: 200, floors: 2 })
+  review.remove("ada", 7, "tower")
+  expect review.is_agreed_by("keller") and not review.is_agreed_by("rossi")
+}
+
+test "a neighbor can only agree to what they've seen, and changes elsewhere don't get in the way" {
+  var review = with_house()
+  review.reshape("ada", 2, "house", Reshaping { x: 300 })
+  review.reshape("ada", 3, "house", Reshaping { x: 100 })
+  review.add("ada", block("shed", 2000, 1700, 200, 200, 1))
+  expect review.agree("keller", 3) fails :stale
+  expect review.agree("keller", 6) fails :no_such_revision
+  review.agree("keller", 4)
+}
+
+test "an agreement needs a neighbor with a close wall that's on the plot" {
+  var review = with_agreement()
+  expect review.agree(each("ada", "otto"), 4) fails :not_allowed
+  expect review.agree("meier", 4) fails :nothing_close
+  expect review.withdraw("meier") fails :no_agreement
+  review.withdraw("keller")
+  expect review.agreements.is_empty()
+
+  review.reshape("ada", 5, "house", Reshaping { x: -1 })
+  expect review.agree("keller", 6) fails :outside_plot
+}
+
+fn survives(amend: fn(edit Site)) -> Bool {
+  var review = with_agreement(), site = hillside()
+  amend(edit site)
+  review.adopt(site)
+  expect review.revision == 5
+  expect review.agree("keller", 4) fails :stale
+  review.is_agreed_by("keller")
+}
+
+test "an agreement survives a new site file, unless that changes what was agreed" {
+  expect survives(site => site.limits.height = 500)
+  expect survives(site => site.suns.clear())
+  expect survives(site => site.boundary[1].x = 3001)
+  expect survives(site => site.storey_height = 299)
+  expect not survives(site => site.storey_height = 301)
+  expect not survives(site => site.limits.distance = 500)
+  expect not survives(site => site.ground.height = -150)
+  expect not survives(site => site.boundary[0].x = 1)
+  expect not survives(site => site.boundary[3].neighbor = none)
+}
