@@ -8,11 +8,9 @@ pub data Agreement { neighbor: Name, envelope: Envelope, agreed_at: Int, lapsed_
 
 pub fn Agreement.stands(self) -> Bool { @lapsed_at is none }
 
-// The agreement as it is once `revision` has made the building into `solids`.
-pub fn Agreement.after(self, solids: [Solid], revision: Int) -> Agreement {
-  if not @stands() or @envelope.allows_all(solids) { self } else { @lapsed(revision) }
+// `revision` has just made the building into `solids`.
+pub fn Agreement.check(edit self, solids: [Solid], revision: Int) {
+  if @stands() and not @envelope.allows_all(solids) { @lapse(revision) }
 }
 
-pub fn Agreement.lapsed(self, revision: Int) -> Agreement {
-  Agreement { ..self, lapsed_at: @lapsed_at else revision }
-}
+pub fn Agreement.lapse(edit self, revision: Int) { @lapsed_at = @lapsed_at else revision }

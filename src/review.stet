@@ -37,7 +37,7 @@ pub fn Review.adopt(edit self, site: Site) {
   for edit it in @agreements {
     is_on_same_terms =
       site.ground == @site.ground and strip_of(site, it.neighbor) == it.envelope.strip
-    if not is_on_same_terms { it = it.lapsed(@revision) }
+    if not is_on_same_terms { it.lapse(@revision) }
   }
 
   @site = site
@@ -122,7 +122,7 @@ pub fn Review.is_agreed_by(self, neighbor: Name) -> Bool {
 
 fn Review.check_agreements(edit self) {
   solids = @solids()
-  @agreements = @agreements.map(it => it.after(solids, @revision))
+  for edit it in @agreements { it.check(solids, @revision) }
 }
 
 fn strip_of(site: Site, neighbor: Name) -> Strip {
