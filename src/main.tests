@@ -179,3 +179,51 @@ test "whatever fails, a revision that anyone has heard of is kept" {
     if heard.contains("unavailable") { expect kept.revision == 1 }
   })
 }
+
+const agree = `{"type":"agree","seen":3}`
+const raise_house = `{"type":"reshape","seen":3,"name":"house","to":{"roof":10}}`
+
+// Ends at revision 3, with the house 2 m from Keller.
+fn propose_close_wall() {
+  for person in ["ada", "keller"] { _ = join(person) }
+  expect reports_in(send("ada", "{add_house}\n{move_house}")).map(it => it.breaches) == [0, 1]
+  _ = receive("keller")
+}
+
+test "an agreement lifts a breach for everyone, outlasts a restart, and lapses with a taller wall" {
+  with_server(() => {
+    propose_close_wall()
+    _ = send("keller", agree)
+    expect reports_in(receive("ada"))[0].breaches == 0
+
+    power_loss()
+    start([])
+    expect reports_in(join("rossi"))[0].distances[3].verdict is :agreed
+    _ = join("otto")
+    _ = send("otto", raise_house)
+    lines = receive("rossi")
+    expect lines.contains(`{"neighbor":"keller","stands":false,"agreed_at":4,"lapsed_at":5}`)
+    expect reports_in(lines)[0].distances[3].verdict is :breach
+  })
+}
+
+test "an agreement that crosses with a taller wall never covers it" {
+  with_server(() => {
+    simulate(only: [], () => {
+      propose_close_wall()
+      _ = tasks.all(() => send("keller", agree), () => send("ada", raise_house))
+      latest = reports_in(join("otto"))[0]
+      expect latest.blocks[0].roof == 10 and latest.distances[3].verdict is :breach
+    })
+  })
+}
+
+test "a neighbor can withdraw, but can't flood the meeting" {
+  with_server(() => {
+    propose_close_wall()
+    _ = send("keller", agree)
+    expect reports_in(send("keller", `{"type":"withdraw"}`))[0].distances[3].verdict is :breach
+    expect send("keller", "{agree}\n".repeat(70).trim_end()).contains("try_later")
+    expect send("ada", raise_house).contains("accepted")
+  })
+}

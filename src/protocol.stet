@@ -13,18 +13,21 @@ pub Greeting is Json { tag = :member("type") }
 
 pub data Join { token: Text }
 
-pub type Request = add(Block) | reshape(Reshape) | remove(Remove)
+pub type Request = add(Block) | reshape(Reshape) | remove(Remove) | agree(Agree) | withdraw
 pub Request is Json { tag = :member("type") }
 
 // `seen` is the revision that the sender was looking at.
 pub data Reshape { seen: Int, name: Name, to: Reshaping }
 pub data Remove { seen: Int, name: Name }
+pub data Agree { seen: Int }
 
 pub fn Request.apply(self, edit review: Review, by: Name) {
   match self {
     :add(block) => review.add(by, block)
     :reshape(it) => review.reshape(by, it.seen, it.name, it.to)
     :remove(it) => review.remove(by, it.seen, it.name)
+    :agree(it) => review.agree(by, it.seen)
+    :withdraw => review.withdraw(by)
   }
 }
 

@@ -7,7 +7,8 @@ import ./names { Name }
 import ./review { Review }
 import ./site { Side, Site }
 
-pub type Verdict = ok | breach
+// A wall that's too close is `agreed` while that side's neighbor has an agreement that stands.
+pub type Verdict = ok | agreed | breach
 
 pub data HeightFinding { block: Name, measured: Int, limit: Int, verdict: Verdict }
 pub data FloorAreaFinding { measured: Int, limit: Int, verdict: Verdict, storeys: List<Storey> }
@@ -21,6 +22,8 @@ pub data DistanceFinding {
   too_close: List<Name>,
 }
 
+pub data AgreementStatus { neighbor: Name, stands: Bool, agreed_at: Int, lapsed_at: Int? }
+
 pub data Report {
   revision: Int,
   breaches: Int,
@@ -29,6 +32,7 @@ pub data Report {
   floor_area: FloorAreaFinding,
   distances: List<DistanceFinding>,
   outside_plot: List<Name>,  // Each of these blocks is a breach.
+  agreements: List<AgreementStatus>,
 }
 
 pub fn measure(review: Review) -> Report {
@@ -55,6 +59,12 @@ pub fn measure(review: Review) -> Report {
     floor_area,
     distances,
     outside_plot,
+    agreements: review.agreements.map(it => AgreementStatus {
+      neighbor: it.neighbor,
+      stands: it.stands(),
+      agreed_at: it.agreed_at,
+      lapsed_at: it.lapsed_at,
+    }),
   }
 }
 
@@ -76,7 +86,8 @@ fn check_distance(review: Review, index: Int, side: Side) -> DistanceFinding {
   limit = review.site.limits.distance
   measured = blocks.map(it => it.footprint().distance_to(side.line)).min()
   too_close = blocks.filter(it => it.footprint().distance_to(side.line) < limit).map(it => it.name)
-  verdict: Verdict = if too_close.is_empty() { :ok } else { :breach }
+  is_agreed = side.neighbor is some(name) and review.is_agreed_by(name)
+  verdict: Verdict = if too_close.is_empty() { :ok } else if is_agreed { :agreed } else { :breach }
   DistanceFinding { side: index, neighbor: side.neighbor, measured, limit, verdict, too_close }
 }
 

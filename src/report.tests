@@ -58,3 +58,15 @@ test "an empty plot has no breach" {
   report = report_on([])
   expect report.breaches == 0 and report.distances.all(it => it.measured is none)
 }
+
+test "an agreement excuses the distance to that neighbor's side, and nothing else" {
+  var review = Review.new(hillside())
+  review.add("ada", block("corner", 100, 100, 1000, 1800, 4))
+  expect measure(review).breaches == 5
+
+  review.agree("keller", 2)
+  report = measure(review)
+  expect report.distances.map(it => it.verdict) == [:breach, :ok, :breach, :agreed]
+  expect report.heights[0].verdict is :breach and report.floor_area.verdict is :breach
+  expect report.breaches == 4
+}

@@ -5,6 +5,7 @@ import net
 import server/auth_throttle
 import server/config
 import server/listener
+import server/rate
 import server/rules
 import ./names { Name }
 import ./protocol { Accepted, Greeting, Message, Refused, Request, Welcome }
@@ -12,6 +13,10 @@ import ./refusal { Refusal }
 import ./state { database }
 
 const max_line_size = 4_096
+
+// Each agreement is a revision that's measured and sent to everyone, so one neighbor mustn't be
+// able to flood the meeting with them.
+const neighbor_pace = rate.Rate { name: "a neighbor's requests", n: 60, per: 1m }
 
 pub const options: listener.Options = listener.Options { read_timeout: 60s, shutdown_timeout: 4s }
 
@@ -68,6 +73,11 @@ fn send(edit connection: listener.Connection, message: Message) {
 fn respond(person: Name, line: [u8]) -> Message fails listener.EndReason {
   request = json.decode_strict<Request>(line) catch e {
     return :refused(Refused { reason: :bad_request, detail: "{e}" })
+  }
+
+  is_in_team = database.state().review().site.is_in_team(person)
+  if not is_in_team and not rate.spend(neighbor_pace, person, 1) {
+    return protocol.refused(:try_later)
   }
 
   revision = database.change(rules.no_caller(), (state, _) => {
