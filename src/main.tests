@@ -227,3 +227,27 @@ test "a neighbor can withdraw, but can't flood the meeting" {
     expect send("ada", raise_house).contains("accepted")
   })
 }
+
+fn shadows_in(lines: Str) -> List<Text> {
+  reports_in(lines)[0].shadows
+    .filter(it => it.area > 0)
+    .map(it => "{it.neighbor} {it.sun} {it.area}")
+}
+
+// At noon the roof is 570 cm above the ground at the north wall, and the gap closes by 0.454 a
+// centimeter. So the shadow is 1255 cm long, of which the last 555 are on Rossi's plot.
+test "a neighbor gets the shadow on their own plot, and the team gets them all" {
+  with_server(() => {
+    for person in ["ada", "keller"] { _ = join(person) }
+    all = shadows_in(send("ada", add_house))
+    expect all.size == 2 and all[0].starts_with("keller morning")
+    expect all[1] == "rossi winter-noon 555179"
+
+    pushed = receive("keller")
+    expect shadows_in(pushed) == all[..1]
+    expect reports_in(pushed)[0].shadows.map(it => it.neighbor) == ["keller", "keller"]
+    expect shadows_in(join("rossi")) == all[1..]
+    expect shadows_in(join("meier")) == []
+    expect shadows_in(join("otto")) == all
+  })
+}

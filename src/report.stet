@@ -2,9 +2,10 @@
 // sent, and it has the revision's number and blocks.
 import ./building { Block }
 import ./floors { Storey }
-import ./geometry
+import ./geometry { Point }
 import ./names { Name }
 import ./review { Review }
+import ./shadows
 import ./site { Side, Site }
 
 // A wall that's too close is `agreed` while that side's neighbor has an agreement that stands.
@@ -24,6 +25,8 @@ pub data DistanceFinding {
 
 pub data AgreementStatus { neighbor: Name, stands: Bool, agreed_at: Int, lapsed_at: Int? }
 
+pub data ShadowFinding { neighbor: Name, sun: Name, area: Int, patches: List<List<Point>> }
+
 pub data Report {
   revision: Int,
   breaches: Int,
@@ -33,6 +36,7 @@ pub data Report {
   distances: List<DistanceFinding>,
   outside_plot: List<Name>,  // Each of these blocks is a breach.
   agreements: List<AgreementStatus>,
+  shadows: List<ShadowFinding>,
 }
 
 pub fn measure(review: Review) -> Report {
@@ -65,7 +69,20 @@ pub fn measure(review: Review) -> Report {
       agreed_at: it.agreed_at,
       lapsed_at: it.lapsed_at,
     }),
+    shadows: measure_shadows(review),
   }
+}
+
+// The report as one person may see it.
+pub fn Report.shown_to(take self, site: Site, person: Name) -> Report {
+  // **Shadows.** A neighbor gets all of their own, and nobody else's. All else is the same for
+  // everyone.
+  claim result.shadows
+    == if site.is_in_team(person) { @shadows } else { @shadows.filter(it => it.neighbor == person) }
+  claim result == Report { ..self, shadows: result.shadows }
+
+  if site.is_in_team(person) { return self }
+  Report { ..self, shadows: @shadows.filter(it => it.neighbor == person) }
 }
 
 fn check_height(site: Site, block: Block) -> HeightFinding {
@@ -89,6 +106,20 @@ fn check_distance(review: Review, index: Int, side: Side) -> DistanceFinding {
   is_agreed = side.neighbor is some(name) and review.is_agreed_by(name)
   verdict: Verdict = if too_close.is_empty() { :ok } else if is_agreed { :agreed } else { :breach }
   DistanceFinding { side: index, neighbor: side.neighbor, measured, limit, verdict, too_close }
+}
+
+fn measure_shadows(review: Review) -> List<ShadowFinding> {
+  site = review.site
+  solids = review.solids()
+  site.neighbors.flat_map(neighbor => site.suns.map(sun => {
+    shade = shadows.cast(solids, site.ground, sun, neighbor.outline())
+    ShadowFinding {
+      neighbor: neighbor.name,
+      sun: sun.name,
+      area: shade.area,
+      patches: shade.patches,
+    }
+  }))
 }
 
 fn at_most(limit: Int, measured: Int) -> Verdict {

@@ -1,6 +1,7 @@
 // The stored data, and the rules that every change to it has to follow.
 import server/saved_state
 import server/store
+import ./names { Name }
 import ./refusal { Refusal }
 import ./report { Report }
 import ./review { Review }
@@ -54,9 +55,10 @@ fn State.publish(edit self, take measured: Report) {
   @reports.insert(measured.revision, measured)
 }
 
-// The next report for a client that has had the one on `revision`.
-pub fn State.report_after(self, revision: Int) -> Report {
-  @reports.get(revision + 1)
+// The next report for a person who has had the one on `revision`.
+pub fn State.report_after(self, revision: Int, person: Name) -> Report {
+  next = @reports.get(revision + 1)
     else @reports.get(@review().revision)
     else panic("the latest revision has a report")
+  next.shown_to(@review().site, person)
 }

@@ -38,7 +38,7 @@ fn take_part(edit connection: listener.Connection, person: Name) {
   loop {
     latest = database.state().review().revision
     while sent < latest {
-      report = database.state().report_after(sent)
+      report = database.state().report_after(sent, person)
       sent = report.revision
       send(edit connection, :report(report))
     }
