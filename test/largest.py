@@ -1,0 +1,125 @@
+#!/usr/bin/env python3
+"""Runs the built server on the largest site and building that it allows, with everyone connected.
+
+The test runner sets PROGRAM and PORT, and starts this in an empty folder.
+"""
+import json
+import math
+import os
+import socket
+import subprocess
+import time
+
+PORT = int(os.environ["PORT"])
+NEIGHBORS = [f"n{i}" for i in range(32)]
+RADIUS = 5000
+REPORT = b'{"type":"report"'
+
+
+def at(turns, radius):
+    angle = turns * math.tau
+    return {"x": round(radius * math.cos(angle)), "y": round(radius * math.sin(angle))}
+
+
+def plot(i):
+    """Has two sides of the round boundary, and a jagged far side, for 64 corners in all."""
+    near = [at((2 * i + k) / 64, RADIUS) for k in (2, 1, 0)]
+    return near + [at((i + k / 60) / 32, RADIUS * (2 + k % 2)) for k in range(61)]
+
+
+SITE = {
+    "architects": ["ada"],
+    "officers": [],
+    "limits": {"height": 1000, "floor_area": 3000000, "distance": 3000},
+    "storey_height": 100,
+    "ground": {"height": 0, "east_slope": 30, "north_slope": -50},
+    "boundary": [at(i / 64, RADIUS) | {"neighbor": NEIGHBORS[i // 2]} for i in range(64)],
+    "neighbors": [{"name": name, "plot": plot(i)} for i, name in enumerate(NEIGHBORS)],
+    "suns": [{"name": f"s{i}", "azimuth": 45 * i + 10, "elevation": 25} for i in range(8)],
+}
+
+# A lattice of 32 by 32 thin walls, each of them taller than the last.
+WALLS = [
+    {"x": -3200, "y": -3200 + 100 * i, "width": 6400, "depth": 10}
+    if i % 2
+    else {"x": -3200 + 100 * i, "y": -3200, "width": 10, "depth": 6400}
+    for i in range(64)
+]
+
+
+class Client:
+    def __init__(self, name):
+        self.socket = socket.create_connection(("127.0.0.1", PORT), timeout=60)
+        self.lines = self.socket.makefile("rb")
+        self.send(type="join", token=f"a-long-token-for-{name}")
+        assert self.next()["name"] == name
+
+    def send(self, **request):
+        self.socket.sendall(json.dumps(request).encode() + b"\n")
+
+    def next(self):
+        return json.loads(self.lines.readline())
+
+    def change(self, **request):
+        """Returns the number of the new revision."""
+        self.send(**request)
+        reply = json.loads(next(line for line in self.lines if not line.startswith(REPORT)))
+        assert reply["type"] == "accepted", reply
+        return reply["revision"]
+
+    def report_on(self, revision):
+        """Passes over the earlier reports without parsing them, which would take most of the time."""
+        start = b'%s,"revision":%d,' % (REPORT, revision)
+        return json.loads(next(line for line in self.lines if line.startswith(start)))
+
+
+def start():
+    tokens = ",".join(f"{name}:a-long-token-for-{name}" for name in ["ada"] + NEIGHBORS)
+    server = subprocess.Popen(
+        [os.environ["PROGRAM"], f"--listen=127.0.0.1:{PORT}", "--site=site.json", "--data=data"],
+        env=os.environ | {"TOKENS": tokens},
+        stdout=subprocess.PIPE,
+    )
+    assert server.stdout.readline().startswith(b"listening")
+    return server
+
+
+def hold_meeting():
+    ada = Client("ada")
+    for i, wall in enumerate(WALLS):
+        seen = ada.change(type="add", name=f"wall-{i}", floors=37 + i, **wall)
+    storeys = ada.report_on(seen)["floor_area"]["storeys"]
+    assert storeys[0]["area"] == 64 * 6400 * 10 - (32 * 32) * 10 * 10
+
+    neighbors = [Client(name) for name in NEIGHBORS]
+    for neighbor in neighbors:
+        neighbor.send(type="agree", seen=seen)
+    agreed = ada.report_on(seen + 32)
+    assert all(side["verdict"] == "agreed" for side in agreed["distances"])
+
+    began = time.monotonic()
+    latest = ada.change(type="reshape", seen=seen, name="wall-0", to={"roof": 1})
+    print(f"one change took {time.monotonic() - began:.2f} s")
+    raised = ada.report_on(latest)
+    assert 0 < sum(it["stands"] for it in raised["agreements"]) < 32
+    for name, neighbor in zip(NEIGHBORS, neighbors):
+        own = [it for it in raised["shadows"] if it["neighbor"] == name]
+        assert neighbor.report_on(latest) == raised | {"shadows": own}
+    return raised
+
+
+with open("site.json", "w") as file:
+    json.dump(SITE, file)
+
+server = start()
+try:
+    last = hold_meeting()
+    server.kill()
+    server.wait()
+    server = start()
+    watcher = Client("ada")
+    assert watcher.next() == last
+    server.terminate()
+    assert server.wait(10) == 0
+finally:
+    server.kill()
