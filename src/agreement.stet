@@ -10,6 +10,9 @@ pub fn Agreement.stands(self) -> Bool { @lapsed_at is none }
 
 // `revision` has just made the building into `solids`.
 pub fn Agreement.check(edit self, solids: [Solid], revision: Int) {
+  claim @stands() == ((old self).stands() and @envelope.allows_all(solids))
+  claim self == Agreement { ..old self, lapsed_at: @lapsed_at }
+
   if @stands() and not @envelope.allows_all(solids) { @lapse(revision) }
 }
 

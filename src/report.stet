@@ -86,6 +86,9 @@ pub fn Report.shown_to(take self, site: Site, person: Name) -> Report {
 }
 
 fn check_height(site: Site, block: Block) -> HeightFinding {
+  claim result.measured == block.solid(site.storey_height).height_above(site.ground)
+  claim (result.verdict is :breach) == (result.measured > site.limits.height)
+
   measured = block.solid(site.storey_height).height_above(site.ground)
   limit = site.limits.height
   HeightFinding { block: block.name, measured, limit, verdict: at_most(limit, measured) }
@@ -99,6 +102,18 @@ fn check_floor_area(site: Site, blocks: [Block]) -> FloorAreaFinding {
 }
 
 fn check_distance(review: Review, index: Int, side: Side) -> DistanceFinding {
+  // A wall that's too close is a breach, unless this side's own neighbor has agreed.
+  spec is_too_close = any block in review.blocks() {
+    block.footprint().distance_to(side.line) < review.site.limits.distance
+  }
+
+  spec is_excused = any it in review.agreements {
+    side.neighbor == it.neighbor and it.lapsed_at is none
+  }
+
+  claim (result.verdict is :ok) == not is_too_close
+  claim (result.verdict is :breach) == (is_too_close and not is_excused)
+
   blocks = review.blocks()
   limit = review.site.limits.distance
   measured = blocks.map(it => it.footprint().distance_to(side.line)).min()

@@ -20,6 +20,25 @@ pub type Review {
   pub readonly placed: List<Placed> = [],
   pub readonly agreements: List<Agreement> = [],  // Each neighbor's latest.
 }
+  // **Revisions.** A method leaves the review as it was, or gives it the next number.
+  claim every method except [check_agreements] {
+    self == old self or @revision == old @revision + 1
+  }
+
+  // **Consent.** Only `agree` makes an agreement stand, so one that has lapsed stays lapsed.
+  claim every method except [agree] {
+    every it in @agreements { not it.stands() or (old @agreements).has(it) }
+  }
+
+// **Lapsing.** Each agreement still stands exactly if it did before, and allows every block.
+spec fn agreements_follow(before: Review, after: Review) -> Bool {
+  after.agreements.size == before.agreements.size and every i, was in before.agreements {
+    now = after.agreements[i]
+    now.neighbor == was.neighbor
+      and now.envelope == was.envelope
+      and now.stands() == (was.stands() and was.envelope.allows_all(after.solids()))
+  }
+}
 
 pub Review is store.Row
 
@@ -48,6 +67,8 @@ pub fn Review.adopt(edit self, site: Site) {
 // ## Editing the building
 
 pub fn Review.add(edit self, by: Name, block: Block) {
+  claim if succeeds { @site.is_in_team(by) and agreements_follow(old self, self) }
+
   if not @site.is_in_team(by) { fail Refusal.not_allowed }
   if @placed.any(it => it.block.name == block.name) { fail Refusal.name_taken }
   if @placed.size >= max_blocks { fail Refusal.too_many_blocks }
@@ -57,6 +78,8 @@ pub fn Review.add(edit self, by: Name, block: Block) {
 }
 
 pub fn Review.reshape(edit self, by: Name, seen: Int, name: Name, to: Reshaping) {
+  claim if succeeds { @site.is_in_team(by) and agreements_follow(old self, self) }
+
   index = @find_to_edit(by, seen, name)
   block = @placed[index].block.reshaped(to)
   @revision += 1
@@ -65,6 +88,9 @@ pub fn Review.reshape(edit self, by: Name, seen: Int, name: Name, to: Reshaping)
 }
 
 pub fn Review.remove(edit self, by: Name, seen: Int, name: Name) {
+  claim if succeeds { @site.is_in_team(by) }
+  claim @agreements == old @agreements
+
   index = @find_to_edit(by, seen, name)
   @revision += 1
   _ = @placed.remove(index)
@@ -89,6 +115,23 @@ fn Review.check_exists(self, revision: Int) {
 // Agrees to the blocks that are beside the neighbor, provided that they were so in revision `seen`.
 // The rest of the building may have changed meanwhile.
 pub fn Review.agree(edit self, neighbor: Name, seen: Int) {
+  // It speaks for that neighbor alone, and covers no block that has changed since they looked.
+  claim every it in @agreements { it.neighbor == neighbor or (old @agreements).has(it) }
+  claim every it in old @agreements { it.neighbor == neighbor or @agreements.has(it) }
+  claim if succeeds {
+    @site.role_of(neighbor) == :neighbor and @is_agreed_by(neighbor)
+  }
+
+  claim if succeeds {
+    every it in @agreements {
+      it.neighbor != neighbor or every solid in it.envelope.solids {
+        any shown in @placed {
+          shown.changed_at <= seen and shown.block.solid(@site.storey_height) == solid
+        }
+      }
+    }
+  }
+
   if @site.role_of(neighbor) != :neighbor { fail Refusal.not_allowed }
   @check_exists(seen)
 
@@ -121,6 +164,9 @@ pub fn Review.is_agreed_by(self, neighbor: Name) -> Bool {
 }
 
 fn Review.check_agreements(edit self) {
+  claim agreements_follow(old self, self)
+  claim identical(self, Review { ..old self, agreements: @agreements })
+
   solids = @solids()
   for edit it in @agreements { it.check(solids, @revision) }
 }
