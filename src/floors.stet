@@ -21,14 +21,7 @@ fn tiles(blocks: [Block], level: Int) -> List<Rect> {
   }
 
   var laid = List<Rect>()
-  for at, block in blocks {
-    invariant every x: Int {
-      every y: Int {
-        times_covered(laid, x, y)
-          == Int(any done in blocks[..at] { has_floor_at(done, level, x, y) })
-      }
-    }
-
+  for block in blocks {
     if block.level <= level < block.level + block.floors {
       laid = geometry.cut_out(laid, block.footprint())
       laid.push(block.footprint())

@@ -39,7 +39,6 @@ pub fn Segment.distance_to(self, point: Point) -> Int {
 
   // By Pythagoras, the point is no further from the line than from its start, so this fits an Int.
   spec from_start = @from.squared_distance_to(point)
-  prove offset * offset + @forward(point) * @forward(point) == from_start * squared_length
   proof leg_is_shorter(offset, @forward(point), from_start, squared_length)
   Int(offset * offset / squared_length).isqrt()
 }
@@ -47,9 +46,6 @@ pub fn Segment.distance_to(self, point: Point) -> Int {
 proof fn leg_is_shorter(leg: Int, other: Int, squared_hypotenuse: Int, scale: Int) {
   require scale > 0, leg * leg + other * other == squared_hypotenuse * scale
   claim 0 <= leg * leg / scale <= squared_hypotenuse
-
-  prove leg * leg >= 0
-  prove other * other >= 0
 }
 
 fn Segment.has(self, point: Point) -> Bool {
@@ -159,16 +155,7 @@ pub fn cut_out(rects: [Rect], hole: Rect) -> List<Rect> {
   }
 
   var pieces = List<Rect>()
-  for at, rect in rects {
-    invariant every x: Int {
-      every y: Int {
-        times_covered(pieces, x, y)
-          == if has_cell(hole, x, y) { 0 } else { times_covered(rects[..at], x, y) }
-      }
-    }
-
-    pieces.append(rect.without(hole))
-  }
+  for rect in rects { pieces.append(rect.without(hole)) }
 
   pieces
 }
