@@ -73,7 +73,10 @@ class Client:
         return json.loads(next(line for line in self.lines if line.startswith(start)))
 
 
-def start():
+def start(site):
+    with open("site.json", "w") as file:
+        json.dump(site, file)
+
     tokens = ",".join(f"{name}:a-long-token-for-{name}" for name in ["ada"] + NEIGHBORS)
     server = subprocess.Popen(
         [os.environ["PROGRAM"], f"--listen=127.0.0.1:{PORT}", "--site=site.json", "--data=data"],
@@ -84,7 +87,7 @@ def start():
     return server
 
 
-def hold_meeting():
+def build_and_agree():
     ada = Client("ada")
     for i, wall in enumerate(WALLS):
         seen = ada.change(type="add", name=f"wall-{i}", floors=37 + i, **wall)
@@ -97,6 +100,12 @@ def hold_meeting():
     agreed = ada.report_on(seen + 32)
     assert all(side["verdict"] == "agreed" for side in agreed["distances"])
 
+
+def raise_a_wall():
+    ada = Client("ada")
+    neighbors = [Client(name) for name in NEIGHBORS]
+    seen = ada.next()["revision"]
+
     began = time.monotonic()
     latest = ada.change(type="reshape", seen=seen, name="wall-0", to={"roof": 1})
     print(f"one change took {time.monotonic() - began:.2f} s")
@@ -108,15 +117,17 @@ def hold_meeting():
     return raised
 
 
-with open("site.json", "w") as file:
-    json.dump(SITE, file)
-
-server = start()
+# Shadows take nearly all of the time, so the suns are only added once the building is complete.
+server = start(SITE | {"suns": []})
 try:
-    last = hold_meeting()
+    build_and_agree()
     server.kill()
     server.wait()
-    server = start()
+    server = start(SITE)
+    last = raise_a_wall()
+    server.kill()
+    server.wait()
+    server = start(SITE)
     watcher = Client("ada")
     assert watcher.next() == last
     server.terminate()
