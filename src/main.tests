@@ -1,7 +1,7 @@
 // These tests run the real main on a simulated network, disk and clock.
 import json
 import tasks
-import server/scenarios { close, power_loss, run_command, start, write_bytes, write_file }
+import server/scenarios { close, power_loss, run_command, start, wait, write_bytes, write_file }
 import ./protocol { Message }
 import ./report { Report }
 import ./samples
@@ -249,5 +249,15 @@ test "a neighbor gets the shadow on their own plot, and the team gets them all" 
     expect shadows_in(join("rossi")) == all[1..]
     expect shadows_in(join("meier")) == []
     expect shadows_in(join("otto")) == all
+  })
+}
+
+test "someone who only watches stays connected through a long pause" {
+  with_server(() => {
+    _ = join("keller")
+    wait(2h)
+    _ = join("ada")
+    _ = send("ada", add_house)
+    expect reports_in(receive("keller")).map(it => it.revision) == [2]
   })
 }

@@ -18,7 +18,12 @@ const max_line_size = 4_096
 // able to flood the meeting with them.
 const neighbor_pace = rate.Rate { name: "a neighbor's requests", n: 60, per: 1m }
 
-pub const options: listener.Options = listener.Options { read_timeout: 60s, shutdown_timeout: 4s }
+pub const options: listener.Options = listener.Options {
+  read_timeout: 60s,
+  shutdown_timeout: 4s,
+  files_per_connection: 0,
+  memory_per_connection: 1 << 20,  // It holds its own copy of the report that it's sending.
+}
 
 pub fn handle_connection(edit connection: listener.Connection, tokens: config.Tokens) {
   connection.mark_idle()

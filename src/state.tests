@@ -1,0 +1,34 @@
+import ./samples { block, hillside }
+
+fn opened() -> State {
+  var state = State {}
+  state.open(hillside())
+  state
+}
+
+fn add_shed(edit state: State, name: Name) {
+  _ = state.revise(review => review.add("ada", block(name, 500, 500, 100, 100, 1)))
+}
+
+fn is_allowed(before: State, after: State) -> Bool {
+  var tx = saved_state.fake_tx("", Moment.epoch())
+  saved_state.run_rules(before, after, edit tx)
+  tx.broken_rule is none
+}
+
+test "a revision's number can't be given to another design, or go back" {
+  var one = opened(), other = opened()
+  add_shed(edit one, "one")
+  add_shed(edit other, "other")
+  expect is_allowed(opened(), one) and is_allowed(one, one)
+  expect not is_allowed(one, other)
+  expect not is_allowed(one, opened())
+}
+
+test "a client skips to the latest report only once it's more than 64 behind" {
+  var state = opened()
+  for i in 0..64 { add_shed(edit state, "shed-{i}") }
+  expect state.reports.size() == 64
+  expect state.report_after(1, "ada").revision == 2
+  expect state.report_after(0, "ada").revision == 65
+}
