@@ -21,3 +21,27 @@
    means the same design, even after a crash.
 6. A breach is never reported as being within the limit, however small it is.
 7. As a neighbor I get the shadow on my own plot, and no other neighbor gets it.
+
+## Other rules
+- Each spot of the building beside a neighbor has to be in or behind a block that they agreed to and
+  that was at least as tall. So a longer wall, a slide along the boundary or a filled gap is "closer".
+  Moving back is not, unless on a slanted side it brings the block beside a new stretch.
+- The comparison is with what was agreed, so a wall may retreat and return.
+- "Taller" compares the tops of blocks, and not their heights above the ground.
+- A neighbor has one agreement, for all the sides that they share. A new one replaces it.
+- There's nothing to agree to unless a wall is too close, and nobody can agree while a block beside
+  them is outside the plot. A wall may stand right on the boundary.
+- A change that causes a breach is accepted, and reported.
+- A block is solid from its top down to the ground, so there are no overhangs. One that's wholly
+  underground still has floor area and has to keep its distance.
+- A building has up to 64 blocks, each with up to 100 floors, a level from -100 to 100, and up to
+  10 m of roof. All of them share the site's storeys, so there are no split levels.
+- Only the proposed building casts shadows, and they fall on the bare ground.
+- A site file is refused if a sun is behind the slope, an outline crosses itself, or a shared side's
+  ends are more than 5 cm from that neighbor's outline.
+- Restarting with a changed site file makes a new revision. An agreement then lapses if the ground,
+  the minimum distance or that neighbor's sides changed, or if the blocks beside them got taller.
+- Earlier revisions can't be fetched. A client that falls more than 64 behind skips to the latest,
+  and one that leaves the server waiting a minute to send is disconnected.
+- A bad first line, or any line over 4,096 bytes, closes the connection.
+- A neighbor may make 60 requests a minute.

@@ -1,4 +1,106 @@
 # Building Envelope Review
 
-A TCP server on which an architect and consent officers reshape a proposed building together.
-SPEC.md describes it, and NOTES.md has its rules.
+A TCP server for a consent meeting. An architect and the officers move and resize blocks on a
+sloping plot. After each change, everyone gets a report on that revision's height, floor area and
+boundary distances. Each neighbor also gets the shadow on their own plot, and can agree to a closer
+wall. The design is saved, so a meeting can carry on after a restart.
+
+## Running it
+
+    stet build
+    TOKENS=ada:ada-0123456789abcdef,keller:keller-0123456789abcdef \
+      tmp/main --listen 127.0.0.1:7400 --site example/site.json --data data
+
+`TOKENS` has a `name:token` pair for each person in the site file. Make real tokens from 16 random
+bytes. Connections aren't encrypted, so use a tunnel on a network that you don't trust.
+
+In another bash, Ada puts a house 2 m from Keller, which is a breach. Keller agrees to it. Then Ada
+raises the roof, so the agreement lapses and the breach is back.
+
+    exec 3<>/dev/tcp/127.0.0.1/7400 4<>/dev/tcp/127.0.0.1/7400
+    ada() { echo "$1" >&3; sleep 0.2; }
+    keller() { echo "$1" >&4; sleep 0.2; }
+    ada '{"type":"join","token":"ada-0123456789abcdef"}'
+    keller '{"type":"join","token":"keller-0123456789abcdef"}'
+    ada '{"type":"add","name":"house","x":200,"y":500,"width":1000,"depth":800,"floors":2}'
+    keller '{"type":"agree","seen":2}'
+    ada '{"type":"reshape","seen":3,"name":"house","to":{"roof":50}}'
+    timeout 1 cat <&4
+
+## The site file
+[example/site.json](example/site.json) is a whole one. Everywhere, lengths are whole centimeters and
+areas are square centimeters. x runs east and y north, within 10 km of an origin that you choose.
+Walls follow those axes, so for a building at an angle, turn the whole site and its suns.
+
+| Field | |
+|-|-|
+| `architects`, `officers` | The names of the team, who may edit the building |
+| `limits` | The greatest `height` and `floor_area`, and the least `distance` from the boundary |
+| `storey_height` | From one floor to the next. The floor of level 0 is at height 0 |
+| `ground` | A plane: its `height` at the origin, and its rise per thousand as `east_slope` and `north_slope` |
+| `boundary` | The plot's 3 to 64 corners, in order. A corner's `neighbor` shares the side that starts there |
+| `neighbors` | Up to 32, each with a `name` and the 3 to 64 corners of their `plot` |
+| `suns` | Up to 8, each with a `name`, an `azimuth` clockwise from north and an `elevation`, in degrees |
+
+## The protocol
+Each message is one line of JSON, whose `type` says what it is. Begin with `join`. The server sends a
+`welcome` with your `name`, your `role` and the `site`, then the latest `report`, and then one for
+each new revision.
+
+| Request | Who | Fields |
+|-|-|-|
+| `join` | anyone | `token` |
+| `add` | the team | `name`, the south-west corner's `x` and `y`, `width`, `depth` and `floors`. Optionally the `level` of the lowest floor, and what the `roof` adds to the height |
+| `reshape` | the team | `seen`, `name` and `to`, which has any of `add`'s numbers |
+| `remove` | the team | `seen`, `name` |
+| `agree` | a neighbor | `seen` |
+| `withdraw` | a neighbor | none |
+
+`seen` is the revision that you were looking at. An edit is refused as `stale` if somebody else has
+since changed that block, and an agreement is if a block that's now beside you has changed.
+
+Each later request gets one reply, in order, though reports may come between. It's `accepted` with
+the new `revision`, once that's on disk, or `refused` with a `reason` and a `detail`
+(src/refusal.stet lists them). If the connection ends with no reply, join again and read the report.
+
+| In a `report` | |
+|-|-|
+| `revision`, `blocks` | Exactly what was measured |
+| `breaches` | How many there are |
+| `heights` | For each `block`, from its top to the lowest ground under it, rounded up |
+| `floor_area` | The total, and the area of each of the `storeys` |
+| `distances` | For each `side`, counted from 0, the distance to the nearest block, rounded down, and the blocks that are `too_close` |
+| `outside_plot` | The blocks that aren't wholly on the plot, each of which is a breach |
+| `agreements` | Whether each `neighbor`'s `stands`, and the revisions that it was `agreed_at` and `lapsed_at` |
+| `shadows` | For each `neighbor` and `sun`, the `area` on the plan, and convex `patches` that don't overlap. A neighbor gets only their own |
+
+A height, floor area or distance has `measured`, `limit` and a `verdict`, which is `ok`, `breach` or,
+for a distance, `agreed`.
+
+## What's proved
+- Each storey is cut into tiles that cover every square centimeter of its floor exactly once, however
+  the blocks overlap. Adding up the tiles and the storeys is only tested.
+- Given a block's top, its height is never understated and is less than a centimeter over. It's a
+  breach exactly when that's over the limit.
+- After a block is added or reshaped, an agreement stands exactly if it stood before and allows every
+  block. It allows any block that isn't beside the neighbor, and any part of one that they agreed to.
+  It never allows a block too close to a side unless they agreed to one as close and as tall. The
+  cases in between, such as a wall that gets longer or slides along, are only tested.
+- Only `agree` makes an agreement stand. It speaks for that neighbor alone, and covers no block
+  that's marked as changed after the revision that they name. The marking is only tested.
+- A side with a block too close to it is a breach unless its own neighbor's agreement stands. Here
+  and above, working out a distance, and which sides are a neighbor's, is only tested.
+- Only the team can add, reshape or remove a block. Signing in is only tested.
+- Each change to the design takes the next revision number, which is also checked at every save. A
+  report has the number and the blocks of the design that it was made from.
+- A neighbor's copy of a report has all of its shadows for them, and no others.
+
+The rest is only tested: distances, shadows and agreements against slow models, and delivery, races,
+crashes and disk faults in simulation. test/largest.py runs the largest site, on which a change takes
+about half a second.
+
+## The code
+In src/, **main** starts the server, **talk** handles a connection, and **protocol** has its messages.
+**state** saves a **review**, which is the **site**, the **building** and each **agreement**.
+**envelope** decides what an agreement allows. **report** measures a revision, with **floors** and
+**shadows**. **geometry** is exact, and only shadows use the floating point in **convex**.
