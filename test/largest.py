@@ -68,7 +68,7 @@ class Client:
         return reply["revision"]
 
     def report_on(self, revision):
-        """Passes over the earlier reports without parsing them, which would take most of the time."""
+        """Skips the earlier reports without parsing them, which would take most of the time."""
         start = b'%s,"revision":%d,' % (REPORT, revision)
         return json.loads(next(line for line in self.lines if line.startswith(start)))
 
