@@ -48,6 +48,7 @@ spec fn is_as_close(agreed: Rect, footprint: Rect, line: Segment) -> Bool {
 
 // Whether all of `footprint` that's within `width` of the line is in or behind the screens.
 fn is_screened(footprint: Rect, screens: [Rect], line: Segment, width: Int) -> Bool {
+  decreases footprint.east - footprint.west + footprint.north - footprint.south
   claim if footprint.distance_to(line) >= width { result }
   claim if any screen in screens { screen.contains(footprint) } { result }
   claim if result and footprint.distance_to(line) < width {
@@ -65,7 +66,15 @@ fn is_screened(footprint: Rect, screens: [Rect], line: Segment, width: Int) -> B
     exposed.retain(piece => piece.distance_to(line) < width)
   }
 
-  exposed.all(piece => screens.any(screen => is_square_behind(piece, screen, line)))
+  if exposed.all(piece => screens.any(screen => is_square_behind(piece, screen, line))) {
+    return true
+  }
+
+  // A piece may be partly behind a screen, and partly behind another or outside the strip.
+  (first, second) = footprint.halves() else return false
+
+  // allow(deep-input): a footprint can only be halved 46 times.
+  is_screened(first, screens, line, width) and is_screened(second, screens, line, width)
 }
 
 // ## Behind a screen

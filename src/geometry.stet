@@ -83,6 +83,19 @@ pub fn Rect.contains(self, other: Rect) -> Bool {
   @west <= other.west and other.east <= @east and @south <= other.south and other.north <= @north
 }
 
+// Cuts across its longer side. A single square centimeter has no halves.
+pub fn Rect.halves(self) -> (Rect, Rect)? {
+  (width, depth) = (@east - @west, @north - @south)
+  if width > depth {
+    middle = @west + width / 2
+    return (Rect { ..self, east: middle }, Rect { ..self, west: middle })
+  }
+
+  if depth == 1 { return none }
+  middle = @south + depth / 2
+  (Rect { ..self, north: middle }, Rect { ..self, south: middle })
+}
+
 // Whether the line passes through its inside. Touching it isn't enough.
 fn Rect.is_crossed_by(self, line: Segment) -> Bool {
   corners = @corners()
