@@ -261,3 +261,55 @@ test "someone who only watches stays connected through a long pause" {
     expect reports_in(receive("keller")).map(it => it.revision) == [2]
   })
 }
+
+test "a request may be 4,096 bytes long, and a longer one closes the connection unanswered" {
+  with_server(() => {
+    _ = join("ada")
+    expect send("ada", add_house.pad_end(4_096)).starts_with(`{"type":"accepted","revision":2}`)
+
+    reply = write_bytes("ada", "{move_house.pad_end(4_097)}\n{move_house}\n", 10s)
+    expect reply.is_closed() and reply.bytes().is_empty()
+    expect reports_in(join("otto")).map(it => it.revision) == [2]
+  })
+}
+
+test "so may a first line, and a longer one is cut off without waiting for its end" {
+  with_server(() => {
+    greeting = `{"type":"join","token":"a-long-token-for-ada"}`
+    expect send("fits", greeting.pad_end(4_096)).starts_with(`{"type":"welcome"`)
+
+    too_long = each("{greeting.pad_end(4_097)}\n", greeting.pad_end(5_000))
+    reply = write_bytes("too-long", too_long, 10s)
+    expect reply.is_closed() and reply.bytes().is_empty()
+  })
+}
+
+test "a neighbor has 60 requests a minute, whatever connection they use, and the team has no limit" {
+  with_server(() => {
+    for person in ["ada", "keller", "meier"] { _ = join(person) }
+    withdraw = `{"type":"withdraw"}`
+    burst = "{withdraw}\n".repeat(61).trim_end()
+    replies = send("keller", burst)
+    expect replies.count("no_agreement") == 60 and replies.count("try_later") == 1
+    expect send("ada", burst).count("no_agreement") == 61
+    expect send("meier", withdraw).contains("no_agreement")
+
+    close("keller")
+    _ = join("keller")
+    expect send("keller", withdraw).contains("try_later")
+    wait(2m)
+    expect send("keller", withdraw).contains("no_agreement")
+  })
+}
+
+test "someone who leaves the server waiting a minute to send is disconnected" {
+  with_server(() => {
+    for person in ["ada", "keller"] { _ = join(person) }
+    _ = send("ada", add_house)
+    _ = send("ada", List.filled_by(100, y => move_to(y)).join("\n"))
+
+    (pause, is_closed) = each((50s, false), (70s, true))
+    wait(pause)
+    expect write_bytes("keller", "", 1s).is_closed() == is_closed
+  })
+}
