@@ -1,4 +1,6 @@
 // Floor area. All blocks share the same storeys, so where they overlap on one, they share a floor.
+part proofs/area
+
 import ./building { Block }
 import ./geometry { Rect, has_cell, times_covered }
 
@@ -10,10 +12,23 @@ spec fn has_floor_at(block: Block, level: Int, x: Int, y: Int) -> Bool {
     and block.y <= y < block.y + block.depth
 }
 
+// Every x or y, and every level, at which a block could have a floor.
+spec fn positions() -> List<Int> { range_list(-4_000_000, 4_000_000) }
+
+pub spec fn levels() -> List<Int> { range_list(-100, 200) }
+
+// Counts the square centimeters one by one, so none can count twice.
+pub spec fn area_at(blocks: [Block], level: Int) -> Int {
+  opaque
+  positions()
+    .sum(x => positions().sum(y => Int(any block in blocks { has_floor_at(block, level, x, y) })))
+}
+
+pub spec fn total_area(blocks: [Block]) -> Int { levels().sum(level => area_at(blocks, level)) }
+
 // One storey's floor, as rectangles whose areas can be added up.
 fn tiles(blocks: [Block], level: Int) -> List<Rect> {
-  // **Floor area.** Each square centimeter is in exactly one tile if any block has a floor there,
-  // and otherwise in none.
+  // Each square centimeter is in one tile if any block has a floor there, and otherwise in none.
   claim every x: Int {
     every y: Int {
       times_covered(result, x, y) == Int(any block in blocks { has_floor_at(block, level, x, y) })
@@ -33,13 +48,29 @@ fn tiles(blocks: [Block], level: Int) -> List<Rect> {
 
 // The storeys that have any floor, from the lowest up.
 pub fn storeys(blocks: [Block]) -> List<Storey> {
+  // **Floor area.** Each of them is listed once, and has the area that counting gives.
+  claim result.map(it => it.level) == levels().filter(level => area_at(blocks, level) > 0)
+  claim every storey in result { storey.area == area_at(blocks, storey.level) }
+  claim result.sum(it => it.area) == total_area(blocks)
+
+  proof if blocks.is_empty() { none_between(blocks, -100, 200) }
   lowest = blocks.map(block => Int(block.level)).min() else return []
   end = blocks.map(block => block.level + block.floors).max() else return []
   var found = List<Storey>()
+  proof none_between(blocks, -100, lowest)
   for level in lowest..end {
-    area = tiles(blocks, level).sum(tile => tile.area())
+    invariant found.map(it => it.level)
+      == range_list(-100, level).filter(it => area_at(blocks, it) > 0)
+    invariant found.sum(it => it.area) == range_list(-100, level).sum(it => area_at(blocks, it))
+    invariant every storey in found { storey.area == area_at(blocks, storey.level) }
+
+    laid = tiles(blocks, level)
+    area = laid.sum(tile => tile.area())
+    proof tiles_add_up(laid, blocks, level)
     if area > 0 { found.push(Storey { level, area }) }
   }
 
+  proof none_between(blocks, end, 200)
+  proof levels_split_at(blocks, end)
   found
 }

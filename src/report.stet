@@ -95,6 +95,9 @@ fn check_height(site: Site, block: Block) -> HeightFinding {
 }
 
 fn check_floor_area(site: Site, blocks: [Block]) -> FloorAreaFinding {
+  claim result.measured == floors.total_area(blocks)
+  claim (result.verdict is :breach) == (floors.total_area(blocks) > site.limits.floor_area)
+
   storeys = floors.storeys(blocks)
   measured = storeys.sum(storey => storey.area)
   limit = site.limits.floor_area
