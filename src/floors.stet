@@ -46,11 +46,15 @@ fn tiles(blocks: [Block], level: Int) -> List<Rect> {
   laid
 }
 
-// The storeys that have any floor, from the lowest up.
+// **Floor area.** Each storey that has any floor is listed once, from the lowest up, with the area
+// that counting gives.
+pub spec fn are_storeys_of(listed: [Storey], blocks: [Block]) -> Bool {
+  listed.map(it => it.level) == levels().filter(level => area_at(blocks, level) > 0)
+    and every storey in listed { storey.area == area_at(blocks, storey.level) }
+}
+
 pub fn storeys(blocks: [Block]) -> List<Storey> {
-  // **Floor area.** Each of them is listed once, and has the area that counting gives.
-  claim result.map(it => it.level) == levels().filter(level => area_at(blocks, level) > 0)
-  claim every storey in result { storey.area == area_at(blocks, storey.level) }
+  claim are_storeys_of(result, blocks)
   claim result.sum(it => it.area) == total_area(blocks)
 
   proof if blocks.is_empty() { none_between(blocks, -100, 200) }

@@ -1,12 +1,13 @@
 // Measures one revision against the office's limits. A report is the only way that a finding is
 // sent, and it has the revision's number and blocks.
+import ./agreement { Agreement }
 import ./building { Block }
 import ./floors { Storey }
 import ./geometry { Point }
 import ./names { Name }
 import ./review { Review }
 import ./shadows
-import ./site { Side, Site }
+import ./site { Neighbor, Side, Site, Sun }
 
 // A wall that's too close is `agreed` while that side's neighbor has an agreement that stands.
 pub type Verdict = ok | agreed | breach
@@ -39,8 +40,108 @@ pub data Report {
   shadows: List<ShadowFinding>,
 }
 
+// ## What each finding has to say
+
+spec fn HeightFinding.is_of(self, site: Site, block: Block) -> Bool {
+  @block == block.name
+    and @measured == block.solid(site.storey_height).height_above(site.ground)
+    and @limit == site.limits.height
+    and @verdict == if @measured > @limit { Verdict.breach } else { :ok }
+}
+
+spec fn FloorAreaFinding.is_of(self, site: Site, blocks: [Block]) -> Bool {
+  floors.are_storeys_of(@storeys, blocks)
+    and @measured == floors.total_area(blocks)
+    and @limit == site.limits.floor_area
+    and @verdict == if @measured > @limit { Verdict.breach } else { :ok }
+}
+
+spec fn is_excused(review: Review, neighbor: Name?) -> Bool {
+  any it in review.agreements { neighbor == it.neighbor and it.lapsed_at is none }
+}
+
+// A wall that's too close is a breach, unless this side's own neighbor has agreed.
+spec fn DistanceFinding.is_of(self, review: Review, index: Int, side: Side) -> Bool {
+  blocks = review.blocks()
+  is_too_close = any block in blocks { block.footprint().distance_to(side.line) < @limit }
+  @side == index
+    and @neighbor == side.neighbor
+    and @limit == review.site.limits.distance
+    and @measured == blocks.map(it => it.footprint().distance_to(side.line)).min()
+    and @too_close
+      == blocks.filter(it => it.footprint().distance_to(side.line) < @limit).map(it => it.name)
+    and (@verdict is :ok) == not is_too_close
+    and (@verdict is :breach) == (is_too_close and not is_excused(review, side.neighbor))
+}
+
+spec fn AgreementStatus.is_of(self, it: Agreement) -> Bool {
+  @neighbor == it.neighbor
+    and @stands == (it.lapsed_at is none)
+    and @agreed_at == it.agreed_at
+    and @lapsed_at == it.lapsed_at
+}
+
+spec fn ShadowFinding.is_of(self, review: Review, neighbor: Neighbor, sun: Sun) -> Bool {
+  shade = shadows.cast(review.solids(), review.site.ground, sun, neighbor.outline())
+  @neighbor == neighbor.name
+    and @sun == sun.name
+    and @area == shade.area
+    and @patches == shade.patches
+}
+
+// Each neighbor has one for each sun, and what's under their name was cast on their own plot.
+spec fn are_shadows_of(found: [ShadowFinding], review: Review) -> Bool {
+  site = review.site
+  (every neighbor in site.neighbors {
+    every sun in site.suns {
+      any it in found { it.is_of(review, neighbor, sun) }
+    }
+  })
+    and every it in found {
+      any neighbor in site.neighbors {
+        any sun in site.suns { it.is_of(review, neighbor, sun) }
+      }
+    }
+}
+
+spec fn keeps_limits(review: Review) -> Bool {
+  site = review.site
+  floors.total_area(review.blocks()) <= site.limits.floor_area and every block in review.blocks() {
+    block.solid(site.storey_height).height_above(site.ground) <= site.limits.height
+      and every i, corner in site.boundary {
+        block.footprint().distance_to(site.line_from(i)) >= site.limits.distance
+          or is_excused(review, corner.neighbor)
+      }
+  }
+}
+
+// ## Measuring
+
 pub fn measure(review: Review) -> Report {
   claim result.revision == review.revision and result.blocks == review.blocks()
+
+  // **Findings.** Each block, side and agreement has one, and all of them are of this revision.
+  claim result.heights.size == result.blocks.size
+  claim every i, it in result.heights { it.is_of(review.site, result.blocks[i]) }
+  claim result.floor_area.is_of(review.site, result.blocks)
+  claim result.distances.size == review.site.boundary.size
+  claim every i, it in result.distances { it.is_of(review, i, review.site.sides()[i]) }
+  claim result.outside_plot
+    == result.blocks
+      .filter(it => not geometry.encloses(review.site.outline(), it.footprint()))
+      .map(it => it.name)
+  claim result.agreements.size == review.agreements.size
+  claim every i, it in result.agreements { it.is_of(review.agreements[i]) }
+  claim are_shadows_of(result.shadows, review)
+  claim result.breaches
+    == result.heights.count(it => it.measured > it.limit)
+      + Int(result.floor_area.measured > result.floor_area.limit)
+      + result.distances.count(it => it.verdict is :breach)
+      + result.outside_plot.size
+
+  // **No hidden breach.** If it counts none, nothing is too high or too large, and nothing is too
+  // close to anyone who hasn't agreed.
+  claim if result.breaches == 0 { keeps_limits(review) }
 
   site = review.site
   blocks = review.blocks()
@@ -55,6 +156,23 @@ pub fn measure(review: Review) -> Report {
     + Int(floor_area.verdict is :breach)
     + distances.count(it => it.verdict is :breach)
     + outside_plot.size
+  prove if breaches == 0 {
+    every i, corner in site.boundary {
+      distances[i].verdict is not :breach
+        and sides[i].line == site.line_from(i)
+        and sides[i].neighbor == corner.neighbor
+        and distances[i].is_of(review, i, sides[i])
+    }
+  }
+
+  prove if breaches == 0 {
+    every i, corner in site.boundary {
+      is_excused(review, corner.neighbor) or every block in blocks {
+        block.footprint().distance_to(site.line_from(i)) >= site.limits.distance
+      }
+    }
+  }
+
   Report {
     revision: review.revision,
     breaches,
@@ -86,8 +204,7 @@ pub fn Report.shown_to(take self, site: Site, person: Name) -> Report {
 }
 
 fn check_height(site: Site, block: Block) -> HeightFinding {
-  claim result.measured == block.solid(site.storey_height).height_above(site.ground)
-  claim (result.verdict is :breach) == (result.measured > site.limits.height)
+  claim result.is_of(site, block)
 
   measured = block.solid(site.storey_height).height_above(site.ground)
   limit = site.limits.height
@@ -95,8 +212,7 @@ fn check_height(site: Site, block: Block) -> HeightFinding {
 }
 
 fn check_floor_area(site: Site, blocks: [Block]) -> FloorAreaFinding {
-  claim result.measured == floors.total_area(blocks)
-  claim (result.verdict is :breach) == (floors.total_area(blocks) > site.limits.floor_area)
+  claim result.is_of(site, blocks)
 
   storeys = floors.storeys(blocks)
   measured = storeys.sum(storey => storey.area)
@@ -105,17 +221,7 @@ fn check_floor_area(site: Site, blocks: [Block]) -> FloorAreaFinding {
 }
 
 fn check_distance(review: Review, index: Int, side: Side) -> DistanceFinding {
-  // A wall that's too close is a breach, unless this side's own neighbor has agreed.
-  spec is_too_close = any block in review.blocks() {
-    block.footprint().distance_to(side.line) < review.site.limits.distance
-  }
-
-  spec is_excused = any it in review.agreements {
-    side.neighbor == it.neighbor and it.lapsed_at is none
-  }
-
-  claim (result.verdict is :ok) == not is_too_close
-  claim (result.verdict is :breach) == (is_too_close and not is_excused)
+  claim result.is_of(review, index, side)
 
   blocks = review.blocks()
   limit = review.site.limits.distance
@@ -127,6 +233,8 @@ fn check_distance(review: Review, index: Int, side: Side) -> DistanceFinding {
 }
 
 fn measure_shadows(review: Review) -> List<ShadowFinding> {
+  claim are_shadows_of(result, review)
+
   site = review.site
   solids = review.solids()
   site.neighbors.flat_map(neighbor => site.suns.map(sun => {

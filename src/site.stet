@@ -49,7 +49,21 @@ pub fn Site.outline(self) -> List<Point> { @boundary.map(it => Point { x: it.x, 
 
 pub fn Neighbor.outline(self) -> List<Point> { @plot.map(it => Point { x: it.x, y: it.y }) }
 
+// The side that starts at a corner runs to the next one, and the last runs back to the first.
+pub spec fn Site.line_from(self, corner: Int) -> Segment {
+  require 0 <= corner < @boundary.size
+
+  from = @boundary[corner]
+  to = @boundary[if corner == @boundary.size - 1 { 0 } else { corner + 1 }]
+  Segment { from: Point { x: from.x, y: from.y }, to: Point { x: to.x, y: to.y } }
+}
+
 pub fn Site.sides(self) -> List<Side> {
+  claim result.size == @boundary.size
+  claim every i, side in result {
+    side.line == @line_from(i) and side.neighbor == @boundary[i].neighbor
+  }
+
   lines = geometry.edges(@outline())
   List.filled_by(lines.size, i => Side { line: lines[i], neighbor: @boundary[i].neighbor })
 }
