@@ -64,3 +64,58 @@ test "a rectangle's distance is the least that a walk along the line finds" (
   measured = F64(rect(x, y, x + width, y + depth).distance_to(line))
   expect measured - 1e-9 <= least < measured + 1.02
 }
+
+// The part of an outline on which `depth` isn't negative.
+fn clipped(outline: [(F64, F64)], depth: fn(F64, F64) -> F64) -> List<(F64, F64)> {
+  var kept = List<(F64, F64)>()
+  for i, from in outline {
+    to = outline[(i + 1) % outline.size]
+    (at_from, at_to) = (depth(from.0, from.1), depth(to.0, to.1))
+    if at_from >= 0.0 { kept.push(from) }
+    if at_from * at_to < 0.0 {
+      share = at_from / (at_from - at_to)
+      kept.push((from.0 + share * (to.0 - from.0), from.1 + share * (to.1 - from.1)))
+    }
+  }
+
+  kept
+}
+
+fn shared_area(outline: [Point], with_rect: Rect) -> F64 {
+  var part = outline.map(it => (F64(it.x), F64(it.y))), doubled = 0.0
+  part = clipped(part, (x, _) => x - F64(with_rect.west))
+  part = clipped(part, (x, _) => F64(with_rect.east) - x)
+  part = clipped(part, (_, y) => y - F64(with_rect.south))
+  part = clipped(part, (_, y) => F64(with_rect.north) - y)
+  for i, from in part {
+    to = part[(i + 1) % part.size]
+    doubled += from.0 * to.1 - to.0 * from.1
+  }
+
+  doubled.abs() / 2.0
+}
+
+type Short = Int where 1 <= it <= 5
+
+test "a rectangle is enclosed exactly if the outline covers all of its area" (
+  corners: [(Small, Small); 8],
+  width: Short,
+  depth: Short,
+) {
+  // Few lists of corners are simple, so this leaves out each corner that would spoil it.
+  var outline = outline_of([(-12, -12), (12, -12), (0, 12)])
+  for i, corner in outline_of(corners.map(it => (Int(it.0), Int(it.1)))) {
+    at = i * 5 % outline.size
+    outline.insert(at, corner)
+    if not is_simple(outline) { outline.remove(at) }
+  }
+
+  for x in -13..=12 {
+    for y in -13..=12 {
+      placed = rect(x, y, x + width, y + depth)
+      is_covered = shared_area(outline, placed) > F64(placed.area()) - 1e-9
+      expect encloses(outline, placed) == is_covered
+      expect encloses(outline.reversed(), placed) == is_covered
+    }
+  }
+}
