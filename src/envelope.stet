@@ -2,8 +2,11 @@
 //
 // The building is "beside" a neighbor where it's closer to their shared boundary than the office's
 // limit. Each spot of it there has to be in or behind an agreed block that's at least as tall.
+part proofs/screens
+
 import ./building { Solid }
-import ./geometry { Point, Rect, Segment }
+import ./geometry { Frame, Point, Rect, Segment, Vector, has_cell, spot_on, squared, squared_gap }
+import ./site { Limit }
 
 // The ground that's less than `width` from any of the lines.
 pub data Strip { lines: List<Segment>, width: Int }
@@ -47,7 +50,7 @@ spec fn is_as_close(agreed: Rect, footprint: Rect, line: Segment) -> Bool {
 }
 
 // Whether all of `footprint` that's within `width` of the line is in or behind the screens.
-fn is_screened(footprint: Rect, screens: [Rect], line: Segment, width: Int) -> Bool {
+fn is_screened(footprint: Rect, screens: [Rect], line: Segment, width: Limit) -> Bool {
   decreases footprint.east - footprint.west + footprint.north - footprint.south
   claim if footprint.distance_to(line) >= width { result }
   claim if any screen in screens { screen.contains(footprint) } { result }
@@ -81,9 +84,37 @@ fn is_screened(footprint: Rect, screens: [Rect], line: Segment, width: Int) -> B
 // There are two ways to be behind one: along an axis, as blocks are moved, or square to the line.
 // They're the same unless the line is slanted. Neither comes closer to any point of it.
 
+spec fn is_behind(piece: Rect, screen: Rect, line: Segment, width: Limit) -> Bool {
+  opaque
+  stretched_back(screen, piece, line, width).contains(piece)
+    or is_square_behind(piece, screen, line)
+}
+
+// **Closer.** From each spot of the line that's too close to the piece, the screen is as close.
+pub proof fn behind_is_no_closer(
+  piece: Rect,
+  screen: Rect,
+  line: Segment,
+  width: Limit,
+  along: Int,
+  steps: Int,
+) {
+  require is_behind(piece, screen, line, width), 0 <= along <= steps
+  require squared_gap(piece, line, along, steps) < squared(steps * width)
+  claim squared_gap(screen, line, along, steps) <= squared_gap(piece, line, along, steps)
+
+  if is_square_behind(piece, screen, line) {
+    square_is_no_closer(piece, screen, line, along, steps)
+  } else {
+    stretched_is_no_closer(piece, screen, line, width, along, steps)
+  }
+}
+
 // Stretches the screen as far as `footprint` goes, in each direction that leads away from all of
 // the line that's within `width` of the footprint.
-fn stretched_back(screen: Rect, footprint: Rect, line: Segment, width: Int) -> Rect {
+fn stretched_back(screen: Rect, footprint: Rect, line: Segment, width: Limit) -> Rect {
+  claim never panics
+
   (line_west, line_east) = x_range(line, footprint.south - width, footprint.north + width)
   (line_south, line_north) =
     x_range(transposed(line), footprint.west - width, footprint.east + width)
@@ -126,9 +157,11 @@ fn transposed(line: Segment) -> Segment {
 
 // Whether the shortest way from each point of `piece` to the line leads through the screen.
 fn is_square_behind(piece: Rect, screen: Rect, line: Segment) -> Bool {
+  claim never panics
+
   corners = screen.corners()
-  is_on_left = corners.all(corner => line.leftward(corner) >= 0)
-  if not is_on_left and corners.any(corner => line.leftward(corner) > 0) { return false }
+  is_on_left = corners.any(corner => line.leftward(corner) > 0)
+  if is_on_left == corners.any(corner => line.leftward(corner) < 0) { return false }
 
   side = if is_on_left { 1 } else { -1 }
   (away_x, away_y) = (side * (line.from.y - line.to.y), side * (line.to.x - line.from.x))

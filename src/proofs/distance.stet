@@ -3,15 +3,15 @@ part of geometry
 
 // ## Vectors
 
-spec fn dot(a: Vector, b: Vector) -> Int { a.x * b.x + a.y * b.y }
+pub spec fn dot(a: Vector, b: Vector) -> Int { a.x * b.x + a.y * b.y }
 
-spec fn cross(a: Vector, b: Vector) -> Int { a.x * b.y - a.y * b.x }
+pub spec fn cross(a: Vector, b: Vector) -> Int { a.x * b.y - a.y * b.x }
 
-spec fn norm(a: Vector) -> Int { a.x * a.x + a.y * a.y }
+pub spec fn norm(a: Vector) -> Int { a.x * a.x + a.y * a.y }
 
 spec fn between(from: Point, to: Point) -> Vector { Vector { x: to.x - from.x, y: to.y - from.y } }
 
-spec fn way(line: Segment) -> Vector { between(line.from, line.to) }
+pub spec fn way(line: Segment) -> Vector { between(line.from, line.to) }
 
 spec fn scaled(a: Vector, factor: Int) -> Vector { Vector { x: factor * a.x, y: factor * a.y } }
 
@@ -165,7 +165,7 @@ proof fn foot_is_nearest(line: Segment, point: Point, distance: Int) {
 // ## From a rectangle to a segment
 // A Frame is the rectangle as seen from an end of the segment, and `d` is the way that runs.
 
-spec data Frame { west: Int, south: Int, east: Int, north: Int }
+pub spec data Frame { west: Int, south: Int, east: Int, north: Int }
 
 spec fn seen_from(point: Point, rect: Rect) -> Frame {
   Frame {
@@ -180,9 +180,9 @@ spec fn shifted(f: Frame, d: Vector) -> Frame {
   Frame { west: f.west - d.x, south: f.south - d.y, east: f.east - d.x, north: f.north - d.y }
 }
 
-spec fn is_proper(f: Frame) -> Bool { f.west < f.east and f.south < f.north }
+pub spec fn is_proper(f: Frame) -> Bool { f.west < f.east and f.south < f.north }
 
-spec fn nearest_in(f: Frame) -> Vector {
+pub spec fn nearest_in(f: Frame) -> Vector {
   Vector { x: max(f.west, min(0, f.east)), y: max(f.south, min(0, f.north)) }
 }
 
@@ -190,11 +190,11 @@ spec fn holds(f: Frame, z: Vector, steps: Int) -> Bool {
   steps * f.west <= z.x <= steps * f.east and steps * f.south <= z.y <= steps * f.north
 }
 
-spec fn leftmost(f: Frame, d: Vector) -> Vector {
+pub spec fn leftmost(f: Frame, d: Vector) -> Vector {
   Vector { x: if d.y >= 0 { f.west } else { f.east }, y: if d.x >= 0 { f.north } else { f.south } }
 }
 
-spec fn rightmost(f: Frame, d: Vector) -> Vector {
+pub spec fn rightmost(f: Frame, d: Vector) -> Vector {
   Vector { x: if d.y >= 0 { f.east } else { f.west }, y: if d.x >= 0 { f.south } else { f.north } }
 }
 
@@ -278,7 +278,7 @@ proof fn nearest_in_range(low: Int, high: Int, z: Int, steps: Int) {
   claim squared(z) >= squared(steps * max(low, min(0, high)))
 }
 
-proof fn clamped_is_nearest(low: Int, high: Int, from: Int, z: Int) {
+pub proof fn clamped_is_nearest(low: Int, high: Int, from: Int, z: Int) {
   require low <= z <= high
   claim squared(from - max(low, min(from, high))) <= squared(z - from)
 }
@@ -292,7 +292,7 @@ proof fn corner_is_no_closer(rect: Rect, corner: Point, line: Segment, along: In
   clamped_is_nearest(steps * rect.south, steps * rect.north, spot.y, steps * corner.y)
 }
 
-proof fn clamped_from(low: Int, high: Int, from: Int) {
+pub proof fn clamped_from(low: Int, high: Int, from: Int) {
   claim squared(from - max(low, min(from, high))) == squared(max(low - from, min(0, high - from)))
 }
 
@@ -416,7 +416,7 @@ proof fn further_aside(d: Vector, corner: Vector, z: Vector, steps: Int, distanc
   mul_monotonic(norm(d) * squared(distance), squared(cross(d, corner)), squared(steps))
 }
 
-proof fn squares_grow(a: Int, b: Int) {
+pub proof fn squares_grow(a: Int, b: Int) {
   require 0 <= a <= b
   claim squared(a) <= squared(b)
 }
