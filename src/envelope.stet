@@ -2,10 +2,12 @@
 //
 // The building is "beside" a neighbor where it's closer to their shared boundary than the office's
 // limit. Each spot of it there has to be in or behind an agreed block that's at least as tall.
-part proofs/screens
+part proofs/cells, proofs/screens
 
 import ./building { Solid }
-import ./geometry { Frame, Point, Rect, Segment, Vector, has_cell, spot_on, squared, squared_gap }
+import ./geometry {
+  Frame, Point, Rect, Segment, Vector, has_cell, is_cell_of, spot_on, squared, squared_gap,
+}
 import ./site { Limit }
 
 // The ground that's less than `width` from any of the lines.
@@ -18,8 +20,24 @@ pub fn Strip.reaches(self, footprint: Rect) -> Bool {
 // The blocks that reached into a neighbor's strip when they agreed.
 pub data Envelope { strip: Strip, solids: List<Solid> }
 
+// The rule at the top of this file, for each square centimeter and each side.
+pub spec fn Envelope.covers(self, solid: Solid) -> Bool {
+  opaque
+  every line in @strip.lines {
+    every cell: Rect {
+      if is_cell_of(cell, solid.footprint) and cell.distance_to(line) < @strip.width {
+        any agreed in @solids {
+          agreed.top >= solid.top and is_behind(cell, agreed.footprint, line, @strip.width)
+        }
+      }
+    }
+  }
+}
+
 pub fn Envelope.allows(self, solid: Solid) -> Bool {
-  // **Elsewhere.** A block that isn't beside the neighbor is allowed, whatever its size.
+  claim result == @covers(solid)
+
+  // A block that isn't beside the neighbor is allowed, whatever its size.
   claim if not @strip.reaches(solid.footprint) { result }
 
   // So is one that they agreed to, or any part of it.
@@ -29,8 +47,8 @@ pub fn Envelope.allows(self, solid: Solid) -> Bool {
     result
   }
 
-  // **Closer or taller.** No block is allowed too close to a side, unless they agreed to one that
-  // was at least as close to that side and at least as tall.
+  // No block is allowed too close to a side, unless they agreed to one that was at least as close
+  // to that side and at least as tall.
   claim if result {
     every line in @strip.lines {
       solid.footprint.distance_to(line) >= @strip.width or any agreed in @solids {
@@ -52,6 +70,7 @@ spec fn is_as_close(agreed: Rect, footprint: Rect, line: Segment) -> Bool {
 // Whether all of `footprint` that's within `width` of the line is in or behind the screens.
 fn is_screened(footprint: Rect, screens: [Rect], line: Segment, width: Limit) -> Bool {
   decreases footprint.east - footprint.west + footprint.north - footprint.south
+  claim result == screens_all(footprint, screens, line, width)
   claim if footprint.distance_to(line) >= width { result }
   claim if any screen in screens { screen.contains(footprint) } { result }
   claim if result and footprint.distance_to(line) < width {
@@ -59,17 +78,14 @@ fn is_screened(footprint: Rect, screens: [Rect], line: Segment, width: Limit) ->
   }
 
   distance = footprint.distance_to(line)
+  proof settled_early(footprint, screens, line, width)
   if distance >= width or screens.any(screen => screen.contains(footprint)) { return true }
   if screens.all(screen => screen.distance_to(line) > distance) { return false }
 
   // A wall can also come closer to just a part of the line, by getting longer or by sliding along.
-  var exposed: List<Rect> = [footprint]
-  for screen in screens {
-    exposed = geometry.cut_out(exposed, stretched_back(screen, footprint, line, width))
-    exposed.retain(piece => piece.distance_to(line) < width)
-  }
-
+  exposed = exposed_pieces(footprint, screens, line, width)
   if exposed.all(piece => screens.any(screen => is_square_behind(piece, screen, line))) {
+    proof pieces_are_behind(exposed, screens, line, width)
     return true
   }
 
@@ -80,34 +96,45 @@ fn is_screened(footprint: Rect, screens: [Rect], line: Segment, width: Limit) ->
   is_screened(first, screens, line, width) and is_screened(second, screens, line, width)
 }
 
+// The pieces of `footprint` that reach into the strip, and aren't behind a screen along an axis.
+fn exposed_pieces(footprint: Rect, screens: [Rect], line: Segment, width: Limit) -> List<Rect> {
+  claim holds_the_rest(result, footprint, screens, line, width)
+  claim every piece in result { footprint.contains(piece) }
+  claim if result.has(footprint) {
+    every screen in screens {
+      not stretched_back(screen, footprint, line, width).contains(footprint)
+    }
+  }
+
+  var exposed: List<Rect> = [footprint]
+  for at, screen in screens {
+    invariant holds_the_rest(exposed, footprint, screens, line, width)
+    invariant every piece in exposed { footprint.contains(piece) }
+    invariant if exposed.has(footprint) {
+      every done in screens[..at] {
+        not stretched_back(done, footprint, line, width).contains(footprint)
+      }
+    }
+
+    spec before = exposed
+    exposed = geometry.cut_out(exposed, stretched_back(screen, footprint, line, width))
+    proof cut_out_is_behind(before, exposed, footprint, screens, screen, line, width)
+    proof far_pieces_can_go(exposed, footprint, screens, line, width)
+    exposed.retain(piece => piece.distance_to(line) < width)
+  }
+
+  exposed
+}
+
 // ## Behind a screen
 // There are two ways to be behind one: along an axis, as blocks are moved, or square to the line.
 // They're the same unless the line is slanted. Neither comes closer to any point of it.
 
-spec fn is_behind(piece: Rect, screen: Rect, line: Segment, width: Limit) -> Bool {
+pub spec fn is_behind(piece: Rect, screen: Rect, line: Segment, width: Int) -> Bool {
   opaque
-  stretched_back(screen, piece, line, width).contains(piece)
-    or is_square_behind(piece, screen, line)
-}
-
-// **Closer.** From each spot of the line that's too close to the piece, the screen is as close.
-pub proof fn behind_is_no_closer(
-  piece: Rect,
-  screen: Rect,
-  line: Segment,
-  width: Limit,
-  along: Int,
-  steps: Int,
-) {
-  require is_behind(piece, screen, line, width), 0 <= along <= steps
-  require squared_gap(piece, line, along, steps) < squared(steps * width)
-  claim squared_gap(screen, line, along, steps) <= squared_gap(piece, line, along, steps)
-
-  if is_square_behind(piece, screen, line) {
-    square_is_no_closer(piece, screen, line, along, steps)
-  } else {
-    stretched_is_no_closer(piece, screen, line, width, along, steps)
-  }
+  Limit.of(width) is some(limit)
+    and (stretched_back(screen, piece, line, limit).contains(piece)
+      or is_square_behind(piece, screen, line))
 }
 
 // Stretches the screen as far as `footprint` goes, in each direction that leads away from all of
@@ -174,4 +201,42 @@ fn is_square_behind(piece: Rect, screen: Rect, line: Segment) -> Bool {
     corners.any(corner => line.forward(corner) <= line.forward(point))
       and corners.any(corner => line.forward(corner) >= line.forward(point))
   })
+}
+
+// ## What the rule means to a neighbor
+
+// **Elsewhere.** If a building was allowed, so is any block whose every square centimeter beside
+// the neighbor was already built at least as tall.
+pub proof fn survives_changes_elsewhere(agreed: Envelope, before: [Solid], now: Solid) {
+  require every was in before { agreed.covers(was) }
+  require every cell: Rect {
+    if is_cell_of(cell, now.footprint) and agreed.strip.reaches(cell) {
+      any was in before { was.top >= now.top and was.footprint.contains(cell) }
+    }
+  }
+
+  claim agreed.covers(now)
+}
+
+// **Closer or taller.** From no spot on the boundary is an allowed block too close, unless one that
+// they agreed to was at least as close to that very spot, and at least as tall.
+pub proof fn comes_no_closer(agreed: Envelope, now: Solid, line: Segment, along: Int, steps: Int) {
+  require agreed.covers(now), agreed.strip.lines.has(line), agreed.strip.width >= 0
+  require 0 <= along <= steps <= Int.max_value()
+  require squared_gap(now.footprint, line, along, steps) < squared(steps * agreed.strip.width)
+  claim any was in agreed.solids {
+    was.top >= now.top
+      and squared_gap(was.footprint, line, along, steps)
+        <= squared_gap(now.footprint, line, along, steps)
+  }
+
+  cell = nearest_cell(now.footprint, line, along, steps)
+  nearest_cell_is_close(now.footprint, line, agreed.strip.width, along, steps)
+  prove every was in agreed.solids {
+    if is_behind(cell, was.footprint, line, agreed.strip.width) {
+      squared_gap(was.footprint, line, along, steps) <= squared_gap(cell, line, along, steps)
+    }
+  } by {
+    behind_is_no_closer(cell, was.footprint, line, agreed.strip.width, along, steps)
+  }
 }

@@ -198,12 +198,18 @@ pub spec fn has_cell(rect: Rect, x: Int, y: Int) -> Bool {
   rect.west <= x < rect.east and rect.south <= y < rect.north
 }
 
+// Whether `cell` is one of the rectangle's square centimeters.
+pub spec fn is_cell_of(cell: Rect, rect: Rect) -> Bool {
+  cell.east == cell.west + 1 and cell.north == cell.south + 1 and rect.contains(cell)
+}
+
 pub spec fn times_covered(rects: [Rect], x: Int, y: Int) -> Int {
   rects.count(rect => has_cell(rect, x, y))
 }
 
 // What's left of the rectangle outside `hole`, in pieces that don't overlap.
 fn Rect.without(self, hole: Rect) -> List<Rect> {
+  claim every piece in result { @contains(piece) and not hole.contains(piece) }
   claim every x: Int {
     every y: Int {
       times_covered(result, x, y) == Int(has_cell(self, x, y) and not has_cell(hole, x, y))
@@ -229,6 +235,10 @@ fn Rect.without(self, hole: Rect) -> List<Rect> {
 }
 
 pub fn cut_out(rects: [Rect], hole: Rect) -> List<Rect> {
+  claim every piece in result {
+    not hole.contains(piece) and any rect in rects { rect.contains(piece) }
+  }
+
   claim every x: Int {
     every y: Int {
       times_covered(result, x, y)

@@ -342,3 +342,24 @@ proof fn past_is_no_closer(
   mul_monotonic(highest(piece, across), highest(screen, across), steps)
   hidden_is_no_closer(frame_of(screen, spot, steps), away, p)
 }
+
+// ## Either way
+
+proof fn behind_is_no_closer(
+  piece: Rect,
+  screen: Rect,
+  line: Segment,
+  width: Int,
+  along: Int,
+  steps: Int,
+) {
+  require is_behind(piece, screen, line, width), 0 <= along <= steps
+  require squared_gap(piece, line, along, steps) < squared(steps * width)
+  claim squared_gap(screen, line, along, steps) <= squared_gap(piece, line, along, steps)
+
+  if is_square_behind(piece, screen, line) {
+    square_is_no_closer(piece, screen, line, along, steps)
+  } else {
+    stretched_is_no_closer(piece, screen, line, width, along, steps)
+  }
+}
