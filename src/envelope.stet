@@ -205,6 +205,20 @@ fn is_square_behind(piece: Rect, screen: Rect, line: Segment) -> Bool {
 
 // ## What the rule means to a neighbor
 
+// The building that they agree to is allowed.
+pub proof fn covers_what_was_agreed(agreed: Envelope, solid: Solid) {
+  require Limit.of(agreed.strip.width) is not none
+  require agreed.solids.has(solid) or not agreed.strip.reaches(solid.footprint)
+  claim agreed.covers(solid)
+
+  screens: [Rect] = if agreed.solids.has(solid) { [solid.footprint] } else { [] }
+  prove every line in agreed.strip.lines {
+    screens_all(solid.footprint, screens, line, agreed.strip.width)
+  } by {
+    settled_early(solid.footprint, screens, line, agreed.strip.width)
+  }
+}
+
 // **Elsewhere.** If a building was allowed, so is any block whose every square centimeter beside
 // the neighbor was already built at least as tall.
 pub proof fn survives_changes_elsewhere(agreed: Envelope, before: [Solid], now: Solid) {

@@ -30,7 +30,33 @@ pub type Review {
     every it in @agreements { not it.stands() or (old @agreements).has(it) }
   }
 
-// **Lapsing.** Each agreement still stands exactly if it did before, and allows every block.
+  // **Lapsing.** After any change, each agreement that stands allows the whole building.
+  claim every method {
+    if (old self).honors_agreements() { @honors_agreements() }
+  }
+
+// The strip is as wide as the office's limit, and runs along all the neighbor's sides and no
+// others.
+spec fn is_strip_of(strip: Strip, site: Site, neighbor: Name) -> Bool {
+  strip.width == site.limits.distance
+    and (every i, corner in site.boundary {
+      corner.neighbor != neighbor or strip.lines.has(site.line_from(i))
+    })
+    and every line in strip.lines {
+      any i, corner in site.boundary { corner.neighbor == neighbor and line == site.line_from(i) }
+    }
+}
+
+pub spec fn Review.honors_agreements(self) -> Bool {
+  every it in @agreements {
+    if it.stands() {
+      is_strip_of(it.envelope.strip, @site, it.neighbor)
+        and every placed in @placed { it.envelope.covers(placed.block.solid(@site.storey_height)) }
+    }
+  }
+}
+
+// Each agreement still stands exactly if it did before, and allows every block.
 spec fn agreements_follow(before: Review, after: Review) -> Bool {
   after.agreements.size == before.agreements.size and every i, was in before.agreements {
     now = after.agreements[i]
@@ -42,7 +68,11 @@ spec fn agreements_follow(before: Review, after: Review) -> Bool {
 
 pub Review is store.Row
 
-pub fn Review.new(site: Site) -> Review { Review { site } }
+pub fn Review.new(site: Site) -> Review {
+  claim result.honors_agreements()
+
+  Review { site }
+}
 
 pub fn Review.blocks(self) -> List<Block> { @placed.map(it => it.block) }
 
@@ -51,6 +81,20 @@ pub fn Review.solids(self) -> List<Solid> { @placed.map(it => it.block.solid(@si
 // Another site gives other findings, so it makes a new revision. An agreement lapses if it was
 // about other ground, another boundary or another distance.
 pub fn Review.adopt(edit self, site: Site) {
+  claim @placed == old @placed and @agreements.size == (old @agreements).size
+  claim if site != old @site {
+    identical(@site, site) and every i, was in old @agreements {
+      now = @agreements[i]
+      now.neighbor == was.neighbor
+        and now.envelope == was.envelope
+        and now.stands()
+          == (was.stands()
+            and site.ground == (old @site).ground
+            and was.envelope.strip == strip_of(site, was.neighbor)
+            and was.envelope.allows_all(@solids()))
+    }
+  }
+
   if site == @site { return }
   @revision += 1
   for edit it in @agreements {
@@ -115,6 +159,20 @@ fn Review.check_exists(self, revision: Int) {
 // Agrees to the blocks that are beside the neighbor, provided that they were so in revision `seen`.
 // The rest of the building may have changed meanwhile.
 pub fn Review.agree(edit self, neighbor: Name, seen: Int) {
+  // It's about that neighbor's own sides, and just the blocks that are beside those.
+  claim if succeeds {
+    every it in @agreements {
+      if it.neighbor == neighbor {
+        is_strip_of(it.envelope.strip, @site, neighbor)
+          and (every placed in @placed {
+            it.envelope.solids.has(placed.block.solid(@site.storey_height))
+              == it.envelope.strip.reaches(placed.block.footprint())
+          })
+          and it.agreed_at == @revision
+      }
+    }
+  }
+
   // It speaks for that neighbor alone, and covers no block that has changed since they looked.
   claim every it in @agreements { it.neighbor == neighbor or (old @agreements).has(it) }
   claim every it in old @agreements { it.neighbor == neighbor or @agreements.has(it) }
@@ -144,6 +202,12 @@ pub fn Review.agree(edit self, neighbor: Name, seen: Int) {
   }
 
   solids = beside.map(it => it.block.solid(@site.storey_height))
+  prove every it in @placed {
+    Envelope { strip, solids }.covers(it.block.solid(@site.storey_height))
+  } by {
+    envelope.covers_what_was_agreed(Envelope { strip, solids }, it.block.solid(@site.storey_height))
+  }
+
   @revision += 1
   @agreements.retain(it => it.neighbor != neighbor)
   @agreements.push(Agreement {
@@ -154,6 +218,11 @@ pub fn Review.agree(edit self, neighbor: Name, seen: Int) {
 }
 
 pub fn Review.withdraw(edit self, neighbor: Name) {
+  claim succeeds == (old self).is_agreed_by(neighbor)
+  claim if succeeds {
+    @agreements == (old @agreements).filter(it => it.neighbor != neighbor)
+  }
+
   if not @is_agreed_by(neighbor) { fail Refusal.no_agreement }
   @revision += 1
   @agreements.retain(it => it.neighbor != neighbor)
@@ -172,6 +241,8 @@ fn Review.check_agreements(edit self) {
 }
 
 fn strip_of(site: Site, neighbor: Name) -> Strip {
+  claim is_strip_of(result, site, neighbor)
+
   lines = site.sides().filter(side => side.neighbor == neighbor).map(side => side.line)
   Strip { lines, width: site.limits.distance }
 }

@@ -21,10 +21,21 @@ pub const database = saved_state.Database<State>.new()
 
 pub State is saved_state.Stored {
   fn rules(before: State, after: State, edit tx: saved_state.Tx) {
+    // These are proved of every change that's saved, whichever code makes it.
+    if not tx.skips_proof {
+      proved require if before.honors_agreements() { after.honors_agreements() }
+    }
+
     earlier = before.latest else return
     is_numbered = after.latest == before.latest or after.latest?.revision == earlier.revision + 1
-    tx.guard_rule("each change to the design has the next revision number", is_numbered)
+    kept = tx.keeps_rule("each change to the design has the next revision number", is_numbered)
+    proved require kept
   }
+}
+
+// A new server starts out so, and the rules above keep it so.
+spec fn State.honors_agreements(self) -> Bool {
+  if @latest is some(review) { review.honors_agreements() } else { true }
 }
 
 // Begins the review, or carries on with the saved one. This runs at each start.
