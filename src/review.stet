@@ -35,6 +35,9 @@ pub type Review {
     if (old self).honors_agreements() { @honors_agreements() }
   }
 
+  // **Seen.** Whatever a method changes is marked with a later revision.
+  claim every method { @follows(old self) }
+
 // The strip is as wide as the office's limit, and runs along all the neighbor's sides and no
 // others.
 spec fn is_strip_of(strip: Strip, site: Site, neighbor: Name) -> Bool {
@@ -54,6 +57,20 @@ pub spec fn Review.honors_agreements(self) -> Bool {
         and every placed in @placed { it.envelope.covers(placed.block.solid(@site.storey_height)) }
     }
   }
+}
+
+// Each block, and the site, is either marked as changed since `earlier` or is just as it was then.
+pub spec fn Review.follows(self, earlier: Review) -> Bool {
+  @revision >= earlier.revision
+    and (@site_changed_at > earlier.revision
+      or (identical(@site, earlier.site) and @site_changed_at == earlier.site_changed_at))
+    and every it in @placed { it.changed_at > earlier.revision or earlier.placed.has(it) }
+}
+
+// So a review follows each of its earlier revisions, however many changes ago.
+pub proof fn follows_all_the_way(first: Review, second: Review, third: Review) {
+  require second.follows(first), third.follows(second)
+  claim third.follows(first)
 }
 
 // Each agreement still stands exactly if it did before, and allows every block.
@@ -110,8 +127,16 @@ pub fn Review.adopt(edit self, site: Site) {
 
 // ## Editing the building
 
+// It's the block that the editor named, and nobody else has changed it since they looked.
+spec fn Placed.is_editable(self, by: Name, seen: Int, name: Name) -> Bool {
+  @block.name == name and (@changed_at <= seen or @changed_by == by)
+}
+
 pub fn Review.add(edit self, by: Name, block: Block) {
   claim if succeeds { @site.is_in_team(by) and agreements_follow(old self, self) }
+  claim if succeeds {
+    @placed == old @placed + [Placed { block, changed_at: @revision, changed_by: by }]
+  }
 
   if not @site.is_in_team(by) { fail Refusal.not_allowed }
   if @placed.any(it => it.block.name == block.name) { fail Refusal.name_taken }
@@ -123,6 +148,16 @@ pub fn Review.add(edit self, by: Name, block: Block) {
 
 pub fn Review.reshape(edit self, by: Name, seen: Int, name: Name, to: Reshaping) {
   claim if succeeds { @site.is_in_team(by) and agreements_follow(old self, self) }
+  claim if succeeds {
+    any i, was in old @placed {
+      was.is_editable(by, seen, name)
+        and @placed == (old @placed).with_item_at(i, Placed {
+          block: was.block.reshaped(to),
+          changed_at: @revision,
+          changed_by: by,
+        })
+    }
+  }
 
   index = @find_to_edit(by, seen, name)
   block = @placed[index].block.reshaped(to)
@@ -133,6 +168,12 @@ pub fn Review.reshape(edit self, by: Name, seen: Int, name: Name, to: Reshaping)
 
 pub fn Review.remove(edit self, by: Name, seen: Int, name: Name) {
   claim if succeeds { @site.is_in_team(by) }
+  claim if succeeds {
+    any i, was in old @placed {
+      was.is_editable(by, seen, name) and @placed == (old @placed).without(i)
+    }
+  }
+
   claim @agreements == old @agreements
 
   index = @find_to_edit(by, seen, name)
@@ -155,6 +196,18 @@ fn Review.check_exists(self, revision: Int) {
 }
 
 // ## Agreements
+
+spec fn Review.is_ready_for(self, neighbor: Name, seen: Int) -> Bool {
+  strip = strip_of(@site, neighbor)
+  @site.role_of(neighbor) == :neighbor
+    and max(1, @site_changed_at) <= seen <= @revision
+    and (any it in @placed { strip.reaches(it.block.footprint()) })
+    and every it in @placed {
+      if strip.reaches(it.block.footprint()) {
+        it.changed_at <= seen and geometry.encloses(@site.outline(), it.block.footprint())
+      }
+    }
+}
 
 // Agrees to the blocks that are beside the neighbor, provided that they were so in revision `seen`.
 // The rest of the building may have changed meanwhile.
@@ -190,6 +243,21 @@ pub fn Review.agree(edit self, neighbor: Name, seen: Int) {
     }
   }
 
+  // So all that they agree to was there in the revision that they saw, and on the same site.
+  claim if succeeds {
+    every shown: Review {
+      if shown.revision == seen and (old self).follows(shown) {
+        identical(shown.site, @site) and every it in @agreements {
+          it.neighbor != neighbor or every solid in it.envelope.solids { shown.solids().has(solid) }
+        }
+      }
+    }
+  }
+
+  // Changes elsewhere don't get in the way, and agreeing doesn't change the building.
+  claim if (old self).is_ready_for(neighbor, seen) { succeeds }
+  claim @placed == old @placed and identical(@site, old @site)
+
   if @site.role_of(neighbor) != :neighbor { fail Refusal.not_allowed }
   @check_exists(seen)
 
@@ -202,6 +270,14 @@ pub fn Review.agree(edit self, neighbor: Name, seen: Int) {
   }
 
   solids = beside.map(it => it.block.solid(@site.storey_height))
+  prove every shown: Review {
+    if shown.revision == seen and @follows(shown) {
+      identical(shown.site, @site) and every it in beside {
+        shown.placed.has(it) and shown.solids().has(it.block.solid(@site.storey_height))
+      }
+    }
+  }
+
   prove every it in @placed {
     Envelope { strip, solids }.covers(it.block.solid(@site.storey_height))
   } by {

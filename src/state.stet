@@ -30,6 +30,9 @@ pub State is saved_state.Stored {
     is_numbered = after.latest == before.latest or after.latest?.revision == earlier.revision + 1
     kept = tx.keeps_rule("each change to the design has the next revision number", is_numbered)
     proved require kept
+    if not tx.skips_proof {
+      proved require after.latest is some(now) and now.follows(earlier)
+    }
   }
 }
 
