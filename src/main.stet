@@ -6,6 +6,7 @@ import net
 import settings
 import system
 import tasks
+import server/auth_throttle
 import server/config
 import server/listener
 import server/rules
@@ -13,6 +14,17 @@ import server/saved_state
 import ./site { Site }
 import ./state { database }
 import ./talk
+
+// So the claims on `handle_connection` cover every message that a client is sent.
+claim never uses talk.send except [talk.handle_connection]
+
+claim never uses network.io except [
+  talk.send,
+  auth_throttle.verify_token_text,
+  listener.Connection.read_line,
+  listener.Connection.read_line_or,
+  listener.serve,
+]
 
 data Options is cli.Cli {
   listen: net.Address,  // where clients connect

@@ -252,6 +252,40 @@ test "a neighbor gets the shadow on their own plot, and the team gets them all" 
   })
 }
 
+// Returns all that Keller is sent after the welcome, and the shadows that Rossi gets at the end.
+fn meeting_with_rossi_up_to(north: Int) -> (Text, List<Text>) {
+  var to_keller = "", to_rossi = List<Text>()
+  with_server(() => {
+    write_file("site.json", samples.site_file.replace("4500", "{north}"))
+    start([])
+    _ = join("ada")
+    to_keller.add(join("keller").cut('\n').1 else "")
+    for change in [add_house, move_house.replace(`"seen":2`, `"seen":3`)] {
+      _ = send("ada", change)
+      for seen in 1..=5 {
+        to_keller.add(send("keller", "\{\"type\":\"agree\",\"seen\":{seen}}"))
+      }
+
+      for line in ["nonsense", add_house, `{"type":"withdraw"}`] {
+        to_keller.add(send("keller", line))
+      }
+    }
+
+    to_rossi = shadows_in(join("rossi"))
+  })
+
+  (to_keller, to_rossi)
+}
+
+test "no report, reply or refusal that a neighbor gets depends on another's shadow" {
+  (one, other) = (meeting_with_rossi_up_to(2100), meeting_with_rossi_up_to(4400))
+  expect one.1 != other.1
+  expect one.0 == other.0
+  for word in ["accepted", "stale", "nothing_close", "not_allowed", "bad_request", "no_agreement"] {
+    expect one.0.contains(word)
+  }
+}
+
 test "someone who only watches stays connected through a long pause" {
   with_server(() => {
     _ = join("keller")

@@ -24,6 +24,7 @@ pub State is saved_state.Stored {
     // These are proved of every change that's saved, whichever code makes it.
     if not tx.skips_proof {
       proved require if before.honors_agreements() { after.honors_agreements() }
+      proved require after.publishes_latest(before)
     }
 
     earlier = before.latest else return
@@ -34,6 +35,17 @@ pub State is saved_state.Stored {
       proved require after.latest is some(now) and now.follows(earlier)
     }
   }
+}
+
+// **Findings.** The only report that a change publishes is the one on the design that it leaves.
+spec fn State.publishes_latest(self, before: State) -> Bool {
+  @latest is some(review)
+    and @reports.row(review.revision) == report.measure(review)
+    and every revision: Int {
+      revision == review.revision
+        or @reports.row(revision) is none
+        or identical(@reports.row(revision), before.reports.row(revision))
+    }
 }
 
 // A new server starts out so, and the rules above keep it so.
@@ -71,6 +83,11 @@ fn State.publish(edit self, take measured: Report) {
 
 // The next report for a person who has had the one on `revision`.
 pub fn State.report_after(self, revision: Int, person: Name) -> Report {
+  // It's a published one, as that person may see it.
+  claim (@reports.row(revision + 1) else @reports.row(@review().revision)) is some(published)
+    and result == published.shown_to(@review().site, person)
+  claim @review().site.is_in_team(person) or every it in result.shadows { it.neighbor == person }
+
   next = @reports.get(revision + 1)
     else @reports.get(@review().revision)
     else panic("the latest revision has a report")

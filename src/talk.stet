@@ -10,7 +10,8 @@ import server/rules
 import ./names { Name }
 import ./protocol { Accepted, Greeting, Message, Refused, Request, Welcome }
 import ./refusal { Refusal }
-import ./state { database }
+import ./shadows
+import ./state { State, database }
 
 const max_line_size = 4_096
 
@@ -26,6 +27,18 @@ pub const options: listener.Options = listener.Options {
 }
 
 pub fn handle_connection(edit connection: listener.Connection, tokens: config.Tokens) {
+  // **Shadows.** Each report that's sent was made for the person who joined on this connection.
+  claim before send(_, message) {
+    if message is :report(sent) {
+      any admit(_, _, _) returned joined {
+        last State.report_after(person: joined.name) returned made and identical(made, sent)
+      }
+    }
+  }
+
+  claim admit.calls.size <= 1
+  claim never uses listener.Connection.send except [send]
+
   connection.mark_idle()
   greeting = connection.read_line(max_line_size)
   welcome = admit(connection.socket, greeting, tokens) catch reason {
@@ -72,10 +85,16 @@ fn admit(socket: net.Conn, line: [u8], tokens: config.Tokens) -> Welcome {
 }
 
 fn send(edit connection: listener.Connection, message: Message) {
+  claim before listener.Connection.send(_, line) { line == "{json.encode(message)}\n".bytes }
+
   connection.send("{json.encode(message)}\n")
 }
 
 fn respond(person: Name, line: [u8]) -> Message fails listener.EndReason {
+  // So a reply can't quote anyone's shadow.
+  claim never uses State.report_after
+  claim never uses shadows.cast except [State.revise]
+
   request = json.decode_strict<Request>(line) catch e {
     return :refused(Refused { reason: :bad_request, detail: "{e}" })
   }
