@@ -218,6 +218,18 @@ test "an agreement that crosses with a taller wall never covers it" {
   })
 }
 
+test "only the team can remove a block, and its breach goes with it" {
+  with_server(() => {
+    propose_close_wall()
+    remove_house = `{"type":"remove","seen":3,"name":"house"}`
+    expect send("keller", remove_house).contains(`"reason":"not_allowed"`)
+    expect send("ada", remove_house.replace("3", "4")).contains(`"reason":"no_such_revision"`)
+
+    latest = reports_in(send("ada", remove_house))[0]
+    expect latest.revision == 4 and latest.blocks.is_empty() and latest.breaches == 0
+  })
+}
+
 test "a neighbor can withdraw, but can't flood the meeting" {
   with_server(() => {
     propose_close_wall()

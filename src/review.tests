@@ -124,3 +124,29 @@ test "an agreement survives a new site file, unless that changes what was agreed
   expect not survives(site => site.boundary[0].x = 1)
   expect not survives(site => site.boundary[3].neighbor = none)
 }
+
+test "a new site file doesn't revive an agreement that has lapsed, or move the time that it did" {
+  var review = with_agreement(), wider = hillside()
+  wider.limits.distance = 500
+  review.adopt(wider)
+  review.adopt(hillside())
+  review.adopt(wider)
+  expect review.revision == 7 and review.agreements[0].lapsed_at == 5
+}
+
+test "one agreement is for all of a neighbor's sides, and lapses beside any of them" {
+  var site = hillside()
+  site.boundary[0].neighbor = "keller"
+  var review = Review.new(site)
+  review.add("ada", block("house", 200, 500, 1000, 800, 2))
+  review.add("ada", block("shed", 1500, 100, 200, 200, 1))
+  review.agree("keller", 3)
+
+  review.reshape("ada", 4, "house", Reshaping { x: 300, width: 1500 })
+  review.reshape("ada", 4, "shed", Reshaping { y: 150, depth: 900 })
+  expect review.is_agreed_by("keller")
+
+  (name, to) = each(("shed", Reshaping { y: 99 }), ("house", Reshaping { y: 399, depth: 901 }))
+  review.reshape("ada", 6, name, to)
+  expect not review.is_agreed_by("keller")
+}
