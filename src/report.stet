@@ -2,10 +2,11 @@
 // sent, and it has the revision's number and blocks.
 import ./agreement { Agreement }
 import ./building { Block }
+import ./envelope
 import ./floors { Storey }
-import ./geometry { Point }
+import ./geometry { Point, squared, squared_gap }
 import ./names { Name }
-import ./review { Review }
+import ./review { Placed, Review }
 import ./shadows
 import ./site { Neighbor, Side, Site, Sun }
 
@@ -112,6 +113,38 @@ spec fn keeps_limits(review: Review) -> Bool {
         block.footprint().distance_to(site.line_from(i)) >= site.limits.distance
           or is_excused(review, corner.neighbor)
       }
+  }
+}
+
+// **Agreed.** A wall is only excused where that side's own neighbor agreed to a block that was at
+// least as tall, and at least as close to each spot of the side.
+pub proof fn excused_wall_was_agreed(
+  review: Review,
+  side: Int,
+  placed: Placed,
+  along: Int,
+  steps: Int,
+) {
+  require review.honors_agreements(), review.placed.has(placed)
+  require 0 <= side < review.site.boundary.size, 0 <= along <= steps <= Int.max_value()
+  require is_excused(review, review.site.boundary[side].neighbor)
+
+  spec line = review.site.line_from(side)
+  spec wall = placed.block.solid(review.site.storey_height)
+  spec gap = squared_gap(wall.footprint, line, along, steps)
+  claim if gap < squared(steps * review.site.limits.distance) {
+    any it in review.agreements {
+      review.site.boundary[side].neighbor == it.neighbor and any agreed in it.envelope.solids {
+        agreed.top >= wall.top and squared_gap(agreed.footprint, line, along, steps) <= gap
+      }
+    }
+  }
+
+  standing = review.agreements.first_where(
+    it => review.site.boundary[side].neighbor == it.neighbor and it.stands()
+  )
+  if standing is some(it) and gap < squared(steps * review.site.limits.distance) {
+    envelope.comes_no_closer(it.envelope, wall, line, along, steps)
   }
 }
 
