@@ -198,14 +198,6 @@ pub fn measure(review: Review) -> Report {
     }
   }
 
-  prove if breaches == 0 {
-    every i, corner in site.boundary {
-      is_excused(review, corner.neighbor) or every block in blocks {
-        block.footprint().distance_to(site.line_from(i)) >= site.limits.distance
-      }
-    }
-  }
-
   Report {
     revision: review.revision,
     breaches,

@@ -43,7 +43,6 @@ proof fn is_closer_than(limit: Int, rect: Rect, line: Segment, along: Int, steps
   claim rect.distance_to(line) < limit
 
   if rect.distance_to(line) >= limit {
-    mul_monotonic(limit, rect.distance_to(line), steps)
     geometry.squares_grow(steps * limit, steps * rect.distance_to(line))
   }
 }
@@ -76,15 +75,6 @@ proof fn nearest_start_is_as_close(low: Int, high: Int, at: Int, steps: Int) {
     steps * nearest_start(low, high, at, steps),
     steps * (nearest_start(low, high, at, steps) + 1),
   ) == offset(at, steps * low, steps * high)
-
-  whole = at.floor_div(steps)
-  mul_monotonic(low + 1, high, steps)
-  if whole < low { mul_monotonic(whole + 1, low, steps) } else { mul_monotonic(low, whole, steps) }
-  if whole < high {
-    mul_monotonic(whole + 1, high, steps)
-  } else {
-    mul_monotonic(high, whole, steps)
-  }
 }
 
 spec fn nearest_cell(rect: Rect, line: Segment, along: Int, steps: Int) -> Rect {
@@ -108,8 +98,6 @@ proof fn nearest_cell_is_close(rect: Rect, line: Segment, width: Int, along: Int
   spot = spot_on(line, along, steps)
   nearest_start_is_as_close(rect.west, rect.east, spot.x, steps)
   nearest_start_is_as_close(rect.south, rect.north, spot.y, steps)
-  prove squared_gap(nearest_cell(rect, line, along, steps), line, along, steps)
-    == squared_gap(rect, line, along, steps)
   is_closer_than(width, nearest_cell(rect, line, along, steps), line, along, steps)
 }
 
@@ -130,8 +118,6 @@ proof fn a_screen_is_as_close(
   limit = footprint.distance_to(line) + 1
   cell = nearest_cell(footprint, line, along, steps)
   nearest_cell_is_close(footprint, line, limit, along, steps)
-  mul_monotonic(limit, width, steps)
-  geometry.squares_grow(steps * limit, steps * width)
   prove every screen in screens {
     if is_behind(cell, screen, line, width) { screen.distance_to(line) < limit }
   } by {
@@ -238,19 +224,11 @@ proof fn part_is_stretched_over(
     part.west - width,
     part.east + width,
   )
-  prove stretched_back(screen, part, line, width).contains(part)
 }
 
 proof fn part_is_within(whole: Rect, part: Rect, v: Vector) {
   require whole.contains(part)
   claim is_within(part, whole, v)
-
-  corners_between_ends(part, v)
-  prove every corner in part.corners() {
-    lowest(whole, v) <= at(v, corner) <= highest(whole, v)
-  } by {
-    between_ends(whole, v, Vector { x: corner.x, y: corner.y }, 1)
-  }
 }
 
 proof fn part_is_square_behind(whole: Rect, part: Rect, screen: Rect, line: Segment, width: Limit) {
@@ -314,7 +292,6 @@ proof fn cut_out_is_behind(
       part_is_stretched_over(footprint, cell, screen, line, width)
     }
 
-    prove geometry.times_covered(before, cell.west, cell.south) > 0
     prove geometry.times_covered(after, cell.west, cell.south) > 0
   }
 }

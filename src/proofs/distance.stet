@@ -32,8 +32,6 @@ proof fn pythagoras(d: Vector, a: Vector) {
 proof fn leads_away(a: Vector, times: Int, d: Vector) {
   require times * dot(d, a) >= 0
   claim norm(moved(a, times, d)) >= norm(a)
-
-  prove norm(moved(a, times, d)) == norm(a) + 2 * (times * dot(d, a)) + norm(scaled(d, times))
 }
 
 // Nor does going along a line bring anything closer than its distance from that line.
@@ -42,8 +40,6 @@ proof fn stays_aside(a: Vector, times: Int, d: Vector, least: Int) {
   claim norm(moved(a, times, d)) >= least
 
   pythagoras(d, moved(a, times, d))
-  prove cross(d, moved(a, times, d)) == cross(d, a)
-  prove norm(d) * norm(moved(a, times, d)) >= norm(d) * least
 }
 
 // ## From a point to a segment
@@ -82,16 +78,13 @@ proof fn gap_past_end(a: Vector, d: Vector, along: Int, steps: Int, distance: In
   claim gap(a, d, along, steps) >= squared(steps * distance)
 
   mul_monotonic(squared(distance), norm(a), steps * steps)
-  prove -along * dot(d, a) >= 0
   mul_nonnegative(-along * dot(d, a), steps)
-  leads_away(scaled(a, steps), -along, d)
 }
 
 proof fn gap_beside(a: Vector, d: Vector, along: Int, steps: Int, distance: Int) {
   require norm(d) > 0, norm(d) * squared(distance) <= squared(cross(d, a))
   claim gap(a, d, along, steps) >= squared(steps * distance)
 
-  mul_monotonic(norm(d) * squared(distance), squared(cross(d, a)), steps * steps)
   stays_aside(scaled(a, steps), -along, d, squared(steps * distance))
 }
 
@@ -100,23 +93,17 @@ proof fn gap_at_foot(a: Vector, d: Vector, distance: Int) {
   claim gap(a, d, dot(d, a), norm(d)) < squared(norm(d) * distance)
 
   prove gap(a, d, dot(d, a), norm(d)) == norm(d) * squared(cross(d, a))
-
-  mul_monotonic(squared(cross(d, a)) + 1, norm(d) * squared(distance), norm(d))
 }
 
 proof fn root_of_quotient(root: Int, dividend: Int, divisor: Int) {
   require dividend >= 0, divisor > 0, is_root(root, dividend / divisor)
   claim divisor * squared(root) <= dividend < divisor * squared(root + 1)
-
-  mul_monotonic(squared(root), dividend / divisor, divisor)
-  mul_monotonic(dividend / divisor + 1, squared(root + 1), divisor)
 }
 
 proof fn start_is_nearest(line: Segment, point: Point, distance: Int) {
   require line.forward(point) <= 0, is_root(distance, norm(between(line.from, point)))
   claim is_distance(distance, point, line)
 
-  prove squared_gap_to(point, line, 0, 1) < squared(1 * (distance + 1))
   prove every steps: Int {
     every along in 0..=steps {
       squared_gap_to(point, line, along, steps) >= squared(steps * distance)
@@ -131,7 +118,6 @@ proof fn end_is_nearest(line: Segment, point: Point, distance: Int) {
   require line.forward(point) >= norm(way(line)), is_root(distance, norm(between(line.to, point)))
   claim is_distance(distance, point, line)
 
-  prove squared_gap_to(point, line, 1, 1) < squared(1 * (distance + 1))
   prove dot(way(line), between(line.to, point)) >= 0
   prove every steps: Int {
     every along in 0..=steps {
@@ -209,11 +195,6 @@ spec fn overlaps(f: Frame, d: Vector) -> Bool {
 proof fn between_extremes(f: Frame, d: Vector, z: Vector, steps: Int) {
   require holds(f, z, steps)
   claim steps * cross(d, rightmost(f, d)) <= cross(d, z) <= steps * cross(d, leftmost(f, d))
-
-  mul_monotonic(steps * f.west, z.x, d.y.abs())
-  mul_monotonic(z.x, steps * f.east, d.y.abs())
-  mul_monotonic(steps * f.south, z.y, d.x.abs())
-  mul_monotonic(z.y, steps * f.north, d.x.abs())
 }
 
 proof fn crossing_in_frame(rect: Rect, line: Segment) {
@@ -310,8 +291,9 @@ proof fn one_is_as_close(rect: Rect, line: Segment, least: Int) {
     or any corner in rect.corners() { least == line.distance_to(corner) }
   claim comes_within(least + 1, rect, line)
 
+  // If an end of the line was nearest, that's the spot. Otherwise a corner's distance gives one.
   gap_at_end(rect, line, line.from, 0)
-  gap_at_end(rect, line, line.to, 1)
+  gap_at_end(rect, line, line.to, 1)  // The other end is the whole way along.
   prove every corner in rect.corners() {
     every steps: Int {
       every along in 0..=steps {
@@ -331,10 +313,9 @@ proof fn factor_is_large(a: Int, b: Int, limit: Int, steps: Int) {
   require steps >= 0, squared(a) <= limit, a * b >= steps * limit
   claim squared(b) >= limit * squared(steps)
 
-  mul_nonnegative(steps, limit)
   prove squared(a * b) >= squared(steps * limit)
+
   mul_monotonic(squared(a), limit, squared(b))
-  prove limit * squared(b) >= limit * (limit * squared(steps))
 }
 
 // If `z` is beyond `n`, and one of them is ahead and the other behind, then `z` is well to the
@@ -346,9 +327,7 @@ proof fn beyond_is_aside(n: Vector, z: Vector, d: Vector, steps: Int, distance: 
 
   pythagoras(d, n)
   prove norm(d) * dot(n, z) == dot(d, n) * dot(d, z) + cross(d, n) * cross(d, z)
-  mul_monotonic(steps * norm(n), dot(n, z), norm(d))
   factor_is_large(cross(d, n), cross(d, z), norm(d) * norm(n), steps)
-  mul_nonnegative(norm(d), squared(steps))
   mul_monotonic(squared(distance), norm(n), norm(d) * squared(steps))
 }
 
@@ -397,10 +376,8 @@ proof fn corner_is_aside(f: Frame, d: Vector, corner: Vector, distance: Int) {
   claim is_aside(d, corner, distance)
 
   if dot(d, corner) <= 0 {
-    mul_nonnegative(dot(d, nearest_in(f)), -dot(d, corner))
     from_end(f, d, corner, 1, distance)
   } else if dot(d, corner) >= norm(d) {
-    mul_nonnegative(-dot(d, nearest_in(shifted(f, d))), dot(d, moved(corner, -1, d)))
     from_end(shifted(f, d), d, moved(corner, -1, d), 1, distance)
   }
 }
@@ -411,7 +388,6 @@ proof fn further_aside(d: Vector, corner: Vector, z: Vector, steps: Int, distanc
     or 0 >= cross(d, corner) and steps * cross(d, corner) >= cross(d, z)
   claim is_aside(d, z, steps * distance)
 
-  mul_nonnegative(steps, cross(d, corner).abs())
   squares_grow(steps * cross(d, corner).abs(), cross(d, z).abs())
   mul_monotonic(norm(d) * squared(distance), squared(cross(d, corner)), squared(steps))
 }
@@ -436,10 +412,8 @@ proof fn middle_is_aside(f: Frame, d: Vector, z: Vector, steps: Int, distance: I
   claim is_aside(d, z, steps * distance)
 
   if dot(d, nearest_in(f)) <= 0 {
-    mul_nonnegative(-dot(d, nearest_in(f)), dot(d, z))
     from_end(f, d, z, steps, distance)
   } else if dot(d, nearest_in(shifted(f, d))) >= 0 {
-    mul_nonnegative(dot(d, nearest_in(shifted(f, d))), -dot(d, moved(z, -steps, d)))
     from_end(shifted(f, d), d, moved(z, -steps, d), steps, distance)
   } else {
     if straddles(f, d) { abreast_overlaps(f, d) }
@@ -457,11 +431,9 @@ proof fn spot_is_clear(f: Frame, d: Vector, z: Vector, along: Int, steps: Int, d
   from_last = moved(z, -steps, d)
   if dot(d, z) <= 0 {
     from_end(f, d, z, steps, distance)
-    mul_nonnegative(along, -dot(d, z))
-    leads_away(z, -along, d)
+    leads_away(z, -along, d)  // `z` is before the start, so that's the nearest spot.
   } else if dot(d, from_last) >= 0 {
     from_end(shifted(f, d), d, from_last, steps, distance)
-    mul_nonnegative(steps - along, dot(d, from_last))
     leads_away(from_last, steps - along, d)
   } else {
     middle_is_aside(f, d, z, steps, distance)
@@ -477,8 +449,6 @@ proof fn corner_clears(line: Segment, corner: Point, least: Int) {
   if 0 < dot(d, a) < norm(d) {
     gap_from_each_end(corner, line, dot(d, a), norm(d))
     if not is_aside(d, a, distance) { gap_at_foot(a, d, distance) }
-    squares_grow(least, distance)
-    mul_monotonic(squared(least), squared(distance), norm(d))
   }
 }
 
@@ -493,7 +463,6 @@ proof fn rect_is_clear(rect: Rect, line: Segment, along: Int, steps: Int, least:
   }
 
   mul_monotonic(rect.west, rect.east, steps)
-  mul_monotonic(rect.south, rect.north, steps)
   spot_is_clear(seen_from(line.from, rect), way(line), z, along, steps, least)
 }
 
@@ -516,5 +485,4 @@ proof fn none_is_closer(rect: Rect, line: Segment, least: Int) {
   corner_clears(line, rect.corners()[1], least)
   corner_clears(line, rect.corners()[2], least)
   corner_clears(line, rect.corners()[3], least)
-  prove stays_clear(seen_from(line.from, rect), way(line), least)
 }

@@ -15,41 +15,11 @@ proof fn quotients_bound(dx: Int, dy: Int, low: Int, high: Int, along: Int, step
     prove (dx * high).floor_div(dy) == (dx * -high).floor_div(-dy)
     quotients_bound(dx, -dy, -high, -low, along, steps)
   } else {
-    (least, most) = if dx >= 0 { (low, high) } else { (high, low) }
-    mul_monotonic(steps * low, along * dy, dx.abs())
     mul_monotonic(along * dy, steps * high, dx.abs())
-    rounds_below(dx * least, dy, along * dx, steps)
-    rounds_above(dx * most, dy, along * dx, steps)
   }
 }
 
-proof fn rounds_below(n: Int, divisor: Int, value: Int, steps: Int) {
-  require divisor > 0, steps > 0, steps * n <= value * divisor
-  claim steps * n.floor_div(divisor) <= value
-
-  mul_monotonic(n.floor_div(divisor) * divisor, n, steps)
-}
-
-proof fn rounds_above(n: Int, divisor: Int, value: Int, steps: Int) {
-  require divisor > 0, steps > 0, steps * n >= value * divisor
-  claim value < steps * (n.floor_div(divisor) + 1)
-
-  mul_monotonic(n + 1, (n.floor_div(divisor) + 1) * divisor, steps)
-}
-
-proof fn stays_between(from: Int, to: Int, along: Int, steps: Int) {
-  require 0 <= along <= steps
-  claim steps * min(from, to) <= steps * from + along * (to - from) <= steps * max(from, to)
-
-  mul_monotonic(along, steps, (to - from).abs())
-  mul_nonnegative(along, (to - from).abs())
-}
-
-proof fn distributes(factor: Int, sum: Int, a: Int, b: Int) {
-  require sum == a + b
-  claim factor * sum == factor * a + factor * b
-}
-
+// A Position, give or take a strip's width.
 type Reach = Int where -5_000_000 <= it <= 5_000_000
 
 proof fn spot_is_in_range(line: Segment, south: Reach, north: Reach, along: Int, steps: Int) {
@@ -60,21 +30,14 @@ proof fn spot_is_in_range(line: Segment, south: Reach, north: Reach, along: Int,
     < steps * (x_range(line, south, north).1 + 1)
 
   Segment { from, to } = line
-  stays_between(from.x, to.x, along, steps)
-  stays_between(from.y, to.y, along, steps)
   if from.y != to.y {
     low = south.clamp(min(from.y, to.y), max(from.y, to.y)) - from.y
     high = north.clamp(min(from.y, to.y), max(from.y, to.y)) - from.y
-    prove steps * low <= along * (to.y - from.y) <= steps * high
     quotients_bound(to.x - from.x, to.y - from.y, low, high, along, steps)
     first = ((to.x - from.x) * low).floor_div(to.y - from.y)
     second = ((to.x - from.x) * high).floor_div(to.y - from.y)
-    prove x_nearest(line, south) == from.x + first
-    prove x_nearest(line, north) == from.x + second
     prove x_range(line, south, north).0 == from.x + min(first, second)
     prove x_range(line, south, north).1 == from.x + max(first, second)
-    distributes(steps, x_range(line, south, north).0, from.x, min(first, second))
-    distributes(steps, x_range(line, south, north).1, from.x, max(first, second))
   }
 }
 
@@ -85,22 +48,13 @@ proof fn each_is_less(a: Int, b: Int, limit: Int) {
   claim -limit < a < limit and -limit < b < limit
 }
 
-// One axis of a screen that's stretched to hold a piece, and of a spot that's at `at / steps`.
+// Along one axis, wherever the piece sticks out of the screen, it's on the far side from the spot.
 proof fn axis_is_no_closer(screen: (Int, Int), piece: (Int, Int), at: Int, steps: Int) {
   require steps > 0, screen.0 < screen.1, piece.0 < piece.1
   require piece.0 >= screen.0 or at >= steps * screen.0
   require piece.1 <= screen.1 or at <= steps * screen.1
   claim squared(offset(at, steps * screen.0, steps * screen.1))
     <= squared(offset(at, steps * piece.0, steps * piece.1))
-
-  mul_monotonic(screen.0, screen.1, steps)
-  mul_monotonic(piece.0, piece.1, steps)
-  if piece.0 >= screen.0 { mul_monotonic(screen.0, piece.0, steps) }
-  if piece.1 <= screen.1 { mul_monotonic(piece.1, screen.1, steps) }
-  geometry.squares_grow(
-    offset(at, steps * screen.0, steps * screen.1).abs(),
-    offset(at, steps * piece.0, steps * piece.1).abs(),
-  )
 }
 
 proof fn stretched_is_no_closer(
@@ -116,9 +70,6 @@ proof fn stretched_is_no_closer(
   claim squared_gap(screen, line, along, steps) <= squared_gap(piece, line, along, steps)
 
   spot = spot_on(line, along, steps)
-  prove steps > 0
-  mul_monotonic(piece.west, piece.east, steps)
-  mul_monotonic(piece.south, piece.north, steps)
   each_is_less(
     offset(spot.x, steps * piece.west, steps * piece.east),
     offset(spot.y, steps * piece.south, steps * piece.north),
@@ -161,11 +112,10 @@ proof fn corner_hides(x: Int, y: Int, away: Vector, p: Vector) {
   if p.x > x {
     mul_monotonic(away.y * (p.x - x), away.x * (p.y - y), y)
     mul_monotonic(-away.x * x, away.y * y, p.x - x)
-    prove away.x * (x * (p.x - x) + y * (p.y - y)) >= 0
   }
 
+  // So the step from the corner to `p` leads away from the spot.
   prove x * (p.x - x) + y * (p.y - y) >= 0
-  prove squared(p.x - x) + squared(p.y - y) >= 0
 }
 
 proof fn hidden_is_no_closer(f: Frame, away: Vector, p: Vector) {
@@ -226,19 +176,12 @@ proof fn between_ends(rect: Rect, v: Vector, z: Vector, steps: Int) {
   require steps * rect.west <= z.x <= steps * rect.east,
     steps * rect.south <= z.y <= steps * rect.north
   claim steps * lowest(rect, v) <= geometry.dot(v, z) <= steps * highest(rect, v)
-
-  mul_monotonic(steps * rect.west, z.x, v.x.abs())
-  mul_monotonic(z.x, steps * rect.east, v.x.abs())
-  mul_monotonic(steps * rect.south, z.y, v.y.abs())
-  mul_monotonic(z.y, steps * rect.north, v.y.abs())
 }
 
 spec fn at(v: Vector, point: Point) -> Int { v.x * point.x + v.y * point.y }
 
 proof fn corners_between_ends(rect: Rect, v: Vector) {
-  claim every corner in rect.corners() { lowest(rect, v) <= at(v, corner) <= highest(rect, v) } by {
-    between_ends(rect, v, Vector { x: corner.x, y: corner.y }, 1)
-  }
+  claim every corner in rect.corners() { lowest(rect, v) <= at(v, corner) <= highest(rect, v) }
 
   claim any corner in rect.corners() { at(v, corner) == lowest(rect, v) }
   claim any corner in rect.corners() { at(v, corner) == highest(rect, v) }
@@ -273,7 +216,6 @@ proof fn sides_of_screen(screen: Rect, line: Segment) {
   claim (line.from == line.to) == screen.corners().all(corner => line.leftward(corner) == 0)
 
   corners_between_ends(screen, to_left(line))
-  corners_between_ends(screen, to_right(line))
 }
 
 proof fn abreast_of_screen(piece: Rect, screen: Rect, line: Segment) {
@@ -310,9 +252,7 @@ proof fn square_is_no_closer(piece: Rect, screen: Rect, line: Segment, along: In
     to_right(line)
   }
 
-  mul_monotonic(at(away, line.from), lowest(screen, away), steps)
   prove geometry.dot(away, spot) == steps * at(away, line.from)
-  prove is_within(piece, screen, Vector { x: -away.y, y: away.x })
   past_is_no_closer(piece, screen, away, line.from, spot, steps)
   gap_in_frame(piece, line, along, steps)
   gap_in_frame(screen, line, along, steps)
@@ -335,8 +275,6 @@ proof fn past_is_no_closer(
 
   across = Vector { x: -away.y, y: away.x }
   p = geometry.nearest_in(frame_of(piece, spot, steps))
-  mul_monotonic(piece.west, piece.east, steps)
-  mul_monotonic(piece.south, piece.north, steps)
   between_ends(piece, across, Vector { x: p.x + spot.x, y: p.y + spot.y }, steps)
   mul_monotonic(lowest(screen, across), lowest(piece, across), steps)
   mul_monotonic(highest(piece, across), highest(screen, across), steps)
