@@ -22,6 +22,15 @@ pub data Remove { seen: Int, name: Name }
 pub data Agree { seen: Int }
 
 pub fn Request.apply(self, edit review: Review, by: Name) {
+  // Only the team changes the building, and only a neighbor's own request makes an agreement of
+  // theirs stand.
+  claim (old review).site.is_in_team(by) or review.placed == (old review).placed
+  claim every it in review.agreements {
+    not it.stands() or (old review).agreements.has(it) or (it.neighbor == by and self is :agree(_))
+  }
+
+  claim before Review.agree(_, _, seen) { self is :agree(it) and seen == it.seen }
+
   match self {
     :add(block) => review.add(by, block)
     :reshape(it) => review.reshape(by, it.seen, it.name, it.to)

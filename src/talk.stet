@@ -36,6 +36,11 @@ pub fn handle_connection(edit connection: listener.Connection, tokens: config.To
     }
   }
 
+  // And each request is made in that person's name.
+  claim before respond(person, _) {
+    any admit(_, _, _) returned joined { person == joined.name }
+  }
+
   claim admit.calls.size <= 1
   claim never uses listener.Connection.send except [send]
 
@@ -91,7 +96,9 @@ fn send(edit connection: listener.Connection, message: Message) {
 }
 
 fn respond(person: Name, line: [u8]) -> Message fails listener.EndReason {
-  // So a reply can't quote anyone's shadow.
+  claim before Request.apply(_, _, by) { by == person }
+
+  // A reply isn't made from a report, so it can't quote anyone's shadow.
   claim never uses State.report_after
   claim never uses shadows.cast except [State.revise]
 
