@@ -39,7 +39,7 @@
   10 m of roof. All of them share the site's storeys, so there are no split levels.
 - Only the proposed building casts shadows, and they fall on the bare ground.
 - A site file is refused if a sun is behind the slope, an outline crosses itself, or a shared side's
-  ends are more than 5 cm from that neighbor's outline.
+  ends are more than 5 cm from that neighbor's outline, in whole centimeters rounded down.
 - Restarting with a changed site file makes a new revision. An agreement then lapses if the ground,
   the minimum distance or that neighbor's sides changed, or if the blocks beside them got taller.
 - Earlier revisions can't be fetched. A client that falls more than 64 behind skips to the latest,
