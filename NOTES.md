@@ -26,7 +26,7 @@
 - Each spot of the building beside a neighbor has to be in or behind a block that they agreed to and
   that was at least as tall. So a longer wall, a slide along the boundary or a filled gap is "closer".
   Moving back is not, unless on a slanted side it brings the block beside a new stretch.
-  Each square centimeter is judged by itself, and from each of their sides that it's too close to.
+  Each square centimeter is judged by itself, from each of their sides that it's too close to.
 - The comparison is with what was agreed, so a wall may retreat and return.
 - "Taller" compares the tops of blocks, and not their heights above the ground.
 - A neighbor has one agreement, for all the sides that they share. A new one replaces it.

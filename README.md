@@ -80,52 +80,54 @@ for a distance, `agreed`.
 ## What's proved
 **Measuring**
 - A storey's floor area is the number of square centimeters on which any block has a floor there,
-  however the blocks overlap. No storey is left out or listed twice, the total is their sum, and it's
-  a breach exactly when that's over the limit.
-- A height is never understated and is less than a centimeter over. It's a breach exactly when that's
-  over the limit. Working out a block's top from its floors and roof is only tested.
+  however the blocks overlap. No storey is left out or listed twice, the total is their sum, and
+  it's a breach exactly when that's over the limit.
+- A height is never understated and is less than a centimeter over. It's a breach exactly when
+  that's over the limit. Working out a block's top from its floors and roof is only tested.
 - A distance is the true one from the nearest block to that side, rounded down. A side with a block
   too close to it is a breach exactly when its own neighbor has no agreement that stands.
 - A report has the number and the blocks of one revision, a finding on each of its blocks, sides and
-  agreements, and the count of all their breaches. Whether a block is outside the plot is only tested.
+  agreements, and the count of all their breaches. Whether a block is outside the plot is only
+  tested.
 
 **Agreements**
-- After a block is added or reshaped, an agreement stands exactly if it stood before and allows every
-  block. So it does with a new site file, if the ground, the distance and that neighbor's sides are the
-  same, and otherwise it lapses. Removing a block leaves it alone.
-- It allows a block exactly if each square centimeter that's too close to one of their sides is in or
-  behind an agreed block that's at least as tall. So a change that builds nothing new or taller there
-  is allowed. And a block is never allowed too close to a spot on their boundary, unless an agreed
-  one was as tall and as close to that very spot. What else counts as "behind" is only tested: that a
-  wall may move back, and that a gap which isn't closer to any spot still mustn't be filled.
-- After every change that's saved, each agreement that stands is about just its neighbor's sides, and
-  allows the whole building. That's proved from a new data folder on, and isn't checked when one is
-  read.
-- Only a neighbor's own `agree` makes their agreement stand. It takes just the blocks that are beside
-  them, and each of those was the same in the revision that they name. Changes elsewhere since then
-  don't get it refused.
+- After a block is added or reshaped, an agreement stands exactly if it stood before and allows
+  every block. So it does with a new site file, if the ground, the distance and that neighbor's list
+  of sides are the same, and otherwise it lapses. Removing a block leaves it alone.
+- It allows a block exactly if each square centimeter that's too close to one of their sides is in
+  or behind an agreed block that's at least as tall. So a change that builds nothing new or taller
+  there is allowed. And a block is never allowed too close to a spot on their boundary, unless an
+  agreed one was as tall and as close to that very spot. What else counts as "behind" is only
+  tested: that a wall may move back, and that a gap which isn't closer to any spot still mustn't be
+  filled.
+- After every change that's saved, each agreement that stands is about just its neighbor's sides,
+  and allows the whole building. That's proved from a new data folder on, and isn't checked when one
+  is read.
+- Only a neighbor's own `agree` makes their agreement stand. It takes just the blocks that are
+  beside them, and each of those was the same in the revision that they name. Changes elsewhere
+  since then don't get it refused.
 
 **Revisions and people**
-- Each saved change to the design takes the next revision number, which is also checked at every save.
-  The only report that it publishes is the one on the design that it saves.
+- Each saved change to the design takes the next revision number, which is also checked at every
+  save. The only report that it publishes is the one on the design that it saves.
 - Only the team can change the building. An edit touches just the block that it names, and not if
   somebody else has changed that since the revision that it names. A request acts in the name that
   its connection signed in with, but signing in is only tested.
-- Each report that's sent is a published one, filtered for that same name. A neighbor's has the shadow
-  on their own plot for each sun, and nobody else's. The shape and area of a shadow are only tested.
-  Shadows aren't a secret, since everyone gets the site and the blocks that they come from.
+- Each report that's sent is a published one, filtered for that same name. A neighbor's has the
+  shadow on their own plot for each sun, and nobody else's. The shape and area of a shadow are only
+  tested. Shadows aren't a secret, since everyone gets the site and the blocks that they come from.
 
 The proofs are about calls that return, so they don't rule out a panic. They trust the store, the
 listener and the JSON library.
 
-The rest is only tested. Shadows, blocks outside the plot and "behind" are compared with slow models.
-Delivery, races, crashes, disk faults and the limits on clients run in simulation, and the checks on a
-site file have examples. test/largest.py runs the largest site, on which a change takes up to about
-half a second.
+The rest is only tested. Shadows, blocks outside the plot and "behind" are compared with slow
+models. Delivery, races, crashes, disk faults and the limits on clients run in simulation, and the
+checks on a site file have examples. test/largest.py runs the largest site, on which a change takes
+up to about half a second.
 
 ## The code
 In src/, **main** starts the server, **talk** handles a connection, and **protocol** has its messages.
 **state** saves a **review**, which is the **site**, the **building** and each **agreement**.
 **envelope** decides what an agreement allows. **report** measures a revision, with **floors** and
 **shadows**. **geometry** is exact, and only shadows use the floating point in **convex**.
-The longer proofs are in src/proofs/, and `stet prove` keeps the results of long searches in proofs/.
+The longer proofs are in src/proofs/, and `stet prove` saves its long searches in proofs/.

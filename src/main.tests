@@ -330,7 +330,7 @@ test "so may a first line, and a longer one is cut off without waiting for its e
   })
 }
 
-test "a neighbor has 60 requests a minute, whatever connection they use, and the team has no limit" {
+test "a neighbor has 60 requests a minute on any connection, and the team has no limit" {
   with_server(() => {
     for person in ["ada", "keller", "meier"] { _ = join(person) }
     withdraw = `{"type":"withdraw"}`
