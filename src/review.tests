@@ -28,6 +28,15 @@ test "an edit can't overwrite somebody else's that it hasn't seen" {
   review.remove("otto", 5, "house")
 }
 
+test "nor can it once the editor has changed the block again, from another screen" {
+  var review = with_house()
+  review.reshape("otto", 2, "house", Reshaping { x: 900 })
+  review.reshape("ada", 3, "house", Reshaping { roof: 50 })
+  expect review.reshape("ada", 2, "house", Reshaping { x: 510 }) fails :stale
+  expect review.remove("ada", 2, "house") fails :stale
+  review.reshape("ada", 3, "house", Reshaping { x: 910 })
+}
+
 test "an edit needs a member of the team, and a block to work on" {
   var review = with_house()
   expect review.reshape("keller", 2, "house", Reshaping { x: 900 }) fails :not_allowed
