@@ -29,7 +29,18 @@ pub fn Request.apply(self, edit review: Review, by: Name) {
     not it.stands() or (old review).agreements.has(it) or (it.neighbor == by and self is :agree(_))
   }
 
-  claim before Review.agree(_, _, seen) { self is :agree(it) and seen == it.seen }
+  // Each change is made in the sender's name, on the block and the revision that they named.
+  claim before Review.add(_, editor, block) { editor == by and self == :add(block) }
+  claim before Review.reshape(_, editor, seen, name, to) {
+    editor == by and self == :reshape(Reshape { seen, name, to })
+  }
+
+  claim before Review.remove(_, editor, seen, name) {
+    editor == by and self == :remove(Remove { seen, name })
+  }
+
+  claim before Review.agree(_, neighbor, seen) { neighbor == by and self == :agree(Agree { seen }) }
+  claim before Review.withdraw(_, neighbor) { neighbor == by and self is :withdraw }
 
   match self {
     :add(block) => review.add(by, block)

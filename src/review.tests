@@ -37,6 +37,39 @@ test "nor can it once the editor has changed the block again, from another scree
   review.reshape("ada", 3, "house", Reshaping { x: 910 })
 }
 
+type Editor = Int where 0 <= it <= 2
+type Lag = Int where 0 <= it <= 4
+
+// The editor is looking at a revision that's `lag` behind the latest.
+data Edit { editor: Editor, is_of_shed: Bool, lag: Lag }
+
+test "an edit is stale exactly if anyone else changed that block after the revision that it names" (
+  edits: List<Edit>,
+) {
+  team: List<Name> = ["ada", "otto", "olga"]
+  var review = Review.new(Site { ..hillside(), officers: team[1..] })
+  var history = List<(Name, Name, Int)>()
+  for name in ["house", "shed"] {
+    review.add("ada", block(name, 500, 500, 100, 100, 1))
+    history.push((name, "ada", review.revision))
+  }
+
+  for it in edits {
+    by = team[it.editor]
+    name: Name = if it.is_of_shed { "shed" } else { "house" }
+    seen = max(1, review.revision - it.lag)
+    var removed = copy review
+    if history.any(((changed, editor, at)) => changed == name and editor != by and at > seen) {
+      expect removed.remove(by, seen, name) fails :stale
+      expect review.reshape(by, seen, name, Reshaping { x: 600 }) fails :stale
+    } else {
+      removed.remove(by, seen, name)
+      review.reshape(by, seen, name, Reshaping { x: 600 })
+      history.push((name, by, review.revision))
+    }
+  }
+}
+
 test "an edit needs a member of the team, and a block to work on" {
   var review = with_house()
   expect review.reshape("keller", 2, "house", Reshaping { x: 900 }) fails :not_allowed
