@@ -11,7 +11,12 @@ import ./site { Site }
 pub const max_blocks = 64
 
 // A block, with the revision that last changed it and the person who did.
-pub data Placed { block: Block, changed_at: Int, changed_by: Name }
+pub data Placed {
+  block: Block,
+  changed_at: Int,
+  changed_by: Name,
+  others_changed_at: Int = 0,  // The last revision in which anyone else changed it, or 0.
+}
 
 pub type Review {
   pub readonly revision: Int = 1,
@@ -127,9 +132,31 @@ pub fn Review.adopt(edit self, site: Site) {
 
 // ## Editing the building
 
+// The last revision in which anyone but that person changed the block, or 0.
+fn Placed.changed_by_others_at(self, person: Name) -> Int {
+  if person == @changed_by { @others_changed_at } else { @changed_at }
+}
+
+fn Placed.reshaped(self, to: Reshaping, by: Name, revision: Int) -> Placed {
+  claim result.block == @block.reshaped(to)
+
+  // It's news to everyone else, and doesn't hide their changes from the editor.
+  claim every person: Name {
+    result.changed_by_others_at(person)
+      == if person == by { @changed_by_others_at(by) } else { revision }
+  }
+
+  Placed {
+    block: @block.reshaped(to),
+    changed_at: revision,
+    changed_by: by,
+    others_changed_at: @changed_by_others_at(by),
+  }
+}
+
 // It's the block that the editor named, and nobody else has changed it since they looked.
 spec fn Placed.is_editable(self, by: Name, seen: Int, name: Name) -> Bool {
-  @block.name == name and (@changed_at <= seen or @changed_by == by)
+  @block.name == name and @changed_by_others_at(by) <= seen
 }
 
 pub fn Review.add(edit self, by: Name, block: Block) {
@@ -151,18 +178,13 @@ pub fn Review.reshape(edit self, by: Name, seen: Int, name: Name, to: Reshaping)
   claim if succeeds {
     any i, was in old @placed {
       was.is_editable(by, seen, name)
-        and @placed == (old @placed).with_item_at(i, Placed {
-          block: was.block.reshaped(to),
-          changed_at: @revision,
-          changed_by: by,
-        })
+        and @placed == (old @placed).with_item_at(i, was.reshaped(to, by, @revision))
     }
   }
 
   index = @find_to_edit(by, seen, name)
-  block = @placed[index].block.reshaped(to)
   @revision += 1
-  @placed[index] = Placed { block, changed_at: @revision, changed_by: by }
+  @placed[index] = @placed[index].reshaped(to, by, @revision)
   @check_agreements()
 }
 
@@ -187,7 +209,7 @@ fn Review.find_to_edit(self, by: Name, seen: Int, name: Name) -> Size {
   if not @site.is_in_team(by) { fail Refusal.not_allowed }
   @check_exists(seen)
   index = @placed.find_where(it => it.block.name == name) else fail Refusal.no_such_block
-  if @placed[index].changed_at > seen and @placed[index].changed_by != by { fail Refusal.stale }
+  if @placed[index].changed_by_others_at(by) > seen { fail Refusal.stale }
   index
 }
 
