@@ -167,6 +167,15 @@ test "an agreement survives a new site file, unless that changes what was agreed
   expect not survives(site => site.boundary[3].neighbor = none)
 }
 
+test "an agreement survives a site file that lists the same boundary the other way round" {
+  expect survives(site => site.boundary = [
+    site.BoundaryCorner { x: 0, y: 0, neighbor: "keller" },
+    site.BoundaryCorner { x: 0, y: 2000, neighbor: "rossi" },
+    site.BoundaryCorner { x: 3400, y: 2000, neighbor: "meier" },
+    site.BoundaryCorner { x: 3000, y: 0, neighbor: none },
+  ])
+}
+
 test "a new site file doesn't revive an agreement that has lapsed, or move the time that it did" {
   var review = with_agreement(), wider = hillside()
   wider.limits.distance = 500
