@@ -42,6 +42,7 @@
   ends are more than 5 cm from that neighbor's outline, in whole centimeters rounded down.
 - Restarting with a changed site file makes a new revision. An agreement then lapses if the ground,
   the minimum distance or that neighbor's sides changed, or if the blocks beside them got taller.
+  The corners' order and direction make no difference, but a corner added along a side is a change.
 - Earlier revisions can't be fetched. A client that falls more than 64 behind skips to the latest,
   and one that leaves the server waiting a minute to send is disconnected.
 - A bad first line, or any line over 4,096 bytes, closes the connection.

@@ -17,6 +17,17 @@ pub fn Strip.reaches(self, footprint: Rect) -> Bool {
   @lines.any(line => footprint.distance_to(line) < @width)
 }
 
+pub fn Strip.runs_along(self, line: Segment) -> Bool {
+  @lines.has(line) or @lines.has(line.reversed())
+}
+
+// The order and the direction of the lines make no difference.
+pub fn Strip.is_same_as(self, other: Strip) -> Bool {
+  @width == other.width
+    and @lines.all(line => other.runs_along(line))
+    and other.lines.all(line => @runs_along(line))
+}
+
 // The blocks that reached into a neighbor's strip when they agreed.
 pub data Envelope { strip: Strip, solids: List<Solid> }
 

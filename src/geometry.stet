@@ -19,6 +19,8 @@ fn Point.squared_distance_to(self, other: Point) -> Int {
   (@x - other.x) * (@x - other.x) + (@y - other.y) * (@y - other.y)
 }
 
+pub fn Segment.reversed(self) -> Segment { Segment { from: @to, to: @from } }
+
 // How far `point` is to the left of the segment's line, times the segment's length.
 pub fn Segment.leftward(self, point: Point) -> Int {
   (@to.x - @from.x) * (point.y - @from.y) - (@to.y - @from.y) * (point.x - @from.x)

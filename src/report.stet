@@ -4,7 +4,7 @@ import ./agreement { Agreement }
 import ./building { Block }
 import ./envelope
 import ./floors { Storey }
-import ./geometry { Point, squared, squared_gap }
+import ./geometry { Point, spot_on, squared, squared_gap }
 import ./names { Name }
 import ./review { Placed, Review }
 import ./shadows
@@ -144,7 +144,13 @@ pub proof fn excused_wall_was_agreed(
     it => review.site.boundary[side].neighbor == it.neighbor and it.stands()
   )
   if standing is some(it) and gap < squared(steps * review.site.limits.distance) {
-    envelope.comes_no_closer(it.envelope, wall, line, along, steps)
+    if it.envelope.strip.lines.has(line) {
+      envelope.comes_no_closer(it.envelope, wall, line, along, steps)
+    } else {
+      // It's the same spot, counted from the other end.
+      prove spot_on(line.reversed(), steps - along, steps) == spot_on(line, along, steps)
+      envelope.comes_no_closer(it.envelope, wall, line.reversed(), steps - along, steps)
+    }
   }
 }
 

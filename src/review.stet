@@ -44,14 +44,17 @@ pub type Review {
   claim every method { @follows(old self) }
 
 // The strip is as wide as the office's limit, and runs along all the neighbor's sides and no
-// others.
+// others, in either direction.
 spec fn is_strip_of(strip: Strip, site: Site, neighbor: Name) -> Bool {
   strip.width == site.limits.distance
     and (every i, corner in site.boundary {
-      corner.neighbor != neighbor or strip.lines.has(site.line_from(i))
+      corner.neighbor != neighbor or strip.runs_along(site.line_from(i))
     })
     and every line in strip.lines {
-      any i, corner in site.boundary { corner.neighbor == neighbor and line == site.line_from(i) }
+      any i, corner in site.boundary {
+        corner.neighbor == neighbor
+          and (line == site.line_from(i) or line == site.line_from(i).reversed())
+      }
     }
 }
 
@@ -112,16 +115,26 @@ pub fn Review.adopt(edit self, site: Site) {
         and now.stands()
           == (was.stands()
             and site.ground == (old @site).ground
-            and was.envelope.strip == strip_of(site, was.neighbor)
+            and is_strip_of(was.envelope.strip, site, was.neighbor)
             and was.envelope.allows_all(@solids()))
     }
   }
 
   if site == @site { return }
   @revision += 1
-  for edit it in @agreements {
-    is_on_same_terms =
-      site.ground == @site.ground and strip_of(site, it.neighbor) == it.envelope.strip
+  for at, edit it in @agreements {
+    invariant @agreements.size == (old @agreements).size
+    invariant every i, was in old @agreements {
+      now = @agreements[i]
+      now == Agreement { ..was, lapsed_at: now.lapsed_at }
+        and now.stands()
+          == (was.stands()
+            and (i >= at
+              or (site.ground == @site.ground
+                and is_strip_of(was.envelope.strip, site, was.neighbor))))
+    }
+
+    is_on_same_terms = site.ground == @site.ground and has_same_strip(it, site)
     if not is_on_same_terms { it.lapse(@revision) }
   }
 
@@ -336,6 +349,12 @@ fn Review.check_agreements(edit self) {
 
   solids = @solids()
   for edit it in @agreements { it.check(solids, @revision) }
+}
+
+fn has_same_strip(agreed: Agreement, site: Site) -> Bool {
+  claim result == is_strip_of(agreed.envelope.strip, site, agreed.neighbor)
+
+  agreed.envelope.strip.is_same_as(strip_of(site, agreed.neighbor))
 }
 
 fn strip_of(site: Site, neighbor: Name) -> Strip {
