@@ -359,3 +359,52 @@ test "someone who leaves the server waiting a minute to send is disconnected" {
     expect write_bytes("keller", "", 1s).is_closed() == is_closed
   })
 }
+
+// Returns the names of the new connections that were welcomed. The rest have to be told why not.
+fn join_at_once(person: Str, prefix: Str, count: Int) -> List<Text> {
+  greeting = `{"type":"join","token":"TOKEN"}`.replace("TOKEN", token_of(person))
+  names = List.filled_by(count, i => "{prefix}-{i}")
+  replies = tasks.map(names, name => write_bytes(name, "{greeting}\n", 10s))
+  var welcomed = List<Text>()
+  for i, reply in replies {
+    if reply.bytes().starts_with(`{"type":"welcome"`) {
+      welcomed.push(names[i])
+    } else {
+      expect reply.is_closed() and reply.bytes().contains(`"reason":"too_many_connections"`)
+    }
+  }
+
+  welcomed
+}
+
+type Few = Int where 0 <= it <= 20
+type Ending = hangs_up | sends_too_much
+
+// One person opens some connections at the same time, and then ends some of those that they have.
+data Visit { is_kellers: Bool, opened: Few, ended: Few, ending: Ending }
+
+test "each neighbor has 16 connections of their own, and gets back each one that ends" (
+  visits: [Visit; 4],
+) {
+  with_server(() => {
+    var open = Map<Text, List<Text>>()
+    for i, visit in visits {
+      person = if visit.is_kellers { "keller" } else { "meier" }
+      edit held = open.get_or_insert(person, [])
+      welcomed = join_at_once(person, "visit-{i}", visit.opened)
+      expect welcomed.size == min(visit.opened, 16 - held.size)
+
+      held.append(welcomed)
+      for name in held.split_off(max(held.size - visit.ended, 0)) {
+        match visit.ending {
+          :hangs_up => close(name)
+          :sends_too_much => expect write_bytes(name, "x".repeat(5_000), 10s).is_closed()
+        }
+      }
+
+      wait(1s)
+    }
+
+    expect join_at_once("ada", "ada", 20).size == 20
+  })
+}
