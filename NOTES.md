@@ -46,4 +46,4 @@
 - Earlier revisions can't be fetched. A client that falls more than 64 behind skips to the latest,
   and one that leaves the server waiting a minute to send is disconnected.
 - A bad first line, or any line over 4,096 bytes, closes the connection.
-- A neighbor may make 60 requests a minute.
+- A neighbor may make 60 requests a minute, and have 16 connections at once. The team has no limits.

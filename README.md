@@ -127,6 +127,7 @@ up to about half a second.
 
 ## The code
 In src/, **main** starts the server, **talk** handles a connection, and **protocol** has its messages.
+**seats** limits a neighbor's connections.
 **state** saves a **review**, which is the **site**, the **building** and each **agreement**.
 **envelope** decides what an agreement allows. **report** measures a revision, with **floors** and
 **shadows**. **geometry** is exact, and only shadows use the floating point in **convex**.

@@ -11,6 +11,7 @@ import server/config
 import server/listener
 import server/rules
 import server/saved_state
+import ./seats { Seating, Seats }
 import ./site { Site }
 import ./state { database }
 import ./talk
@@ -57,7 +58,7 @@ fn main() {
   options = cli.read<Options>("envelope")
   site = read_site(options.site.path())
   tokens = config.tokens_from_env("TOKENS")
-  with saved_state.Store = database.open_in(options.data.path()) {
+  with saved_state.Store = database.open_in(options.data.path()), Seats = Seating.new() {
     database.change(rules.no_caller(), (state, _) => state.open(site))
     database.upkeep().run(() => serve(options.listen, tokens))
   }

@@ -10,6 +10,7 @@ import server/rules
 import ./names { Name }
 import ./protocol { Accepted, Greeting, Message, Refused, Request, Welcome }
 import ./refusal { Refusal }
+import ./seats { Seat, Seats }
 import ./shadows
 import ./state { State, database }
 
@@ -50,6 +51,8 @@ pub fn handle_connection(edit connection: listener.Connection, tokens: config.To
     return send(edit connection, protocol.refused(reason))
   }
 
+  _seat = seat_for(welcome) catch reason { return send(edit connection, protocol.refused(reason)) }
+
   send(edit connection, :welcome(welcome))
   connection.idle_timeout = forever  // Most people only watch.
   take_part(edit connection, welcome.name)
@@ -87,6 +90,13 @@ fn admit(socket: net.Conn, line: [u8], tokens: config.Tokens) -> Welcome {
   state = database.state()
   site = state.review().site
   Welcome { name, role: site.role_of(name) else fail Refusal.not_joined, site }
+}
+
+// The team doesn't need one.
+fn seat_for(joined: Welcome) -> Seat? {
+  if joined.role is not :neighbor { return none }
+  seat = Seats.reserve(joined.name) else fail Refusal.too_many_connections
+  seat
 }
 
 fn send(edit connection: listener.Connection, message: Message) {
