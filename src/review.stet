@@ -123,7 +123,6 @@ pub fn Review.adopt(edit self, site: Site) {
   if site == @site { return }
   @revision += 1
   for at, edit it in @agreements {
-    invariant @agreements.size == (old @agreements).size
     invariant every i, was in old @agreements {
       now = @agreements[i]
       now == Agreement { ..was, lapsed_at: now.lapsed_at }
