@@ -4,6 +4,13 @@
 - **What is "beside" a neighbor?** I took it to be the ground that is closer to the boundary they
   share than the office's minimum distance. A block beyond that needs nobody's agreement, so it can
   move or grow without one lapsing. A tower just behind the line leaves an agreement standing.
+  So does a block that's moved that far into the neighbor's own garden, though it's a breach.
+- **Should an agreement survive any move that's no closer to any spot of the boundary?** Now a block
+  has to stay behind what was agreed, as seen from each side that it's too close to. So near a bend,
+  a shed that moves square back from one side can make it lapse, since it slides as seen from the
+  next. The neighbor then has to agree again. The alternative also lets a narrow gap be filled.
+- **Are shadows private?** A neighbor is sent only their own, but gets every plot, sun and block,
+  and could work out the rest. Hiding them would mean leaving the other plots out of the welcome.
 - **May officers edit?** The spec has them both "reshape together" and "watch". They may edit.
 - **Can a shadow be a breach?** The office supplies no limit for shadows, so they are only measured.
 - **Is one plane enough for the slope?** The plot and its neighbors lie on one tilted plane. A
@@ -25,7 +32,7 @@
 ## Other rules
 - Each spot of the building beside a neighbor has to be in or behind a block that they agreed to and
   that was at least as tall. So a longer wall, a slide along the boundary or a filled gap is "closer".
-  Moving back is not, unless on a slanted side it brings the block beside a new stretch.
+  Moving back is not, unless it's a slide as seen from a slanted side, even from beyond its end.
   Each square centimeter is judged by itself, from each of their sides that it's too close to.
 - The comparison is with what was agreed, so a wall may retreat and return.
 - "Taller" compares the tops of blocks, and not their heights above the ground.

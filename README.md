@@ -75,7 +75,7 @@ the new `revision`, once that's on disk, or `refused` with a `reason` and a `det
 | `shadows` | For each `neighbor` and `sun`, the `area` on the plan, and convex `patches` that don't overlap. A neighbor gets only their own |
 
 A height, floor area or distance has `measured`, `limit` and a `verdict`, which is `ok`, `breach` or,
-for a distance, `agreed`.
+for a distance, `agreed`. While there are no blocks, a distance has no `measured`.
 
 ## What's proved
 **Measuring**
@@ -92,8 +92,9 @@ for a distance, `agreed`.
 
 **Agreements**
 - After a block is added or reshaped, an agreement stands exactly if it stood before and allows
-  every block. So it does with a new site file, if the ground, the distance and that neighbor's list
-  of sides are the same, and otherwise it lapses. Removing a block leaves it alone.
+  every block. So it does with a new site file, if the ground, the distance and that neighbor's
+  sides are the same, in any order or direction, and otherwise it lapses. Removing a block leaves it
+  alone.
 - It allows a block exactly if each square centimeter that's too close to one of their sides is in
   or behind an agreed block that's at least as tall. So a change that builds nothing new or taller
   there is allowed. And a block is never allowed too close to a spot on their boundary, unless an
@@ -104,8 +105,8 @@ for a distance, `agreed`.
   and allows the whole building. That's proved from a new data folder on, and isn't checked when one
   is read.
 - Only a neighbor's own `agree` makes their agreement stand. It takes just the blocks that are
-  beside them, and each of those was the same in the revision that they name. Changes elsewhere
-  since then don't get it refused.
+  beside them, and each of those was the same in the revision that they name. Changes to blocks
+  that aren't beside them don't get it refused.
 
 **Revisions and people**
 - Each saved change to the design takes the next revision number, which is also checked at every
@@ -123,12 +124,14 @@ listener and the JSON library.
 The rest is only tested. Shadows, blocks outside the plot and "behind" are compared with slow
 models. Delivery, races, crashes, disk faults and the limits on clients run in simulation, and the
 checks on a site file have examples. test/largest.py runs the largest site, on which a change takes
-up to about half a second.
+up to about half a second. A contrived agreement is far slower: behind a staircase of 64 agreed
+blocks that overlap by 1 cm, along a slanted side, each block adds about 0.1 s to every `add` and
+`reshape` at a 4 m distance, and 1 s at 30 m.
 
 ## The code
 In src/, **main** starts the server, **talk** handles a connection, and **protocol** has its messages.
-**seats** limits a neighbor's connections.
-**state** saves a **review**, which is the **site**, the **building** and each **agreement**.
-**envelope** decides what an agreement allows. **report** measures a revision, with **floors** and
-**shadows**. **geometry** is exact, and only shadows use the floating point in **convex**.
+**seats** limits a neighbor's connections. **state** saves a **review**, which is the **site**, the
+**building** and each **agreement**. **envelope** decides what an agreement allows. **report**
+measures a revision, with **floors** and **shadows**. **geometry** is exact, and only shadows use
+the floating point in **convex**.
 The longer proofs are in src/proofs/, and `stet prove` saves its long searches in proofs/.
