@@ -1,22 +1,7 @@
 # Notes
 
 ## Open questions about the spec
-- **What is "beside" a neighbor?** I took it to be the ground that is closer to the boundary they
-  share than the office's minimum distance. A block beyond that needs nobody's agreement, so it can
-  move or grow without one lapsing. A tower just behind the line leaves an agreement standing.
-  So does a block that's moved that far into the neighbor's own garden, though it's a breach.
-- **Should an agreement survive any move that's no closer to any spot of the boundary?** Now a block
-  has to stay behind what was agreed, as seen from each side that it's too close to. So near a bend,
-  a shed that moves square back from one side can make it lapse, since it slides as seen from the
-  next. The neighbor then has to agree again. The alternative also lets a narrow gap be filled.
-- **Are shadows private?** A neighbor is sent only their own, but gets every plot, sun and block,
-  and could work out the rest. Hiding them would mean leaving the other plots out of the welcome.
-- **May officers edit?** The spec has them both "reshape together" and "watch". They may edit.
-- **Can a shadow be a breach?** The office supplies no limit for shadows, so they are only measured.
-- **Is one plane enough for the slope?** The plot and its neighbors lie on one tilted plane. A
-  surveyed terrain would change the heights and the shadows.
-- **Which canton's way of measuring?** Height is from the roof to the lowest ground under a block.
-  Floor area is gross, and includes basements. Distance is horizontal, and the same on every side.
+None.
 
 ## Rules that must always hold
 1. Where blocks overlap, no floor area is counted twice, and none is left out.
@@ -30,21 +15,31 @@
 7. As a neighbor I get the shadow on my own plot, and no other neighbor gets it.
 
 ## Other rules
+- On our own plot, "beside" a neighbor is the ground that's closer to the boundary they share than
+  the office's minimum distance. Anything further back needs nobody's agreement, even an attic on an
+  agreed block.
 - Each spot of the building beside a neighbor has to be in or behind a block that they agreed to and
   that was at least as tall. So a longer wall, a slide along the boundary or a filled gap is "closer".
-  Moving back is not, unless it's a slide as seen from a slanted side, even from beyond its end.
+  Moving back is not, unless it's a slide as seen from any one of their sides, even from beyond its
+  end, as near a bend. Asking them again is better than letting a gap be filled.
   Each square centimeter is judged by itself, from each of their sides that it's too close to.
 - The comparison is with what was agreed, so a wall may retreat and return.
 - "Taller" compares the tops of blocks, and not their heights above the ground.
 - A neighbor has one agreement, for all the sides that they share. A new one replaces it.
 - There's nothing to agree to unless a wall is too close, and nobody can agree while a block beside
   them is outside the plot. A wall may stand right on the boundary.
-- A change that causes a breach is accepted, and reported.
+- Any change to a block beside a neighbor makes their pending `agree` stale, even to its far wall.
+- Officers may edit, just as architects may. A change that causes a breach is accepted, and reported.
+- Height is from the roof to the lowest ground under a block. Floor area is gross, and includes
+  basements. Distance is horizontal, and the same on every side.
+- The plot and its neighbors lie on one tilted plane.
 - A block is solid from its top down to the ground, so there are no overhangs. One that's wholly
   underground still has floor area and has to keep its distance.
 - A building has up to 64 blocks, each with up to 100 floors, a level from -100 to 100, and up to
   10 m of roof. All of them share the site's storeys, so there are no split levels.
-- Only the proposed building casts shadows, and they fall on the bare ground.
+- Only the proposed building casts shadows, and they fall on the bare ground. A shadow is measured,
+  and is never a breach.
+- Shadows aren't secret. A neighbor is sent only their own, but gets the whole site and every block.
 - A site file is refused if a sun is behind the slope, an outline crosses itself, or a shared side's
   ends are more than 5 cm from that neighbor's outline, in whole centimeters rounded down.
 - Restarting with a changed site file makes a new revision. An agreement then lapses if the ground,
@@ -54,3 +49,4 @@
   and one that leaves the server waiting a minute to send is disconnected.
 - A bad first line, or any line over 4,096 bytes, closes the connection.
 - A neighbor may make 60 requests a minute, and have 16 connections at once. The team has no limits.
+- The contrived staircase of agreed blocks that README.md describes may be slow.

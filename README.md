@@ -27,6 +27,19 @@ raises the roof, so the agreement lapses and the breach is back.
     ada '{"type":"reshape","seen":3,"name":"house","to":{"roof":50}}'
     timeout 1 cat <&4
 
+## If you're a neighbor
+Your agreement is about the part of the building that's closer to your boundary than the office's
+minimum distance. It lapses if that part comes closer, grows taller or slides along.
+
+**Anything further back on the plot needs nobody's agreement, and doesn't end yours.** Say that the
+minimum is 4 m, and you agree to a house of two floors that's 2 m from you. The architect may then
+put an attic on that very house, or a tower behind it, as long as it starts at least 4 m from your
+boundary. Your agreement still stands, and only the office's other limits apply. At 3.99 m, the
+attic would end it.
+
+Such an attic can still take your sun. Each report has the shadow on your plot, so watch that, and
+if you no longer agree, send `{"type":"withdraw"}`. The close wall is then a breach again.
+
 ## The site file
 [example/site.json](example/site.json) is a whole one. Everywhere, lengths are whole centimeters and
 areas are square centimeters. x runs east and y north, within 10 km of an origin that you choose.
