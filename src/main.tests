@@ -218,6 +218,21 @@ test "an agreement that crosses with a taller wall never covers it" {
   })
 }
 
+const add_shed = `{"type":"add","name":"shed","x":-900,"y":600,"width":200,"depth":200,"floors":1}`
+
+test "an agreement that crosses with a shed in the garden never stands" {
+  with_server(() => {
+    simulate(only: [], () => {
+      propose_close_wall()
+      _ = tasks.all(() => send("keller", agree), () => send("ada", add_shed))
+      latest = reports_in(join("otto"))[0]
+      expect latest.outside_plot == ["shed"] and latest.distances[3].verdict is :breach
+      expect send("keller", agree.replace("3", "{latest.revision}"))
+        .contains(`"reason":"outside_plot"`)
+    })
+  })
+}
+
 test "only the team can remove a block, and its breach goes with it" {
   with_server(() => {
     propose_close_wall()

@@ -1,3 +1,4 @@
+import ./report
 import ./samples { block, hillside }
 import ./site { BoundaryCorner }
 
@@ -243,4 +244,98 @@ test "one agreement is for all of a neighbor's sides, and lapses beside any of t
   (name, to) = each(("shed", Reshaping { y: 99 }), ("house", Reshaping { y: 399, depth: 901 }))
   review.reshape("ada", 6, name, to)
   expect not review.is_agreed_by("keller")
+}
+
+// ## Gardens
+// Keller's plot runs from x -2000 to 0, and his side is side 3.
+
+// Revision 3, in which Keller has agreed to a house whose west wall is at `x`.
+fn agreed_on(site: Site, x: Int) -> Review {
+  var review = Review.new(site)
+  review.add("ada", block("house", x, 500, 1000, 800, 2))
+  review.agree("keller", 2)
+  review
+}
+
+fn Review.add_shed(edit self, x: Int) { @add("ada", block("shed", x, 600, 200, 200, 1)) }
+
+fn Review.move(edit self, name: Name, x: Int) { @reshape("ada", @revision, name, Reshaping { x }) }
+
+// The report's revision, when Keller's agreement lapsed, and the number of breaches.
+fn Review.outcome(self) -> (Int, Int?, Int) {
+  found = report.measure(self)
+  (found.revision, found.agreements[0].lapsed_at, found.breaches)
+}
+
+fn Review.kellers_side(self) -> (Int?, report.Verdict) {
+  found = report.measure(self).distances[3]
+  (found.measured, found.verdict)
+}
+
+test "an agreement lapses when the house moves deep into the garden, and stays lapsed" {
+  var review = agreed_on(hillside(), 200)
+  review.move("house", -1400)
+  expect review.outcome() == (4, 4, 1) and review.kellers_side() == (400, :ok)
+  expect report.measure(review).outside_plot == ["house"]
+  expect review.agree("keller", 4) fails :outside_plot
+
+  review.move("house", 200)
+  expect review.outcome() == (5, 4, 1) and review.kellers_side() == (200, :breach)
+}
+
+test "a shed in the garden ends the agreement, and there's no new one until it's gone" {
+  var review = agreed_on(hillside(), 200)
+  review.add_shed(-900)
+  expect review.outcome() == (4, 4, 2) and review.kellers_side() == (200, :breach)
+  expect review.agree("keller", 3) fails :stale
+  expect review.agree("keller", 4) fails :outside_plot
+
+  review.remove("ada", 4, "shed")
+  expect review.outcome() == (5, 4, 1)
+  review.agree("keller", 5)
+  expect review.outcome() == (6, none, 0)
+}
+
+test "a shed may be in another's garden or touch this one, but not cover a centimeter of it" {
+  var review = agreed_on(hillside(), 200)
+  review.add_shed(4500)
+  expect review.outcome() == (4, none, 1)
+  review.move("shed", -2200)
+  expect review.outcome() == (5, none, 1)
+  review.move("shed", -2199)
+  expect review.outcome() == (6, 6, 2)
+}
+
+test "a sliver of the neighbor's plot that's drawn inside ours counts as ours" {
+  var site = hillside()
+  for i in [1, 2] { site.neighbors[0].plot[i].x = 3 }
+  var review = agreed_on(site, 0)
+  review.reshape("ada", 3, "house", Reshaping { width: 1200 })
+  expect review.outcome() == (4, none, 0)
+
+  // That's so even for a block that leaves our plot somewhere else.
+  var into_meiers = copy review
+  into_meiers.reshape("ada", 4, "house", Reshaping { width: 4000 })
+  expect into_meiers.is_agreed_by("keller")
+
+  review.move("house", -1)
+  expect review.outcome() == (5, 5, 2)
+}
+
+test "an agreement lapses if a new site file puts the garden under a block" {
+  var review = agreed_on(hillside(), 200), site = hillside()
+  review.add_shed(-2500)
+  expect review.outcome() == (4, none, 1)
+
+  for i in [0, 3] { site.neighbors[0].plot[i].x = -3000 }
+  review.adopt(site)
+  expect review.outcome() == (5, 5, 2)
+}
+
+test "on our own plot, an attic may rise on the agreed house from the minimum distance on" {
+  var review = agreed_on(hillside(), 200)
+  review.add("ada", Block { ..block("attic", 400, 500, 800, 800, 1), level: 2 })
+  expect review.outcome() == (4, none, 0)
+  review.move("attic", 399)
+  expect review.outcome() == (5, 5, 1) and review.kellers_side() == (200, :breach)
 }
