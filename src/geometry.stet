@@ -294,3 +294,44 @@ fn Segment.passes_east_of(self, point: Point) -> Bool {
   (@from.y <= point.y < @to.y and @leftward(point) > 0)
     or (@to.y <= point.y < @from.y and @leftward(point) < 0)
 }
+
+// ## Between two outlines
+
+// Whether `rect` covers any ground, however little, that's inside one simple outline and outside
+// another. Touching that ground isn't enough.
+pub fn Rect.covers_ground(self, inside: [Point], outside: [Point]) -> Bool {
+  if encloses(outside, self) { return false }
+
+  // An outline has no holes, so `outside` can't surround such ground by itself. It also borders on
+  // a wall or on an edge of `inside`, and so it's enough to look along both sides of those.
+  corners = @corners()
+  borders = edges(corners) + edges(inside).filter(edge => @is_crossed_by(edge))
+  borders.any(border => [border, border.reversed()].any(line => {
+    walls = line.crossings(corners)
+    (wanted, unwanted) = (line.crossings(inside), line.crossings(outside))
+    (walls + wanted + unwanted).any(at => {
+      is_within_after(at, walls)
+        and is_within_after(at, wanted)
+        and not is_within_after(at, unwanted)
+    })
+  }))
+}
+
+// A place that's `along / steps` of the way along a line. It may be beyond either end.
+data Fraction { along: Int, steps: Int } where steps > 0
+
+// Where a walk crosses the outline, if it keeps just to the left of the line and has no ends.
+fn Segment.crossings(self, outline: [Point]) -> List<Fraction> {
+  edges(outline)
+    .filter(edge => (@leftward(edge.from) > 0) != (@leftward(edge.to) > 0))
+    .map(edge => {
+      along = edge.leftward(@from)
+      steps = along - edge.leftward(@to)
+      Fraction { along: along * steps.sign(), steps: steps.abs() }
+    })
+}
+
+// Whether the walk is within the outline just after `at`. Each crossing leads in or out.
+fn is_within_after(at: Fraction, crossings: [Fraction]) -> Bool {
+  crossings.count(it => i128(it.along) * at.steps <= i128(at.along) * it.steps) % 2 == 1
+}
