@@ -40,6 +40,9 @@ pub type Review {
     if (old self).honors_agreements() { @honors_agreements() }
   }
 
+  // **Gardens.** No change leaves an agreement standing with a block in that neighbor's garden.
+  claim every method { self == old self or @respects_gardens() }
+
   // **Seen.** Whatever a method changes is marked with a later revision.
   claim every method { @follows(old self) }
 
@@ -63,6 +66,14 @@ pub spec fn Review.honors_agreements(self) -> Bool {
     if it.stands() {
       is_strip_of(it.envelope.strip, @site, it.neighbor)
         and every placed in @placed { it.envelope.covers(placed.block.solid(@site.storey_height)) }
+    }
+  }
+}
+
+pub spec fn Review.respects_gardens(self) -> Bool {
+  every it in @agreements {
+    every placed in @placed {
+      not (it.stands() and @site.is_in_garden_of(it.neighbor, placed.block.footprint()))
     }
   }
 }

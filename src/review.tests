@@ -1,6 +1,6 @@
 import ./report
 import ./samples { block, hillside }
-import ./site { BoundaryCorner }
+import ./site { BoundaryCorner, Corner, Limits, Neighbor }
 
 // Revision 2, with a house that's well inside the plot.
 fn with_house() -> Review {
@@ -338,4 +338,122 @@ test "on our own plot, an attic may rise on the agreed house from the minimum di
   expect review.outcome() == (4, none, 0)
   review.move("attic", 399)
   expect review.outcome() == (5, 5, 1) and review.kellers_side() == (200, :breach)
+}
+
+// ## Gardens, against a model
+// Our plot is 10 cm square, with Keller to the west, Meier to the east and a distance of 2 cm.
+
+type Place = Int where -12 <= it <= 18
+type Extent = Int where 1 <= it <= 12
+type Overlap = Int where -1 <= it <= 2
+type Depth = Int where 2 <= it <= 8
+type Storey = Int where -2 <= it <= 3
+
+// How far a neighbor's plot reaches into ours, away from it, and past each end of the shared side.
+data Survey { overlap: Overlap, depth: Depth, beyond: Overlap }
+
+fn Survey.plot(self, neighbor: Name) -> geometry.Rect {
+  (west, east) = if neighbor == "keller" {
+    (-@depth, @overlap)
+  } else {
+    (10 - @overlap, 10 + @depth)
+  }
+
+  geometry.Rect { west, south: -@beyond, east, north: 10 + @beyond }
+}
+
+const both_neighbors: List<Name> = ["keller", "meier"]
+
+fn Survey.site(self) -> Site {
+  Site {
+    ..hillside(),
+    limits: Limits { ..hillside().limits, distance: 2 },
+    boundary: [
+      BoundaryCorner { x: 0, y: 0, neighbor: none },
+      BoundaryCorner { x: 10, y: 0, neighbor: "meier" },
+      BoundaryCorner { x: 10, y: 10, neighbor: none },
+      BoundaryCorner { x: 0, y: 10, neighbor: "keller" },
+    ],
+    neighbors: both_neighbors.map(name => Neighbor {
+      name,
+      plot: @plot(name).corners().map(it => Corner { x: it.x, y: it.y }),
+    }),
+  }
+}
+
+// Looks at each square centimeter under the block.
+fn Survey.has_in_garden(self, neighbor: Name, built: Block) -> Bool {
+  plot = @plot(neighbor)
+  any x in built.x..built.x + built.width {
+    any y in built.y..built.y + built.depth {
+      plot.west <= x < plot.east
+        and plot.south <= y < plot.north
+        and not (0 <= x < 10 and 0 <= y < 10)
+    }
+  }
+}
+
+data Shed { is_first: Bool, x: Place, y: Place, width: Extent, depth: Extent, level: Storey }
+
+// To build a shed that's there already is to reshape it.
+type Event = build(Shed) | clear | resurvey(Survey) | answer(Lag)
+
+fn Review.build(edit self, shed: Shed) {
+  name: Name = if shed.is_first { "first" } else { "second" }
+  Shed { x, y, width, depth, level, .. } = shed
+  if @blocks().any(it => it.name == name) {
+    @reshape("ada", @revision, name, Reshaping { x, y, width, depth, level })
+  } else {
+    @add("ada", Block { name, x, y, width, depth, level, floors: 1 })
+  }
+}
+
+// The neighbor tries to agree, and gets the answer that the rules call for.
+fn Review.answer(edit self, survey: Survey, neighbor: Name, seen: Int) {
+  strip = strip_of(@site, neighbor)
+  beside = @placed.filter(
+    it => survey.has_in_garden(neighbor, it.block) or strip.reaches(it.block.footprint())
+  )
+  ours = geometry.Rect { west: 0, south: 0, east: 10, north: 10 }
+  if @site_changed_at > seen or beside.any(it => it.changed_at > seen) {
+    expect @agree(neighbor, seen) fails :stale
+  } else if beside.all(it => ours.contains(it.block.footprint())) {
+    @agree(neighbor, seen)
+  } else {
+    expect @agree(neighbor, seen) fails :outside_plot
+  }
+}
+
+test "an agreement lapses just when a block first covers that garden, or breaks what was agreed" (
+  first: Survey,
+  events: List<Event>,
+) {
+  var survey = first, review = Review.new(first.site())
+  review.add("ada", block("hall", 0, 2, 10, 6, 2))
+  for neighbor in both_neighbors { review.agree(neighbor, 2) }
+
+  for event in events {
+    var expected = copy review.agreements
+    match event {
+      :build(shed) => review.build(shed)
+      :clear => for it in review.blocks()[1..] { review.remove("ada", review.revision, it.name) }
+      :resurvey(next) => {
+        survey = next
+        review.adopt(survey.site())
+      }
+      :answer(lag) => {
+        seen = max(1, review.revision - lag)
+        for neighbor in both_neighbors { review.answer(survey, neighbor, seen) }
+        expected = copy review.agreements
+      }
+    }
+
+    for edit it in expected {
+      must_lapse = review.blocks().any(built => survey.has_in_garden(it.neighbor, built))
+        or not it.envelope.allows_all(review.solids())
+      if must_lapse and it.lapsed_at is none { it.lapsed_at = review.revision }
+    }
+
+    expect review.agreements == expected
+  }
 }

@@ -1,7 +1,7 @@
 // What the office supplies in its site file: the plots, the slope, the limits, the suns, and who
 // takes part. Lengths are whole centimeters, and heights count from the floor of level 0.
 import json { Json }
-import ./geometry { Coordinate, Point, Segment }
+import ./geometry { Coordinate, Point, Rect, Segment }
 import ./names { Name }
 
 // These keep a revision quick to measure.
@@ -48,6 +48,12 @@ pub data Side { line: Segment, neighbor: Name? }
 pub fn Site.outline(self) -> List<Point> { @boundary.map(it => Point { x: it.x, y: it.y }) }
 
 pub fn Neighbor.outline(self) -> List<Point> { @plot.map(it => Point { x: it.x, y: it.y }) }
+
+// A neighbor's garden is the ground that's on their plot and outside ours. So where a survey draws
+// their plot a little way into ours, that sliver is ours.
+pub fn Site.is_in_garden_of(self, neighbor: Name, footprint: Rect) -> Bool {
+  @neighbors.any(it => it.name == neighbor and footprint.covers_ground(it.outline(), @outline()))
+}
 
 // The side that starts at a corner runs to the next one, and the last runs back to the first.
 pub spec fn Site.line_from(self, corner: Int) -> Segment {

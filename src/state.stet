@@ -24,6 +24,7 @@ pub State is saved_state.Stored {
     // These are proved of every change that's saved, whichever code makes it.
     if not tx.skips_proof {
       proved require if before.honors_agreements() { after.honors_agreements() }
+      proved require after.latest == before.latest or after.respects_gardens()
       proved require after.publishes_latest(before)
     }
 
@@ -51,6 +52,10 @@ spec fn State.publishes_latest(self, before: State) -> Bool {
 // A new server starts out so, and the rules above keep it so.
 spec fn State.honors_agreements(self) -> Bool {
   if @latest is some(review) { review.honors_agreements() } else { true }
+}
+
+spec fn State.respects_gardens(self) -> Bool {
+  @latest is some(review) and review.respects_gardens()
 }
 
 // Begins the review, or carries on with the saved one. This runs at each start.
