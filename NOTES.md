@@ -1,33 +1,44 @@
 # Notes
 
 ## Open questions about the spec
-None.
+- **Should a saved agreement that stands over a block in the garden lapse as the meeting opens?**
+  An earlier release could save one. It must never stand, yet a saved meeting has to open with the
+  same revision and report. So it opens as it was saved, and lapses in the next revision, whatever
+  that changes. The alternative is a new revision at that start.
 
 ## Rules that must always hold
 1. Where blocks overlap, no floor area is counted twice, and none is left out.
 2. My agreement lapses as soon as the building comes closer or grows taller beside me, and it stays
    lapsed until I agree again.
-3. My agreement survives changes elsewhere.
+3. My agreement survives changes elsewhere, even in another neighbor's garden.
 4. Only I can agree to a wall beside me, and only to one that I have seen. It excuses nothing else.
 5. Every finding comes with the exact revision that it measured, and a revision's number always
    means the same design, even after a crash.
 6. A breach is never reported as being within the limit, however small it is.
 7. As a neighbor I get the shadow on my own plot, and no other neighbor gets it.
+8. My agreement never stands while any of the building is in my garden, and it stays lapsed until I
+   agree again.
 
 ## Other rules
 - On our own plot, "beside" a neighbor is the ground that's closer to the boundary they share than
   the office's minimum distance. Anything further back needs nobody's agreement, even an attic on an
   agreed block.
-- Each spot of the building beside a neighbor has to be in or behind a block that they agreed to and
-  that was at least as tall. So a longer wall, a slide along the boundary or a filled gap is "closer".
+- A neighbor's garden is the ground that's on their plot and outside ours, so a sliver that a survey
+  draws into ours is ours. All of it is beside them, however far it is from the sides they share.
+  A block is in it if it covers any of it, however little and at any level. Touching isn't covering.
+- A block in somebody else's garden, or on nobody's ground, only matters to an agreement if it's too
+  close to one of that neighbor's sides.
+- Each spot of the building that's too close has to be in or behind an agreed block that was at least
+  as tall. So a longer wall, a slide along the boundary or a filled gap is "closer".
   Moving back is not, unless it's a slide as seen from any one of their sides, even from beyond its
   end, as near a bend. Asking them again is better than letting a gap be filled.
   Each square centimeter is judged by itself, from each of their sides that it's too close to.
 - The comparison is with what was agreed, so a wall may retreat and return.
 - "Taller" compares the tops of blocks, and not their heights above the ground.
 - A neighbor has one agreement, for all the sides that they share. A new one replaces it.
-- There's nothing to agree to unless a wall is too close, and nobody can agree while a block beside
-  them is outside the plot. A wall may stand right on the boundary.
+- There's nothing to agree to unless a wall is too close. While a block beside a neighbor is outside
+  the plot, as one in their garden is, their `agree` is refused as `outside_plot`, unless it's stale.
+  A wall may stand right on the boundary.
 - Any change to a block beside a neighbor makes their pending `agree` stale, even to its far wall.
 - Officers may edit, just as architects may. A change that causes a breach is accepted, and reported.
 - Height is from the roof to the lowest ground under a block. Floor area is gross, and includes
@@ -43,8 +54,9 @@ None.
 - A site file is refused if a sun is behind the slope, an outline crosses itself, or a shared side's
   ends are more than 5 cm from that neighbor's outline, in whole centimeters rounded down.
 - Restarting with a changed site file makes a new revision. An agreement then lapses if the ground,
-  the minimum distance or that neighbor's sides changed, or if the blocks beside them got taller.
-  The corners' order and direction make no difference, but a corner added along a side is a change.
+  the minimum distance or that neighbor's sides changed, if the blocks beside them got taller, or if
+  a block is now in their garden. The corners' order and direction make no difference, but a corner
+  added along a side is a change.
 - Earlier revisions can't be fetched. A client that falls more than 64 behind skips to the latest,
   and one that leaves the server waiting a minute to send is disconnected.
 - A bad first line, or any line over 4,096 bytes, closes the connection.

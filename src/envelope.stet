@@ -2,6 +2,7 @@
 //
 // The building is "beside" a neighbor where it's closer to their shared boundary than the office's
 // limit. Each spot of it there has to be in or behind an agreed block that's at least as tall.
+// Their garden is beside them too, but nothing there can be agreed to, so a Review checks that.
 part proofs/cells, proofs/screens
 
 import ./building { Solid }
@@ -48,7 +49,7 @@ pub spec fn Envelope.covers(self, solid: Solid) -> Bool {
 pub fn Envelope.allows(self, solid: Solid) -> Bool {
   claim result == @covers(solid)
 
-  // A block that isn't beside the neighbor is allowed, whatever its size.
+  // A block that doesn't reach the strip is allowed, whatever its size.
   claim if not @strip.reaches(solid.footprint) { result }
 
   // So is one that they agreed to, or any part of it.

@@ -4,7 +4,7 @@ part proofs/distance
 // 10 km either way, which is far beyond any real plot.
 pub type Coordinate = Int where -1_000_000 <= it <= 1_000_000
 
-// The far wall of a block can be at twice a Coordinate, and `encloses` doubles that again.
+// The far wall of a block can be at twice a Coordinate, which this has room to spare for.
 pub type Position = Int where -4_000_000 <= it <= 4_000_000
 
 pub data Point { x: Position, y: Position }
@@ -282,17 +282,19 @@ pub fn is_simple(outline: [Point]) -> Bool {
 
 // Whether all of `rect` is within a simple outline, which it may touch.
 pub fn encloses(outline: [Point], rect: Rect) -> Bool {
+  claim never panics
+
   if edges(outline).any(edge => rect.is_crossed_by(edge)) { return false }
 
-  // It's now all on one side, so ask about its center. Doubling makes that a whole point.
-  center = Point { x: rect.west + rect.east, y: rect.south + rect.north }
-  doubled = outline.map(corner => Point { x: 2 * corner.x, y: 2 * corner.y })
-  edges(doubled).count(edge => edge.passes_east_of(center)) % 2 == 1
+  // It's now all on one side, so ask about its center.
+  edges(outline).count(edge => edge.passes_east_of_center(rect)) % 2 == 1
 }
 
-fn Segment.passes_east_of(self, point: Point) -> Bool {
-  (@from.y <= point.y < @to.y and @leftward(point) > 0)
-    or (@to.y <= point.y < @from.y and @leftward(point) < 0)
+// The center is halfway between two corners, so doubling makes its numbers whole.
+fn Segment.passes_east_of_center(self, rect: Rect) -> Bool {
+  y = rect.south + rect.north
+  left = @leftward(rect.corners()[0]) + @leftward(rect.corners()[2])
+  (2 * @from.y <= y < 2 * @to.y and left > 0) or (2 * @to.y <= y < 2 * @from.y and left < 0)
 }
 
 // ## Between two outlines
@@ -300,20 +302,28 @@ fn Segment.passes_east_of(self, point: Point) -> Bool {
 // Whether `rect` covers any ground, however little, that's inside one simple outline and outside
 // another. Touching that ground isn't enough.
 pub fn Rect.covers_ground(self, inside: [Point], outside: [Point]) -> Bool {
+  claim never panics
+  claim if result { not encloses(outside, self) }
+
   if encloses(outside, self) { return false }
 
   // An outline has no holes, so `outside` can't surround such ground by itself. It also borders on
-  // a wall or on an edge of `inside`, and so it's enough to look along both sides of those.
+  // a wall or on an edge of `inside`, so it's enough to look along those. The walls have it on
+  // their left.
   corners = @corners()
-  borders = edges(corners) + edges(inside).filter(edge => @is_crossed_by(edge))
-  borders.any(border => [border, border.reversed()].any(line => {
-    walls = line.crossings(corners)
-    (wanted, unwanted) = (line.crossings(inside), line.crossings(outside))
-    (walls + wanted + unwanted).any(at => {
-      is_within_after(at, walls)
-        and is_within_after(at, wanted)
-        and not is_within_after(at, unwanted)
+  edges(corners).any(wall => wall.has_ground_on_left(corners, inside, outside))
+    or edges(inside).any(edge => {
+      @is_crossed_by(edge)
+        and [edge, edge.reversed()].any(line => line.has_ground_on_left(corners, inside, outside))
     })
+}
+
+// Whether any ground just to the left of the line is within both `first` and `second`, and not
+// within `outside`.
+fn Segment.has_ground_on_left(self, first: [Point], second: [Point], outside: [Point]) -> Bool {
+  (one, other, unwanted) = (@crossings(first), @crossings(second), @crossings(outside))
+  [one, other, unwanted].any(places => places.any(at => {
+    is_within_after(at, one) and is_within_after(at, other) and not is_within_after(at, unwanted)
   }))
 }
 

@@ -26,7 +26,7 @@ pub type Review {
   pub readonly agreements: List<Agreement> = [],  // Each neighbor's latest.
 }
   // **Revisions.** A method leaves the review as it was, or gives it the next number.
-  claim every method except [check_agreements] {
+  claim every method except [check_agreements, check_gardens] {
     self == old self or @revision == old @revision + 1
   }
 
@@ -41,7 +41,7 @@ pub type Review {
   }
 
   // **Gardens.** No change leaves an agreement standing with a block in that neighbor's garden.
-  claim every method { self == old self or @respects_gardens() }
+  claim every method { identical(self, old self) or @respects_gardens() }
 
   // **Seen.** Whatever a method changes is marked with a later revision.
   claim every method { @follows(old self) }
@@ -72,8 +72,10 @@ pub spec fn Review.honors_agreements(self) -> Bool {
 
 pub spec fn Review.respects_gardens(self) -> Bool {
   every it in @agreements {
-    every placed in @placed {
-      not (it.stands() and @site.is_in_garden_of(it.neighbor, placed.block.footprint()))
+    if it.stands() {
+      every placed in @placed {
+        not @site.is_in_garden_of(it.neighbor, placed.block.footprint())
+      }
     }
   }
 }
@@ -92,20 +94,36 @@ pub proof fn follows_all_the_way(first: Review, second: Review, third: Review) {
   claim third.follows(first)
 }
 
-// Each agreement still stands exactly if it did before, and allows every block.
+// Each agreement still stands exactly if it did before, allows every block, and has none in that
+// neighbor's garden, before or after.
 spec fn agreements_follow(before: Review, after: Review) -> Bool {
   after.agreements.size == before.agreements.size and every i, was in before.agreements {
     now = after.agreements[i]
     now.neighbor == was.neighbor
       and now.envelope == was.envelope
-      and now.stands() == (was.stands() and was.envelope.allows_all(after.solids()))
+      and now.stands()
+        == (was.stands()
+          and was.envelope.allows_all(after.solids())
+          and not before.builds_in_garden_of(was.neighbor)
+          and not after.builds_in_garden_of(was.neighbor))
   }
+}
+
+// The agreements, once each that has a block in that neighbor's garden has lapsed in `revision`.
+spec fn Review.agreements_after_gardens(self, revision: Int) -> [Agreement] {
+  @agreements.map(it => {
+    if it.stands() and @builds_in_garden_of(it.neighbor) {
+      Agreement { ..it, lapsed_at: revision }
+    } else {
+      it
+    }
+  })
 }
 
 pub Review is store.Row
 
 pub fn Review.new(site: Site) -> Review {
-  claim result.honors_agreements()
+  claim result.honors_agreements() and result.respects_gardens()
 
   Review { site }
 }
@@ -114,8 +132,12 @@ pub fn Review.blocks(self) -> List<Block> { @placed.map(it => it.block) }
 
 pub fn Review.solids(self) -> List<Solid> { @placed.map(it => it.block.solid(@site.storey_height)) }
 
+fn Review.builds_in_garden_of(self, neighbor: Name) -> Bool {
+  @placed.any(it => @site.is_in_garden_of(neighbor, it.block.footprint()))
+}
+
 // Another site gives other findings, so it makes a new revision. An agreement lapses if it was
-// about other ground, another boundary or another distance.
+// about other ground, another boundary or another distance, or if a block is now in that garden.
 pub fn Review.adopt(edit self, site: Site) {
   claim @placed == old @placed and @agreements.size == (old @agreements).size
   claim if site != old @site {
@@ -127,18 +149,23 @@ pub fn Review.adopt(edit self, site: Site) {
           == (was.stands()
             and site.ground == (old @site).ground
             and is_strip_of(was.envelope.strip, site, was.neighbor)
-            and was.envelope.allows_all(@solids()))
+            and was.envelope.allows_all(@solids())
+            and not (old self).builds_in_garden_of(was.neighbor)
+            and not @builds_in_garden_of(was.neighbor))
     }
   }
 
+  claim if site == old @site { identical(self, old self) }
+
   if site == @site { return }
-  @revision += 1
+  @start_revision()
   for at, edit it in @agreements {
     invariant every i, was in old @agreements {
       now = @agreements[i]
       now == Agreement { ..was, lapsed_at: now.lapsed_at }
         and now.stands()
           == (was.stands()
+            and not (old self).builds_in_garden_of(was.neighbor)
             and (i >= at
               or (site.ground == @site.ground
                 and is_strip_of(was.envelope.strip, site, was.neighbor))))
@@ -191,7 +218,7 @@ pub fn Review.add(edit self, by: Name, block: Block) {
   if not @site.is_in_team(by) { fail Refusal.not_allowed }
   if @placed.any(it => it.block.name == block.name) { fail Refusal.name_taken }
   if @placed.size >= max_blocks { fail Refusal.too_many_blocks }
-  @revision += 1
+  @start_revision()
   @placed.push(Placed { block, changed_at: @revision, changed_by: by })
   @check_agreements()
 }
@@ -206,7 +233,7 @@ pub fn Review.reshape(edit self, by: Name, seen: Int, name: Name, to: Reshaping)
   }
 
   index = @find_to_edit(by, seen, name)
-  @revision += 1
+  @start_revision()
   @placed[index] = @placed[index].reshaped(to, by, @revision)
   @check_agreements()
 }
@@ -219,10 +246,16 @@ pub fn Review.remove(edit self, by: Name, seen: Int, name: Name) {
     }
   }
 
-  claim @agreements == old @agreements
+  claim if succeeds {
+    @agreements == (old self).agreements_after_gardens(@revision)
+  } else {
+    self == old self
+  }
+
+  claim if (old self).respects_gardens() { @agreements == old @agreements }
 
   index = @find_to_edit(by, seen, name)
-  @revision += 1
+  @start_revision()
   _ = @placed.remove(index)
 }
 
@@ -246,6 +279,7 @@ spec fn Review.is_ready_for(self, neighbor: Name, seen: Int) -> Bool {
   strip = strip_of(@site, neighbor)
   @site.role_of(neighbor) == :neighbor
     and max(1, @site_changed_at) <= seen <= @revision
+    and (every it in @placed { not @site.is_in_garden_of(neighbor, it.block.footprint()) })
     and (any it in @placed { strip.reaches(it.block.footprint()) })
     and every it in @placed {
       if strip.reaches(it.block.footprint()) {
@@ -272,8 +306,20 @@ pub fn Review.agree(edit self, neighbor: Name, seen: Int) {
   }
 
   // It speaks for that neighbor alone, and covers no block that has changed since they looked.
-  claim every it in @agreements { it.neighbor == neighbor or (old @agreements).has(it) }
-  claim every it in old @agreements { it.neighbor == neighbor or @agreements.has(it) }
+  claim every it in @agreements {
+    it.neighbor == neighbor
+      or (old @agreements).has(it)
+      or (not it.stands()
+        and not (old self).respects_gardens()
+        and @builds_in_garden_of(it.neighbor))
+  }
+
+  claim every it in old @agreements {
+    it.neighbor == neighbor
+      or @agreements.has(it)
+      or (it.stands() and @builds_in_garden_of(it.neighbor))
+  }
+
   claim if succeeds {
     @site.role_of(neighbor) == :neighbor and @is_agreed_by(neighbor)
   }
@@ -299,6 +345,13 @@ pub fn Review.agree(edit self, neighbor: Name, seen: Int) {
     }
   }
 
+  // It's refused while a block is in their garden, and not for having nothing to agree to.
+  claim if @builds_in_garden_of(neighbor)
+      and @site.role_of(neighbor) == :neighbor
+      and 1 <= seen <= old @revision {
+    fails Refusal.stale or fails Refusal.outside_plot
+  }
+
   // Changes elsewhere don't get in the way, and agreeing doesn't change the building.
   claim if (old self).is_ready_for(neighbor, seen) { succeeds }
   claim @placed == old @placed and identical(@site, old @site)
@@ -307,13 +360,18 @@ pub fn Review.agree(edit self, neighbor: Name, seen: Int) {
   @check_exists(seen)
 
   strip = strip_of(@site, neighbor)
-  beside = @placed.filter(it => strip.reaches(it.block.footprint()))
+  beside = @placed.filter(it => {
+    strip.reaches(it.block.footprint()) or @site.is_in_garden_of(neighbor, it.block.footprint())
+  })
+
   if @site_changed_at > seen or beside.any(it => it.changed_at > seen) { fail Refusal.stale }
   if beside.is_empty() { fail Refusal.nothing_close }
   if not beside.all(it => geometry.encloses(@site.outline(), it.block.footprint())) {
     fail Refusal.outside_plot
   }
 
+  prove every it in @placed { not @site.is_in_garden_of(neighbor, it.block.footprint()) }
+  prove every it in @placed { beside.has(it) == strip.reaches(it.block.footprint()) }
   solids = beside.map(it => it.block.solid(@site.storey_height))
   prove every shown: Review {
     if shown.revision == seen and @follows(shown) {
@@ -329,7 +387,7 @@ pub fn Review.agree(edit self, neighbor: Name, seen: Int) {
     envelope.covers_what_was_agreed(Envelope { strip, solids }, it.block.solid(@site.storey_height))
   }
 
-  @revision += 1
+  @start_revision()
   @agreements.retain(it => it.neighbor != neighbor)
   @agreements.push(Agreement {
     neighbor,
@@ -341,16 +399,27 @@ pub fn Review.agree(edit self, neighbor: Name, seen: Int) {
 pub fn Review.withdraw(edit self, neighbor: Name) {
   claim succeeds == (old self).is_agreed_by(neighbor)
   claim if succeeds {
-    @agreements == (old @agreements).filter(it => it.neighbor != neighbor)
+    @agreements
+      == (old self).agreements_after_gardens(@revision).filter(it => it.neighbor != neighbor)
   }
 
   if not @is_agreed_by(neighbor) { fail Refusal.no_agreement }
-  @revision += 1
+  @start_revision()
   @agreements.retain(it => it.neighbor != neighbor)
 }
 
 pub fn Review.is_agreed_by(self, neighbor: Name) -> Bool {
   @agreements.any(it => it.neighbor == neighbor and it.stands())
+}
+
+// An earlier release could save an agreement that stands with a block in the garden. That lapses
+// now, even if this change clears the garden.
+fn Review.start_revision(edit self) {
+  claim @agreements == (old self).agreements_after_gardens(@revision) and @respects_gardens()
+  claim identical(self, Review { ..old self, revision: old @revision + 1, agreements: @agreements })
+
+  @revision += 1
+  @check_gardens()
 }
 
 fn Review.check_agreements(edit self) {
@@ -359,6 +428,18 @@ fn Review.check_agreements(edit self) {
 
   solids = @solids()
   for edit it in @agreements { it.check(solids, @revision) }
+  @check_gardens()
+}
+
+fn Review.check_gardens(edit self) {
+  claim @agreements == (old self).agreements_after_gardens(@revision) and @respects_gardens()
+  claim identical(self, Review { ..old self, agreements: @agreements })
+
+  for at in 0..@agreements.size {
+    if @agreements[at].stands() and @builds_in_garden_of(@agreements[at].neighbor) {
+      @agreements[at].lapse(@revision)
+    }
+  }
 }
 
 fn has_same_strip(agreed: Agreement, site: Site) -> Bool {

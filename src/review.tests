@@ -340,6 +340,41 @@ test "on our own plot, an attic may rise on the agreed house from the minimum di
   expect review.outcome() == (5, 5, 1) and review.kellers_side() == (200, :breach)
 }
 
+test "a block in the garden is beside a neighbor who has no close wall, or shares no side" {
+  var site = hillside()
+  site.boundary[3].neighbor = each(some("keller"), none)
+  var review = Review.new(site)
+  review.add("ada", Block { ..block("cellar", -900, 600, 200, 200, 1), level: -9 })
+  expect review.agree("keller", 1) fails :stale
+  expect review.agree("keller", 2) fails :outside_plot
+  expect review.agree("meier", 2) fails :nothing_close
+}
+
+test "an agreement that was saved standing over a shed opens so, and lapses with any change" {
+  var review = agreed_on(hillside(), 200)
+  review.add("ada", block("barn", 2000, 1700, 200, 200, 1))
+  review.agree("rossi", 4)
+  review.add_shed(-900)
+  review.agreements[0].lapsed_at = none
+
+  review.adopt(hillside())
+  expect review.agree("keller", 6) fails :outside_plot
+  expect review.outcome() == (6, none, 1)
+
+  match each(0..8) {
+    0 => review.add("ada", block("tower", 1500, 500, 200, 200, 1))
+    1 => review.move("house", 300)
+    2 => review.remove("ada", 6, "barn")
+    3 => review.agree("rossi", 6)
+    4 => review.withdraw("rossi")
+    5 => review.remove("ada", 6, "shed")
+    6 => review.move("shed", 1500)
+    else => review.adopt(Site { ..hillside(), suns: [] })
+  }
+
+  expect review.revision == 7 and review.agreements[0].lapsed_at == 7
+}
+
 // ## Gardens, against a model
 // Our plot is 10 cm square, with Keller to the west, Meier to the east and a distance of 2 cm.
 

@@ -52,6 +52,9 @@ pub fn Neighbor.outline(self) -> List<Point> { @plot.map(it => Point { x: it.x, 
 // A neighbor's garden is the ground that's on their plot and outside ours. So where a survey draws
 // their plot a little way into ours, that sliver is ours.
 pub fn Site.is_in_garden_of(self, neighbor: Name, footprint: Rect) -> Bool {
+  claim never panics
+  claim if result { not geometry.encloses(@outline(), footprint) }
+
   @neighbors.any(it => it.name == neighbor and footprint.covers_ground(it.outline(), @outline()))
 }
 
