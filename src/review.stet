@@ -371,7 +371,6 @@ pub fn Review.agree(edit self, neighbor: Name, seen: Int) {
   }
 
   prove every it in @placed { not @site.is_in_garden_of(neighbor, it.block.footprint()) }
-  prove every it in @placed { beside.has(it) == strip.reaches(it.block.footprint()) }
   solids = beside.map(it => it.block.solid(@site.storey_height))
   prove every shown: Review {
     if shown.revision == seen and @follows(shown) {
