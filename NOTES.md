@@ -28,8 +28,8 @@
   A block is in it if it covers any of it, however little and at any level. Touching isn't covering.
 - A block in somebody else's garden, or on nobody's ground, only matters to an agreement if it's too
   close to one of that neighbor's sides.
-- Each spot of the building that's too close has to be in or behind an agreed block that was at least
-  as tall. So a longer wall, a slide along the boundary or a filled gap is "closer".
+- Each spot of the building that's too close has to be in or behind an agreed block that was at
+  least as tall. So a longer wall, a slide along the boundary or a filled gap is "closer".
   Moving back is not, unless it's a slide as seen from any one of their sides, even from beyond its
   end, as near a bend. Asking them again is better than letting a gap be filled.
   Each square centimeter is judged by itself, from each of their sides that it's too close to.
@@ -37,10 +37,11 @@
 - "Taller" compares the tops of blocks, and not their heights above the ground.
 - A neighbor has one agreement, for all the sides that they share. A new one replaces it.
 - There's nothing to agree to unless a wall is too close. While a block beside a neighbor is outside
-  the plot, as one in their garden is, their `agree` is refused as `outside_plot`, unless it's stale.
-  A wall may stand right on the boundary.
+  the plot, as one in their garden is, their `agree` is refused as `outside_plot`, unless it's
+  stale. A wall may stand right on the boundary.
 - Any change to a block beside a neighbor makes their pending `agree` stale, even to its far wall.
-- Officers may edit, just as architects may. A change that causes a breach is accepted, and reported.
+- Officers may edit, just as architects may.
+- A change that causes a breach is accepted, and reported.
 - Height is from the roof to the lowest ground under a block. Floor area is gross, and includes
   basements. Distance is horizontal, and the same on every side.
 - The plot and its neighbors lie on one tilted plane.

@@ -31,6 +31,10 @@ raises the roof, so the agreement lapses and the breach is back.
 Your agreement is about the part of the building that's closer to your boundary than the office's
 minimum distance. It lapses if that part comes closer, grows taller or slides along.
 
+It also lapses as soon as a block covers any of your garden, which is the ground that's on your plot
+and outside the one being built on. You can't agree again until the block is out of it. A block in
+somebody else's garden only matters if it's too close to your boundary.
+
 **Anything further back on the plot needs nobody's agreement, and doesn't end yours.** Say that the
 minimum is 4 m, and you agree to a house of two floors that's 2 m from you. The architect may then
 put an attic on that very house, or a tower behind it, as long as it starts at least 4 m from your
@@ -70,7 +74,8 @@ each new revision.
 | `withdraw` | a neighbor | none |
 
 `seen` is the revision that you were looking at. An edit is refused as `stale` if somebody else has
-since changed that block, and an agreement is if a block that's now beside you has changed.
+since changed that block, and an agreement is if a block that's now beside you has changed. A block
+is beside you if it's too close to one of your sides, or in your garden.
 
 Each later request gets one reply, in order, though reports may come between. It's `accepted` with
 the new `revision`, once that's on disk, or `refused` with a `reason` and a `detail`
@@ -105,9 +110,12 @@ for a distance, `agreed`. While there are no blocks, a distance has no `measured
 
 **Agreements**
 - After a block is added or reshaped, an agreement stands exactly if it stood before and allows
-  every block. So it does with a new site file, if the ground, the distance and that neighbor's
-  sides are the same, in any order or direction, and otherwise it lapses. Removing a block leaves it
-  alone.
+  every block, and no block is or just was in that neighbor's garden. So it does with a new site
+  file, if the ground, the distance and that neighbor's sides are the same, in any order or
+  direction, and otherwise it lapses. Removing a block leaves it alone, unless it's overdue.
+- No new revision has an agreement that stands with a block in that neighbor's garden, and their
+  `agree` is refused while one is there. Whether a block is in a garden is only tested. An earlier
+  release could save such an agreement. It opens as it was, and is overdue: the next change ends it.
 - It allows a block exactly if each square centimeter that's too close to one of their sides is in
   or behind an agreed block that's at least as tall. So a change that builds nothing new or taller
   there is allowed. And a block is never allowed too close to a spot on their boundary, unless an
@@ -134,12 +142,13 @@ for a distance, `agreed`. While there are no blocks, a distance has no `measured
 The proofs are about calls that return, so they don't rule out a panic. They trust the store, the
 listener and the JSON library.
 
-The rest is only tested. Shadows, blocks outside the plot and "behind" are compared with slow
-models. Delivery, races, crashes, disk faults and the limits on clients run in simulation, and the
-checks on a site file have examples. test/largest.py runs the largest site, on which a change takes
-up to about half a second. A contrived agreement is far slower: behind a staircase of 64 agreed
-blocks that overlap by 1 cm, along a slanted side, each block adds about 0.1 s to every `add` and
-`reshape` at a 4 m distance, and 1 s at 30 m.
+The rest is only tested. Shadows, gardens, blocks outside the plot and "behind" are compared with
+slow models. Delivery, races, crashes, disk faults and the limits on clients run in simulation, and
+the checks on a site file have examples. test/largest.py runs the largest site, on which a change
+takes up to about half a second. So does one in test/gardens.py, where 63 blocks each cross 32
+jagged plots. A contrived agreement is far slower: behind a staircase of 64 agreed blocks that
+overlap by 1 cm, along a slanted side, each block adds about 0.1 s to every `add` and `reshape` at a
+4 m distance, and 1 s at 30 m.
 
 ## The code
 In src/, **main** starts the server, **talk** handles a connection, and **protocol** has its messages.
