@@ -1,10 +1,7 @@
 # Notes
 
 ## Open questions about the spec
-- **Should a saved agreement that stands over a block in the garden lapse as the meeting opens?**
-  An earlier release could save one. It must never stand, yet a saved meeting has to open with the
-  same revision and report. So it opens as it was saved, and lapses in the next revision, whatever
-  that changes. The alternative is a new revision at that start.
+None.
 
 ## Rules that must always hold
 1. Where blocks overlap, no floor area is counted twice, and none is left out.
@@ -17,7 +14,15 @@
 6. A breach is never reported as being within the limit, however small it is.
 7. As a neighbor I get the shadow on my own plot, and no other neighbor gets it.
 8. My agreement never stands while any of the building is in my garden, and it stays lapsed until I
-   agree again.
+   agree again. One that an earlier release saved so opens unchanged, and lapses in the next
+   revision, whatever that changes.
+9. A trial changes neither the design nor any agreement until it's taken. Taking it gives exactly
+   the blocks and findings that its number showed.
+10. Only I can promise for myself, and my promise counts only for the very trial that I saw. Once
+    that's taken, I have agreed again.
+11. No trial's number is used twice, even after a crash.
+12. A trial comes after the report that it's based on, and before any later one. Nobody is left
+    showing a trial that's over.
 
 ## Other rules
 - On our own plot, "beside" a neighbor is the ground that's closer to the boundary they share than
@@ -58,6 +63,17 @@
   the minimum distance or that neighbor's sides changed, if the blocks beside them got taller, or if
   a block is now in their garden. The corners' order and direction make no difference, but a corner
   added along a side is a change.
+- A `try`'s `seen` is only checked for its `reshape` and `remove` edits, since an `add` has none.
+- A `try` with no edits is `not_allowed` from a neighbor. One that can't be read is a `bad_request`
+  from anyone, like any other such line.
+- Taking a trial changes each block that its edits name, even one that ends up as it was. A block
+  that it removes and adds again is still the same block, so earlier changes to it still make an old
+  edit stale.
+- A neighbor may promise again, which only gives the trial its next number. Their `agree` leaves
+  their promise as it is.
+- In a report, the agreements that promises became come last, in the site file's order.
+- A client is sent each number of each trial, unless it falls more than 64 numbers or revisions
+  behind. It's only sent `dropped` for the trial that it was last sent.
 - Earlier revisions can't be fetched. A client that falls more than 64 behind skips to the latest,
   and one that leaves the server waiting a minute to send is disconnected.
 - A bad first line, or any line over 4,096 bytes, closes the connection.
