@@ -5,6 +5,7 @@ import ./building { Block, Reshaping, Solid }
 import ./envelope { Envelope, Strip }
 import ./geometry
 import ./names { Name }
+import ./proposal { BlockEdit, Proposal }
 import ./refusal { Refusal }
 import ./site { Site }
 
@@ -271,6 +272,53 @@ fn Review.find_to_edit(self, by: Name, seen: Int, name: Name) -> Size {
 
 fn Review.check_exists(self, revision: Int) {
   if not 1 <= revision <= @revision { fail Refusal.no_such_revision }
+}
+
+// ## Several edits at once
+
+// Works out the building that the edits would leave, or fails as the first that would be refused.
+pub fn Review.propose(self, by: Name, seen: Int, edits: [BlockEdit]) -> Proposal {
+  if not @site.is_in_team(by) { fail Refusal.not_allowed }
+  if edits.is_empty() { fail Refusal.bad_request }
+
+  // Agreements are only judged on the finished building, so the draft has none.
+  var draft = Review { ..self, agreements: [] }
+  for step in edits {
+    // Nobody can have seen the revisions that the draft goes through.
+    if step is not :add(_) { @check_exists(seen) }
+    match step {
+      :add(block) => draft.add(by, block)
+      :reshape(it) => draft.reshape(by, seen, it.name, it.to)
+      :remove(it) => draft.remove(by, seen, it.name)
+    }
+  }
+
+  Proposal { blocks: draft.blocks(), named: edits.map(it => it.block_name()) }
+}
+
+// The next revision, if `by` were to take the proposal now.
+pub fn Review.if_taken(self, by: Name, proposed: Proposal) -> Review {
+  var next = copy self
+  next.start_revision()
+  next.placed = @placed_after(by, proposed)
+  next.check_agreements()
+  next
+}
+
+fn Review.placed_after(self, by: Name, proposed: Proposal) -> List<Placed> {
+  proposed.blocks.map(block => {
+    was = @placed.first_where(it => it.block.name == block.name)
+    if was is some(kept) and kept.block == block and not proposed.named.has(block.name) {
+      return kept
+    }
+
+    Placed {
+      block,
+      changed_at: @revision + 1,
+      changed_by: by,
+      others_changed_at: was?.changed_by_others_at(by) else 0,
+    }
+  })
 }
 
 // ## Agreements

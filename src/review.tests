@@ -1,3 +1,4 @@
+import ./proposal { RemoveBlock, ReshapeBlock }
 import ./report
 import ./samples { block, hillside }
 import ./site { BoundaryCorner, Corner, Limits, Neighbor }
@@ -246,6 +247,70 @@ test "one agreement is for all of a neighbor's sides, and lapses beside any of t
   expect not review.is_agreed_by("keller")
 }
 
+// ## Several edits at once
+
+fn reshaping(name: Name, to: Reshaping) -> BlockEdit { :reshape(ReshapeBlock { name, to }) }
+
+fn removal(name: Name) -> BlockEdit { :remove(RemoveBlock { name }) }
+
+fn shed_at(x: Int) -> BlockEdit { :add(block("shed", x, 600, 200, 200, 1)) }
+
+// Ada proposes the edits, and Otto takes them.
+fn Review.after(self, edits: [BlockEdit]) -> Review {
+  @if_taken("otto", @propose("ada", @revision, edits))
+}
+
+test "edits apply in order, in one revision, and only the finished building can end an agreement" {
+  review = with_agreement()
+  next = review.after([
+    reshaping("house", Reshaping { x: 100 }),
+    shed_at(-900),
+    reshaping("shed", Reshaping { x: 1500 }),
+    reshaping("house", Reshaping { x: 300 }),
+  ])
+  expect next.blocks()
+    == [block("house", 300, 500, 1000, 800, 2), block("shed", 1500, 600, 200, 200, 1)]
+  expect next.revision == 5 and next.agreements == review.agreements
+
+  last = each(shed_at(-900), reshaping("house", Reshaping { x: 199 }))
+  expect review.after([last]).agreements[0].lapsed_at == 5
+}
+
+test "the first edit that would be refused gives the reason" {
+  var review = with_house()
+  review.reshape("otto", 2, "house", Reshaping { x: 600 })
+  shed = shed_at(1500)
+  expect review.propose("keller", 3, []) fails :not_allowed
+  expect review.propose("ada", 3, []) fails :bad_request
+  expect review.propose("ada", 2, [shed, shed, removal("house")]) fails :name_taken
+  expect review.propose("ada", 2, [shed, removal("house"), shed]) fails :stale
+  expect review.propose("ada", 3, [removal("house"), removal("house")]) fails :no_such_block
+  expect review.propose("ada", each(0, 4), [shed, removal("shed")]) fails :no_such_revision
+  expect review.propose("ada", 2, [shed, removal("shed")]).blocks == review.blocks()
+}
+
+test "the building can't have too many blocks, even between two edits" {
+  var review = with_house()
+  for i in 1..64 { review.add("ada", block("shed-{i}", 500, 500, 1, 1, 1)) }
+  expect review.after([shed_at(1500), removal("house")]) fails :too_many_blocks
+  expect review.after([removal("house"), shed_at(1500)]).placed.size == 64
+}
+
+test "the blocks that the edits name count as changed by whoever takes them, and no others do" {
+  var review = with_house()
+  review.add("ada", block("barn", 2000, 500, 200, 200, 1))
+  as_it_was: List<BlockEdit> =
+    each([reshaping("house", Reshaping {})], [removal("house"), :add(review.blocks()[0])])
+  var next = review.after(as_it_was + [shed_at(1500)])
+  expect next.remove("ada", 3, each("house", "shed")) fails :stale
+  next.remove("ada", 3, "barn")
+
+  // Otto has to have seen Ada's change, but not his own.
+  expect next.remove("otto", 1, "house") fails :stale
+  next.remove("otto", 2, "house")
+  next.remove("otto", 1, "shed")
+}
+
 // ## Gardens
 // Keller's plot runs from x -2000 to 0, and his side is side 3.
 
@@ -361,7 +426,7 @@ test "an agreement that was saved standing over a shed opens so, and lapses with
   expect review.agree("keller", 6) fails :outside_plot
   expect review.outcome() == (6, none, 1)
 
-  match each(0..8) {
+  match each(0..9) {
     0 => review.add("ada", block("tower", 1500, 500, 200, 200, 1))
     1 => review.move("house", 300)
     2 => review.remove("ada", 6, "barn")
@@ -369,6 +434,7 @@ test "an agreement that was saved standing over a shed opens so, and lapses with
     4 => review.withdraw("rossi")
     5 => review.remove("ada", 6, "shed")
     6 => review.move("shed", 1500)
+    7 => review = review.after([removal("shed")])
     else => review.adopt(Site { ..hillside(), suns: [] })
   }
 
