@@ -36,11 +36,14 @@ fn send(connection: Str, line: Str) -> Text {
 
 fn receive(connection: Str) -> Text { write_bytes(connection, "", 1s).bytes().utf8_lossy() }
 
-fn reports_in(lines: Str) -> List<Report> {
-  lines.lines().filter_map(line => {
-    message = json.try_decode<Message>(line) else panic("that isn't a message: {line}")
-    if message is :report(it) { it } else { none }
+fn messages_in(lines: Str) -> List<Message> {
+  lines.lines().map(line => {
+    json.try_decode<Message>(line) else panic("that isn't a message: {line}")
   })
+}
+
+fn reports_in(lines: Str) -> List<Report> {
+  messages_in(lines).filter_map(message => if message is :report(it) { it } else { none })
 }
 
 // Joins on a new connection, which is named after the person.
@@ -421,5 +424,90 @@ test "each neighbor has 16 connections of their own, and gets back each one that
     }
 
     expect join_at_once("ada", "ada", 20).size == 20
+  })
+}
+
+// ## Trials
+
+// Ends at revision 3, in which Keller has agreed to the house. Everyone has read all that they've
+// been sent.
+fn with_agreed_house(scenario: fn()) {
+  with_server(() => {
+    for person in ["ada", "keller"] { _ = join(person) }
+    _ = send("ada", add_house.replace(`"x":500`, `"x":200`))
+    _ = send("keller", `{"type":"agree","seen":2}`)
+    for person in ["otto", "meier", "rossi"] { _ = join(person) }
+    _ = receive("ada")
+    scenario()
+  })
+}
+
+fn trying(edits: [Text]) -> Text {
+  `{"type":"try","seen":3,"edits":[EDITS]}`.replace("EDITS", edits.join(","))
+}
+
+fn house_to(fields: Str) -> Text {
+  `{"type":"reshape","name":"house","to":{FIELDS}}`.replace("FIELDS", fields)
+}
+
+const third_floor =
+  `{"type":"try","seen":3,"edits":[{"type":"reshape","name":"house","to":{"floors":3}}]}`
+
+fn on_trial(request: Str, number: Int) -> Text { "\{\"type\":\"{request}\",\"trial\":{number}}" }
+
+// Sends a request, and sums up the reply.
+fn ask(person: Str, request: Str) -> Text {
+  replies = messages_in(send(person, request)).filter_map(message => match message {
+    :accepted(it) => match (it.revision, it.trial) {
+      (some(revision), none) => some("revision {revision}")
+      (none, some(trial)) => some("trial {trial}")
+      else => panic("a reply has either a revision or a trial")
+    }
+    :refused(it) => some(it.reason.name)
+    else => none
+  })
+
+  replies.join(", ")
+}
+
+test "a trial makes no revision until it's taken, and can only be ended once" {
+  with_agreed_house(() => {
+    expect send("ada", third_floor).starts_with(`{"type":"accepted","trial":1}`)
+    expect ask("otto", on_trial("drop", 1)) == "trial 1"
+    expect ask("otto", on_trial(each("take", "drop"), 1)) == "stale"
+
+    expect ask("ada", "{third_floor}\n{third_floor}") == "trial 2, trial 3"
+    for number in [0, 2, 4] { expect ask("ada", on_trial("take", number)) == "stale" }
+    expect reports_in(receive("rossi")).is_empty()
+
+    expect ask("otto", on_trial("take", 3)) == "revision 4"
+    expect reports_in(receive("rossi")).map(it => (it.revision, it.blocks[0].floors)) == [(4, 3)]
+    expect ask("otto", on_trial("take", 3)) == "stale"
+  })
+}
+
+test "each kind of edit ends a trial, and one that's refused doesn't" {
+  with_agreed_house(() => {
+    _ = ask("ada", third_floor)
+    expect ask("otto", add_house) == "name_taken"
+    expect ask("keller", agree) == "revision 4"
+    expect ask("ada", on_trial("take", 1)) == "stale"
+
+    (request, reply) = each(
+      (add_shed, "revision 5"),
+      (raise_house, "revision 5"),
+      (`{"type":"remove","seen":3,"name":"house"}`, "revision 5"),
+      (on_trial("drop", 2), "trial 2"),
+    )
+    expect ask("otto", request) == reply
+    expect ask("ada", on_trial("take", 2)) == "stale"
+  })
+}
+
+test "an edit in a trial has no `seen` of its own, and only changes the building" {
+  with_agreed_house(() => {
+    inner = each(raise_house, agree, `{"type":"withdraw"}`, third_floor)
+    expect ask("ada", trying([inner])) == "bad_request"
+    expect ask("ada", trying([house_to(`"roof":10`)])) == "trial 1"
   })
 }

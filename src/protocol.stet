@@ -2,10 +2,12 @@
 import json { Json }
 import ./building { Block, Reshaping }
 import ./names { Name }
+import ./proposal { BlockEdit }
 import ./refusal { Refusal }
 import ./report { Report }
 import ./review { Review }
 import ./site { Role, Site }
+import ./trials { Trials }
 
 // A connection's first line.
 pub type Greeting = join(Join)
@@ -13,15 +15,31 @@ pub Greeting is Json { tag = :member("type") }
 
 pub data Join { token: Text }
 
-pub type Request = add(Block) | reshape(Reshape) | remove(Remove) | agree(Agree) | withdraw
-pub Request is Json { tag = :member("type") }
+pub type Request =
+  | add(Block)
+  | reshape(Reshape)
+  | remove(Remove)
+  | agree(Agree)
+  | withdraw
+  | try_edits(TryEdits)
+  | take_trial(OnTrial)
+  | drop_trial(OnTrial)
+
+pub Request is Json {
+  tag = :member("type")
+  try_edits as "try"
+  take_trial as "take"
+  drop_trial as "drop"
+}
 
 // `seen` is the revision that the sender was looking at.
 pub data Reshape { seen: Int, name: Name, to: Reshaping }
 pub data Remove { seen: Int, name: Name }
 pub data Agree { seen: Int }
+pub data TryEdits { seen: Int, edits: List<BlockEdit> }
+pub data OnTrial { trial: Int }
 
-pub fn Request.apply(self, edit review: Review, by: Name) {
+pub fn Request.apply(self, edit review: Review, edit trials: Trials, by: Name) {
   // Only the team changes the building, and only a neighbor's own request makes an agreement of
   // theirs stand.
   claim (old review).site.is_in_team(by) or review.placed == (old review).placed
@@ -48,14 +66,23 @@ pub fn Request.apply(self, edit review: Review, by: Name) {
     :remove(it) => review.remove(by, it.seen, it.name)
     :agree(it) => review.agree(by, it.seen)
     :withdraw => review.withdraw(by)
+    :try_edits(it) => trials.begin(review, by, it.seen, it.edits)
+    :take_trial(it) => trials.take_open(edit review, by, it.trial)
+    :drop_trial(it) => trials.drop_open(review, by, it.trial)
   }
+
+  if self is :add(_) | :reshape(_) | :remove(_) { trials.end() }
+  if self is :agree(_) | :withdraw { trials.renumber() }
 }
 
 pub type Message = welcome(Welcome) | report(Report) | accepted(Accepted) | refused(Refused)
 pub Message is Json { tag = :member("type") }
 
 pub data Welcome { name: Name, role: Role, site: Site }
-pub data Accepted { revision: Int }
+
+// It has the new revision, or if the request made none, the trial's number.
+pub data Accepted { revision: Int? = none, trial: Int? = none }
+
 pub data Refused { reason: Refusal, detail: Text }
 
 pub fn refused(reason: Refusal) -> Message {

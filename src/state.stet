@@ -2,16 +2,19 @@
 import server/saved_state
 import server/store
 import ./names { Name }
+import ./protocol { Accepted }
 import ./refusal { Refusal }
 import ./report { Report }
 import ./review { Review }
 import ./site { Site }
+import ./trials { Trials }
 
 // A client that falls further behind than this skips to the latest revision.
 const reports_kept = 64
 
 pub type State {
   latest: Review? = none,  // There's none until the first start has read a site file.
+  trials: Trials = Trials.new(),
   reports: store.Table<Int, Report, store.Unsaved> = store.Table(),  // By revision.
 }
 
@@ -25,7 +28,7 @@ pub State is saved_state.Stored {
     if not tx.skips_proof {
       proved require if before.honors_agreements() { after.honors_agreements() }
       proved require after.latest == before.latest or after.respects_gardens()
-      proved require after.publishes_latest(before)
+      proved require after.publishes_latest(before) or after.keeps_design(before)
     }
 
     earlier = before.latest else return
@@ -49,6 +52,13 @@ spec fn State.publishes_latest(self, before: State) -> Bool {
     }
 }
 
+// Only a change that leaves the design alone may publish no report.
+spec fn State.keeps_design(self, before: State) -> Bool {
+  identical(@latest, before.latest) and every revision: Int {
+    identical(@reports.row(revision), before.reports.row(revision))
+  }
+}
+
 // A new server starts out so, and the rules above keep it so.
 spec fn State.honors_agreements(self) -> Bool {
   if @latest is some(review) { review.honors_agreements() } else { true }
@@ -61,6 +71,7 @@ spec fn State.respects_gardens(self) -> Bool {
 // Begins the review, or carries on with the saved one. This runs at each start.
 pub fn State.open(edit self, site: Site) {
   var review = @latest else Review.new(site)
+  if site != review.site { @trials.end() }
   review.adopt(site)
   @publish(report.measure(review))
   @latest = review
@@ -70,13 +81,14 @@ pub fn State.review(self) -> read Review {
   if @latest is some(review) { review } else { panic("the review is opened at the start") }
 }
 
-// Returns the number of the new revision.
-pub fn State.revise(edit self, change: fn(edit Review) fails Refusal) -> Int {
+pub fn State.revise(edit self, change: fn(edit Review, edit Trials) fails Refusal) -> Accepted {
   edit review = @latest else panic("the review is opened at the start")
-  change(edit review)
+  earlier = review.revision
+  change(edit review, edit @trials)
   revision = review.revision
+  if revision == earlier { return Accepted { trial: @trials.number } }
   @publish(report.measure(review))
-  revision
+  Accepted { revision }
 }
 
 // A report is published in the change that makes its revision, so nobody sees it before that's

@@ -7,7 +7,7 @@ fn opened() -> State {
 }
 
 fn add_shed(edit state: State, name: Name) {
-  _ = state.revise(review => review.add("ada", block(name, 500, 500, 100, 100, 1)))
+  _ = state.revise((review, _) => review.add("ada", block(name, 500, 500, 100, 100, 1)))
 }
 
 fn is_allowed(before: State, after: State) -> Bool {

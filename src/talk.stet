@@ -8,7 +8,7 @@ import server/listener
 import server/rate
 import server/rules
 import ./names { Name }
-import ./protocol { Accepted, Greeting, Message, Refused, Request, Welcome }
+import ./protocol { Greeting, Message, Refused, Request, Welcome }
 import ./refusal { Refusal }
 import ./seats { Seat, Seats }
 import ./shadows
@@ -106,7 +106,7 @@ fn send(edit connection: listener.Connection, message: Message) {
 }
 
 fn respond(person: Name, line: [u8]) -> Message fails listener.EndReason {
-  claim before Request.apply(_, _, by) { by == person }
+  claim before Request.apply(_, _, _, by) { by == person }
 
   // A reply isn't made from a report, so it can't quote anyone's shadow.
   claim never uses State.report_after
@@ -121,8 +121,8 @@ fn respond(person: Name, line: [u8]) -> Message fails listener.EndReason {
     return protocol.refused(:try_later)
   }
 
-  revision = database.change(rules.no_caller(), (state, _) => {
-    state.revise(review => request.apply(edit review, person))
+  accepted = database.change(rules.no_caller(), (state, _) => {
+    state.revise((review, trials) => request.apply(edit review, edit trials, person))
   }) catch e {
     match e {
       Refusal(reason) => return protocol.refused(reason)
@@ -136,7 +136,7 @@ fn respond(person: Name, line: [u8]) -> Message fails listener.EndReason {
     }
   }
 
-  :accepted(Accepted { revision })
+  :accepted(accepted)
 }
 
 // The protocol has no message for the end of a connection.
