@@ -3,8 +3,9 @@ import json
 import tasks
 import server/scenarios { close, power_loss, run_command, start, wait, write_bytes, write_file }
 import ./protocol { Message }
-import ./report { Report }
+import ./report { AgreementStatus, DistanceFinding, Report }
 import ./samples
+import ./trial_report { TrialReport }
 
 with scenarios
 
@@ -509,5 +510,104 @@ test "an edit in a trial has no `seen` of its own, and only changes the building
     inner = each(raise_house, agree, `{"type":"withdraw"}`, third_floor)
     expect ask("ada", trying([inner])) == "bad_request"
     expect ask("ada", trying([house_to(`"roof":10`)])) == "trial 1"
+  })
+}
+
+fn trials_in(lines: Str) -> List<TrialReport> {
+  messages_in(lines).filter_map(message => if message is :trial(it) { it } else { none })
+}
+
+// Sums up what a client was sent unasked.
+fn news_in(lines: Str) -> List<Text> {
+  messages_in(lines).filter_map(message => match message {
+    :report(it) => some("report {it.revision}")
+    :trial(it) => some("trial {it.trial} on {it.based_on}")
+    :dropped(it) => some("dropped {it.trial}")
+    else => none
+  })
+}
+
+fn rejoin(person: Str) -> Text {
+  close(person)
+  join(person)
+}
+
+fn breached_sides(distances: [DistanceFinding]) -> List<Int> {
+  distances.filter(it => it.verdict is :breach).map(it => it.side)
+}
+
+fn kellers(agreed_at: Int, lapsed_at: Int?) -> AgreementStatus {
+  AgreementStatus { neighbor: "keller", stands: lapsed_at is none, agreed_at, lapsed_at }
+}
+
+test "everyone is shown a trial, even if they join later, and is told when it's dropped" {
+  with_agreed_house(() => {
+    to_ada = send("ada", third_floor)
+    expect news_in(to_ada) == ["trial 1 on 3"] and not to_ada.contains("revision")
+    shown = trials_in(to_ada)[0]
+    expect shown.by == "ada" and shown.would_lapse == ["keller"]
+    expect shown.heights[0].measured == 950 and shown.floor_area.measured == 2_400_000
+    expect shown.agreements == [kellers(3, 4)]
+    expect shown.breaches == 1 and breached_sides(shown.distances) == [3]
+
+    expect shown.shadows.size == 6 and shown.shadows[0].area == 1_996_209
+    expect trials_in(receive("keller")) == [TrialReport { ..shown, shadows: shown.shadows[..2] }]
+
+    to_otto = rejoin("otto")
+    expect news_in(to_otto) == ["report 3", "trial 1 on 3"] and trials_in(to_otto) == [shown]
+    expect reports_in(to_otto)[0].agreements == [kellers(3, none)]
+
+    expect send("otto", on_trial("drop", 1)).lines()
+      == [`{"type":"accepted","trial":1}`, `{"type":"dropped","trial":1}`]
+    for person in ["ada", "keller"] { expect news_in(receive(person)) == ["dropped 1"] }
+    expect ask("ada", on_trial("take", 1)) == "stale"
+    expect news_in(rejoin("meier")) == ["report 3"]
+  })
+}
+
+// A message's blocks and findings, just as they were sent.
+fn findings_in(line: Str) -> Text { line.cut_text(`"breaches"`).1 else panic("it has findings") }
+
+test "taking a trial of several edits gives what it showed, as the taker's change" {
+  with_agreed_house(() => {
+    add_wing = `{"type":"add","name":"wing","x":1200,"y":500,"width":600,"depth":400,"floors":1}`
+    expect ask("ada", trying([house_to(`"x":100`), add_wing, house_to(`"x":300`)])) == "trial 1"
+    tried = receive("otto")
+    shown = trials_in(tried)[0]
+    expect shown.floor_area.measured == 1_800_000 and shown.breaches == 0
+    expect shown.distances[3].measured == 300 and shown.distances[3].verdict is :agreed
+    expect shown.would_lapse.is_empty()
+
+    taken = send("otto", on_trial("take", 1))
+    expect taken.starts_with(`{"type":"accepted","revision":4}`) and news_in(taken) == ["report 4"]
+    expect findings_in(taken) == findings_in(tried.trim_end())
+    expect reports_in(taken)[0].agreements == [kellers(3, none)]
+    expect ask("ada", raise_house) == "stale"
+  })
+}
+
+test "a trial is measured again after an agreement is withdrawn, and after one is made" {
+  with_agreed_house(() => {
+    _ = ask("ada", trying([house_to(`"x":300`)]))
+    expect ask("keller", `{"type":"withdraw"}`) == "revision 4"
+    expect ask("keller", agree) == "revision 5"
+    lines = receive("meier")
+    expect news_in(lines)
+      == ["trial 1 on 3", "report 4", "trial 2 on 4", "report 5", "trial 3 on 5"]
+    expect trials_in(lines).map(it => it.breaches) == [0, 1, 0]
+  })
+}
+
+test "someone who falls far behind on trials is never left showing one that's over" {
+  with_agreed_house(() => {
+    for _ in 0..200 { _ = send("ada", third_floor) }
+    (request, last_news) = each(
+      (on_trial("drop", 200), "trial 200 on 3, dropped 200"),
+      (third_floor, "trial 200 on 3, trial 201 on 3"),
+      (raise_house, "trial 200 on 3, report 4"),
+    )
+    _ = send("ada", request)
+    news = news_in(receive("keller"))
+    expect news.size < 200 and news.last_items(2).join(", ") == last_news
   })
 }

@@ -7,6 +7,7 @@ import ./refusal { Refusal }
 import ./report { Report }
 import ./review { Review }
 import ./site { Role, Site }
+import ./trial_report { TrialReport }
 import ./trials { Trials }
 
 // A connection's first line.
@@ -75,7 +76,14 @@ pub fn Request.apply(self, edit review: Review, edit trials: Trials, by: Name) {
   if self is :agree(_) | :withdraw { trials.renumber() }
 }
 
-pub type Message = welcome(Welcome) | report(Report) | accepted(Accepted) | refused(Refused)
+pub type Message =
+  | welcome(Welcome)
+  | report(Report)
+  | trial(TrialReport)
+  | dropped(OnTrial)
+  | accepted(Accepted)
+  | refused(Refused)
+
 pub Message is Json { tag = :member("type") }
 
 pub data Welcome { name: Name, role: Role, site: Site }

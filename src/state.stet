@@ -7,15 +7,19 @@ import ./refusal { Refusal }
 import ./report { Report }
 import ./review { Review }
 import ./site { Site }
+import ./trial_report { TrialReport }
 import ./trials { Trials }
 
-// A client that falls further behind than this skips to the latest revision.
+// A client that falls further behind than this skips to the latest revision, or misses trials.
 const reports_kept = 64
+
+data PublishedTrial { report: TrialReport, is_dropped: Bool = false }
 
 pub type State {
   latest: Review? = none,  // There's none until the first start has read a site file.
   trials: Trials = Trials.new(),
-  reports: store.Table<Int, Report, store.Unsaved> = store.Table(),  // By revision.
+  reports: store.Table<Int, Report, store.Unsaved> = store.Table(),                // By revision.
+  trial_reports: store.Table<Int, PublishedTrial, store.Unsaved> = store.Table(),  // By number.
 }
 
 pub State is store.Tables
@@ -75,6 +79,7 @@ pub fn State.open(edit self, site: Site) {
   review.adopt(site)
   @publish(report.measure(review))
   @latest = review
+  @publish_trial()
 }
 
 pub fn State.review(self) -> read Review {
@@ -86,9 +91,15 @@ pub fn State.revise(edit self, change: fn(edit Review, edit Trials) fails Refusa
   earlier = review.revision
   change(edit review, edit @trials)
   revision = review.revision
-  if revision == earlier { return Accepted { trial: @trials.number } }
-  @publish(report.measure(review))
-  Accepted { revision }
+  if revision != earlier {
+    @publish(report.measure(review))
+  } else if @trials.open is none {
+    // No report tells of this trial's end.
+    _ = @trial_reports.update(@trials.number, it => it.is_dropped = true)
+  }
+
+  @publish_trial()
+  if revision != earlier { Accepted { revision } } else { Accepted { trial: @trials.number } }
 }
 
 // A report is published in the change that makes its revision, so nobody sees it before that's
@@ -96,6 +107,53 @@ pub fn State.revise(edit self, change: fn(edit Review, edit Trials) fails Refusa
 fn State.publish(edit self, take measured: Report) {
   @reports.remove(measured.revision - reports_kept)
   @reports.insert(measured.revision, measured)
+}
+
+fn State.publish_trial(edit self) {
+  trial = @trials.open else return
+  measured = trial_report.measure(@review(), trial, @trials.number)
+  @trial_reports.remove(measured.trial - reports_kept)
+  @trial_reports.insert(measured.trial, PublishedTrial { report: measured })
+}
+
+// ## What a client is sent
+
+// The last revision and trial that a client has been sent, or doesn't need. It shows a trial until
+// it gets a report, another trial or `dropped`.
+pub data Progress { revision: Int, trial: Int, shows_trial: Bool = false }
+
+pub type News = report | trial(Int) | dropped
+
+pub fn State.latest_progress(self) -> Progress {
+  Progress { revision: @review().revision, trial: @trials.number }
+}
+
+// Someone who has just joined needs the latest report, and any open trial.
+pub fn State.progress_at_joining(self) -> Progress {
+  Progress {
+    revision: @review().revision - 1,
+    trial: @trials.number - Int(@trials.open is not none),
+  }
+}
+
+// What a client is due next. Each trial comes between the report that it's based on and the next.
+pub fn State.news_after(self, sent: Progress) -> News? {
+  if sent.shows_trial and @trial_reports.read(sent.trial, it => it.is_dropped) == true {
+    return :dropped
+  }
+
+  for number in max(sent.trial, @trials.number - reports_kept) + 1..=@trials.number {
+    if @trial_reports.read(number, it => it.report.based_on) == sent.revision {
+      return :trial(number)
+    }
+  }
+
+  if sent.revision < @review().revision { :report } else { none }
+}
+
+pub fn State.trial_report_for(self, number: Int, person: Name) -> TrialReport {
+  published = @trial_reports.get(number) else panic("only a trial that's kept is news")
+  published.report.shown_to(@review().site, person)
 }
 
 // The next report for a person who has had the one on `revision`.

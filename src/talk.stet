@@ -8,11 +8,11 @@ import server/listener
 import server/rate
 import server/rules
 import ./names { Name }
-import ./protocol { Greeting, Message, Refused, Request, Welcome }
+import ./protocol { Greeting, Message, OnTrial, Refused, Request, Welcome }
 import ./refusal { Refusal }
 import ./seats { Seat, Seats }
 import ./shadows
-import ./state { State, database }
+import ./state { Progress, State, database }
 
 const max_line_size = 4_096
 
@@ -58,24 +58,41 @@ pub fn handle_connection(edit connection: listener.Connection, tokens: config.To
   take_part(edit connection, welcome.name)
 }
 
-// Sends the latest report and then each new one, and answers requests in between.
+// Sends the latest report and any open trial, then all that's new, and answers requests in between.
 fn take_part(edit connection: listener.Connection, person: Name) {
-  var sent = database.state().review().revision - 1
+  var sent = database.state().progress_at_joining()
   loop {
-    latest = database.state().review().revision
-    while sent < latest {
-      report = database.state().report_after(sent, person)
-      sent = report.revision
-      send(edit connection, :report(report))
+    // Later news can wait, or a busy meeting would keep a slow client's requests from being read.
+    latest = database.state().latest_progress()
+    while sent.revision <= latest.revision and sent.trial <= latest.trial {
+      message = next_message(database.state(), edit sent, person) else break
+      send(edit connection, message)
     }
 
-    news = database.watch(state => state.review().revision > sent) catch _ {
+    news = database.watch(state => state.news_after(sent) is not none) catch _ {
       fail listener.EndReason.aborted
     }
 
     connection.mark_idle()
     line = connection.read_line_or(max_line_size, news.key, () => news.is_due()) else continue
     send(edit connection, respond(person, line))
+  }
+}
+
+fn next_message(state: State, edit sent: Progress, person: Name) -> Message? {
+  news = try state.news_after(sent)
+  sent.shows_trial = news is :trial(_)
+  match news {
+    :report => {
+      report = state.report_after(sent.revision, person)
+      sent.revision = report.revision
+      :report(report)
+    }
+    :trial(number) => {
+      sent.trial = number
+      :trial(state.trial_report_for(number, person))
+    }
+    :dropped => :dropped(OnTrial { trial: sent.trial })
   }
 }
 

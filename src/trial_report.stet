@@ -1,0 +1,64 @@
+// What everyone is shown of a trial: the report that taking it would make, without a revision.
+import ./building { Block }
+import ./names { Name }
+import ./report {
+  AgreementStatus, DistanceFinding, FloorAreaFinding, HeightFinding, Report, ShadowFinding,
+}
+import ./review { Review }
+import ./site { Site }
+import ./trials { Trial }
+
+pub data TrialReport {
+  trial: Int,
+  based_on: Int,
+  by: Name,
+  would_lapse: List<Name>,
+  breaches: Int,
+  blocks: List<Block>,
+  heights: List<HeightFinding>,
+  floor_area: FloorAreaFinding,
+  distances: List<DistanceFinding>,
+  outside_plot: List<Name>,
+  agreements: List<AgreementStatus>,
+  shadows: List<ShadowFinding>,
+}
+
+pub fn measure(review: Review, trial: Trial, number: Int) -> TrialReport {
+  taken = review.if_taken(trial.by, trial.proposal)
+  would_lapse = review.site.neighbors
+    .map(it => it.name)
+    .filter(name => review.is_agreed_by(name) and not taken.is_agreed_by(name))
+
+  // This names every field, so that one that's added to a report can't be left out here.
+  Report {
+    revision: _,
+    breaches,
+    blocks,
+    heights,
+    floor_area,
+    distances,
+    outside_plot,
+    agreements,
+    shadows,
+  } = report.measure(taken)
+
+  TrialReport {
+    trial: number,
+    based_on: review.revision,
+    by: trial.by,
+    would_lapse,
+    breaches,
+    blocks,
+    heights,
+    floor_area,
+    distances,
+    outside_plot,
+    agreements,
+    shadows,
+  }
+}
+
+pub fn TrialReport.shown_to(take self, site: Site, person: Name) -> TrialReport {
+  if site.is_in_team(person) { return self }
+  TrialReport { ..self, shadows: @shadows.filter(it => it.neighbor == person) }
+}
