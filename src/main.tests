@@ -1,7 +1,9 @@
 // These tests run the real main on a simulated network, disk and clock.
 import json
 import tasks
-import server/scenarios { close, power_loss, run_command, start, wait, write_bytes, write_file }
+import server/scenarios {
+  close, kill, power_loss, run_command, start, wait, write_bytes, write_file,
+}
 import ./protocol { Message }
 import ./report { AgreementStatus, DistanceFinding, Report }
 import ./samples
@@ -589,7 +591,7 @@ test "taking a trial of several edits gives what it showed, as the taker's chang
 test "a trial is measured again after an agreement is withdrawn, and after one is made" {
   with_agreed_house(() => {
     _ = ask("ada", trying([house_to(`"x":300`)]))
-    expect ask("keller", `{"type":"withdraw"}`) == "revision 4"
+    expect ask("keller", withdraw_all) == "revision 4"
     expect ask("keller", agree) == "revision 5"
     lines = receive("meier")
     expect news_in(lines)
@@ -609,5 +611,136 @@ test "someone who falls far behind on trials is never left showing one that's ov
     _ = send("ada", request)
     news = news_in(receive("keller"))
     expect news.size < 200 and news.last_items(2).join(", ") == last_news
+  })
+}
+
+// ## Promises
+
+// The last trial that somebody who has only been watching was sent.
+fn trial_seen_by(person: Str) -> TrialReport {
+  trials_in(receive(person)).last() else panic("{person} was sent no trial")
+}
+
+fn report_seen_by(person: Str) -> Report {
+  reports_in(receive(person)).last() else panic("{person} was sent no report")
+}
+
+test "a promise becomes an agreement in the revision that takes the trial, and can then lapse" {
+  with_agreed_house(() => {
+    _ = ask("ada", third_floor)
+    expect ask("keller", on_trial("promise", 1)) == "trial 2"
+    shown = trial_seen_by("otto")
+    expect shown.trial == 2 and shown.based_on == 3 and shown.promised == ["keller"]
+    expect shown.would_lapse.is_empty() and shown.breaches == 0
+    expect shown.distances[3].verdict is :agreed
+
+    expect ask("ada", on_trial("take", 1)) == "stale"
+    expect ask("ada", on_trial("take", 2)) == "revision 4"
+    expect report_seen_by("otto").agreements == [kellers(4, none)]
+    expect ask("ada", raise_house) == "revision 5"
+    expect report_seen_by("otto").agreements == [kellers(4, 5)]
+  })
+}
+
+test "a promise is void once its trial is replaced, even by the same one" {
+  with_agreed_house(() => {
+    _ = ask("ada", third_floor)
+    expect ask("keller", on_trial("promise", 1)) == "trial 2"
+    expect ask("ada", third_floor) == "trial 3"
+    shown = trial_seen_by("otto")
+    expect shown.trial == 3 and shown.promised.is_empty() and shown.would_lapse == ["keller"]
+
+    for number in [1, 2, 4] { expect ask("keller", on_trial("promise", number)) == "stale" }
+    expect ask("ada", on_trial("take", 3)) == "revision 4"
+    taken = report_seen_by("otto")
+    expect taken.agreements == [kellers(3, 4)]
+    expect taken.breaches == 1 and breached_sides(taken.distances) == [3]
+  })
+}
+
+const withdraw_all = `{"type":"withdraw"}`
+
+test "withdrawing takes back a promise, and only makes a revision if an agreement stands" {
+  with_agreed_house(() => {
+    _ = ask("ada", trying([house_to(`"y":1000`)]))
+    tried = trial_seen_by("otto")
+    expect tried.breaches == 2 and breached_sides(tried.distances) == [2, 3]
+
+    expect ask("meier", on_trial("promise", 1)) == "nothing_close"
+    expect ask("rossi", on_trial("promise", 1)) == "trial 2"
+    expect ask("keller", on_trial("promise", 1)) == "trial 3"
+    by_both = trial_seen_by("otto")
+    expect by_both.trial == 3 and by_both.promised == ["keller", "rossi"] and by_both.breaches == 0
+
+    expect ask("keller", withdraw_all) == "revision 4"
+    lines = receive("otto")
+    expect news_in(lines) == ["report 4", "trial 4 on 4"]
+    (present, by_one) = (reports_in(lines)[0], trials_in(lines)[0])
+    expect present.blocks[0].y == 500 and present.agreements.is_empty() and present.breaches == 1
+    expect by_one.promised == ["rossi"] and by_one.would_lapse.is_empty() and by_one.breaches == 1
+
+    expect ask("rossi", withdraw_all) == "trial 5"
+    last = receive("otto")
+    expect news_in(last) == ["trial 5 on 4"] and trials_in(last)[0].breaches == 2
+    expect ask("rossi", withdraw_all) == "no_agreement"
+  })
+}
+
+test "a refused request leaves the trial open, and an ordinary edit ends it without a word" {
+  with_agreed_house(() => {
+    _ = ask("ada", third_floor)
+    remove_shed = `{"type":"remove","name":"shed"}`
+    expect ask("ada", trying([house_to(`"floors":1`), remove_shed])) == "no_such_block"
+    expect ask("ada", trying([])) == "bad_request"
+    for number in [1, 9] {
+      for request in [third_floor, on_trial("take", number), on_trial("drop", number)] {
+        expect ask("keller", request) == "not_allowed"
+      }
+
+      expect ask("ada", on_trial("promise", number)) == "not_allowed"
+    }
+
+    expect news_in(rejoin("otto")) == ["report 3", "trial 1 on 3"]
+
+    expect ask("ada", trying([add_shed])) == "trial 2"
+    shown = trial_seen_by("otto")
+    expect shown.blocks[0].floors == 2 and shown.would_lapse == ["keller"] and shown.breaches == 2
+    expect ask("keller", on_trial("promise", 2)) == "outside_plot"
+
+    lines = send("otto", raise_house.replace(`"roof":10`, `"depth":700`))
+    expect news_in(lines) == ["report 4"] and reports_in(lines)[0].agreements == [kellers(3, none)]
+    expect ask("ada", on_trial("take", 2)) == "stale"
+    expect ask("ada", third_floor) == "stale"
+  })
+}
+
+test "a restart keeps a trial and its promises, unless the site file has changed" {
+  with_agreed_house(() => {
+    _ = ask("ada", third_floor)
+    _ = ask("keller", on_trial("promise", 1))
+    before = trial_seen_by("otto")
+
+    kill()
+    start([])
+    kept = rejoin("otto")
+    expect news_in(kept) == ["report 3", "trial 2 on 3"] and trials_in(kept) == [before]
+
+    write_file("site.json", samples.site_file.replace(`"height": 1000`, `"height": 900`))
+    start([])
+    ended = rejoin("ada")
+    expect news_in(ended) == ["report 4"] and reports_in(ended)[0].agreements == [kellers(3, none)]
+    expect ask("ada", on_trial("take", 2)) == "stale"
+
+    again = trials_in(send("ada", third_floor.replace(`"seen":3`, `"seen":4`)))[0]
+    expect again.trial == 3 and again.promised.is_empty() and again.breaches == 2
+    expect again.heights[0].verdict is :breach and breached_sides(again.distances) == [3]
+  })
+}
+
+test "promises count toward a neighbor's 60 requests a minute" {
+  with_agreed_house(() => {
+    _ = ask("ada", trying([house_to(`"y":1000`)]))
+    replies = send("rossi", "{on_trial("promise", 1)}\n".repeat(61).trim_end())
+    expect replies.count("accepted") == 60 and replies.count("try_later") == 1
   })
 }

@@ -23,6 +23,7 @@ pub type Request =
   | agree(Agree)
   | withdraw
   | try_edits(TryEdits)
+  | promise(OnTrial)
   | take_trial(OnTrial)
   | drop_trial(OnTrial)
 
@@ -66,14 +67,15 @@ pub fn Request.apply(self, edit review: Review, edit trials: Trials, by: Name) {
     :reshape(it) => review.reshape(by, it.seen, it.name, it.to)
     :remove(it) => review.remove(by, it.seen, it.name)
     :agree(it) => review.agree(by, it.seen)
-    :withdraw => review.withdraw(by)
+    :withdraw => trials.withdraw(edit review, by)
     :try_edits(it) => trials.begin(review, by, it.seen, it.edits)
+    :promise(it) => trials.promise(review, by, it.trial)
     :take_trial(it) => trials.take_open(edit review, by, it.trial)
     :drop_trial(it) => trials.drop_open(review, by, it.trial)
   }
 
   if self is :add(_) | :reshape(_) | :remove(_) { trials.end() }
-  if self is :agree(_) | :withdraw { trials.renumber() }
+  if self is :promise(_) | :agree(_) | :withdraw { trials.renumber() }
 }
 
 pub type Message =

@@ -296,13 +296,27 @@ pub fn Review.propose(self, by: Name, seen: Int, edits: [BlockEdit]) -> Proposal
   Proposal { blocks: draft.blocks(), named: edits.map(it => it.block_name()) }
 }
 
-// The next revision, if `by` were to take the proposal now.
-pub fn Review.if_taken(self, by: Name, proposed: Proposal) -> Review {
+// The next revision, if `by` were to take the proposal now. Each promise has to have been checked.
+pub fn Review.if_taken(self, by: Name, proposed: Proposal, promised: [Name]) -> Review {
   var next = copy self
   next.start_revision()
   next.placed = @placed_after(by, proposed)
   next.check_agreements()
+  for neighbor in promised {
+    offered = next.envelope_for(neighbor, next.revision) catch _ {
+      panic("a promise was checked on these blocks and this site")
+    }
+
+    next.record_agreement(neighbor, offered)
+  }
+
   next
+}
+
+// Fails as the neighbor's `agree` would on the proposal's blocks.
+pub fn Review.check_promise(self, neighbor: Name, proposed: Proposal) {
+  draft = Review { ..self, revision: @revision + 1, placed: @placed_after(neighbor, proposed) }
+  _ = draft.envelope_for(neighbor, draft.revision)
 }
 
 fn Review.placed_after(self, by: Name, proposed: Proposal) -> List<Placed> {
@@ -404,6 +418,13 @@ pub fn Review.agree(edit self, neighbor: Name, seen: Int) {
   claim if (old self).is_ready_for(neighbor, seen) { succeeds }
   claim @placed == old @placed and identical(@site, old @site)
 
+  offered = @envelope_for(neighbor, seen)
+  @start_revision()
+  @record_agreement(neighbor, offered)
+}
+
+// What the neighbor would be agreeing to, if they may.
+fn Review.envelope_for(self, neighbor: Name, seen: Int) -> Envelope {
   if @site.role_of(neighbor) != :neighbor { fail Refusal.not_allowed }
   @check_exists(seen)
 
@@ -434,13 +455,12 @@ pub fn Review.agree(edit self, neighbor: Name, seen: Int) {
     envelope.covers_what_was_agreed(Envelope { strip, solids }, it.block.solid(@site.storey_height))
   }
 
-  @start_revision()
+  Envelope { strip, solids }
+}
+
+fn Review.record_agreement(edit self, neighbor: Name, take agreed: Envelope) {
   @agreements.retain(it => it.neighbor != neighbor)
-  @agreements.push(Agreement {
-    neighbor,
-    envelope: Envelope { strip, solids },
-    agreed_at: @revision,
-  })
+  @agreements.push(Agreement { neighbor, envelope: agreed, agreed_at: @revision })
 }
 
 pub fn Review.withdraw(edit self, neighbor: Name) {

@@ -257,7 +257,7 @@ fn shed_at(x: Int) -> BlockEdit { :add(block("shed", x, 600, 200, 200, 1)) }
 
 // Ada proposes the edits, and Otto takes them.
 fn Review.after(self, edits: [BlockEdit]) -> Review {
-  @if_taken("otto", @propose("ada", @revision, edits))
+  @if_taken("otto", @propose("ada", @revision, edits), [])
 }
 
 test "edits apply in order, in one revision, and only the finished building can end an agreement" {

@@ -90,7 +90,9 @@ pub fn Site.is_in_team(self, person: Name) -> Bool {
   @architects.has(person) or @officers.has(person)
 }
 
-pub fn Site.people(self) -> List<Name> { @architects + @officers + @neighbors.map(it => it.name) }
+pub fn Site.neighbor_names(self) -> List<Name> { @neighbors.map(it => it.name) }
+
+pub fn Site.people(self) -> List<Name> { @architects + @officers + @neighbor_names() }
 
 // A unit vector that points at a sun.
 pub data Direction { east: F64, north: F64, up: F64 }

@@ -13,6 +13,7 @@ pub data TrialReport {
   based_on: Int,
   by: Name,
   would_lapse: List<Name>,
+  promised: List<Name>,
   breaches: Int,
   blocks: List<Block>,
   heights: List<HeightFinding>,
@@ -24,9 +25,8 @@ pub data TrialReport {
 }
 
 pub fn measure(review: Review, trial: Trial, number: Int) -> TrialReport {
-  taken = review.if_taken(trial.by, trial.proposal)
-  would_lapse = review.site.neighbors
-    .map(it => it.name)
+  taken = review.if_taken(trial.by, trial.proposal, trial.promised)
+  would_lapse = review.site.neighbor_names()
     .filter(name => review.is_agreed_by(name) and not taken.is_agreed_by(name))
 
   // This names every field, so that one that's added to a report can't be left out here.
@@ -47,6 +47,7 @@ pub fn measure(review: Review, trial: Trial, number: Int) -> TrialReport {
     based_on: review.revision,
     by: trial.by,
     would_lapse,
+    promised: trial.promised,
     breaches,
     blocks,
     heights,

@@ -5,7 +5,12 @@ import ./proposal { BlockEdit, Proposal }
 import ./refusal { Refusal }
 import ./review { Review }
 
-pub data Trial { by: Name, proposal: Proposal }
+pub data Trial {
+  first_number: Int,  // It has had each number from this one on.
+  by: Name,
+  proposal: Proposal,
+  promised: List<Name> = [],  // In the site file's order.
+}
 
 pub type Trials {
   pub readonly number: Int = 0,  // The last that was given out, so the open trial's latest.
@@ -20,12 +25,32 @@ pub fn Trials.new() -> Trials { Trials {} }
 pub fn Trials.begin(edit self, review: Review, by: Name, seen: Int, edits: [BlockEdit]) {
   proposal = review.propose(by, seen, edits)
   @number += 1
-  @open = Trial { by, proposal }
+  @open = Trial { first_number: @number, by, proposal }
+}
+
+// A trial's blocks and site never change, so any of its numbers showed what's being promised.
+pub fn Trials.promise(edit self, review: Review, neighbor: Name, number: Int) {
+  if review.site.role_of(neighbor) != :neighbor { fail Refusal.not_allowed }
+  edit trial = @open else fail Refusal.stale
+  if not trial.first_number <= number <= @number { fail Refusal.stale }
+  review.check_promise(neighbor, trial.proposal)
+  trial.promised =
+    review.site.neighbor_names().filter(it => it == neighbor or trial.promised.has(it))
+}
+
+// Takes back both the neighbor's promise and their agreement. They need to have only one of those.
+pub fn Trials.withdraw(edit self, edit review: Review, neighbor: Name) {
+  if review.is_agreed_by(neighbor) or not @is_promised_by(neighbor) { review.withdraw(neighbor) }
+  if edit @open is some(trial) { trial.promised.retain(it => it != neighbor) }
+}
+
+fn Trials.is_promised_by(self, neighbor: Name) -> Bool {
+  @open is some(trial) and trial.promised.has(neighbor)
 }
 
 pub fn Trials.take_open(edit self, edit review: Review, by: Name, number: Int) {
   trial = @find_to_end(review, by, number)
-  review = review.if_taken(by, trial.proposal)
+  review = review.if_taken(by, trial.proposal, trial.promised)
   @end()
 }
 
