@@ -72,6 +72,8 @@ spec fn State.respects_gardens(self) -> Bool {
   @latest is some(review) and review.respects_gardens()
 }
 
+pub fn State.new() -> State { State {} }
+
 // Begins the review, or carries on with the saved one. This runs at each start.
 pub fn State.open(edit self, site: Site) {
   var review = @latest else Review.new(site)

@@ -24,6 +24,21 @@ pub data TrialReport {
   shadows: List<ShadowFinding>,
 }
 
+// The report on the revision that it would become.
+pub fn TrialReport.as_report(self) -> Report {
+  Report {
+    revision: @based_on + 1,
+    breaches: @breaches,
+    blocks: @blocks,
+    heights: @heights,
+    floor_area: @floor_area,
+    distances: @distances,
+    outside_plot: @outside_plot,
+    agreements: @agreements,
+    shadows: @shadows,
+  }
+}
+
 pub fn measure(review: Review, trial: Trial, number: Int) -> TrialReport {
   taken = review.if_taken(trial.by, trial.proposal, trial.promised)
   would_lapse = review.site.neighbor_names()
