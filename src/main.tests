@@ -744,3 +744,80 @@ test "promises count toward a neighbor's 60 requests a minute" {
     expect replies.count("accepted") == 60 and replies.count("try_later") == 1
   })
 }
+
+// ## Trials under races and failures
+
+test "a promise that crosses with a new trial never counts for it" {
+  with_agreed_house(() => {
+    simulate(only: [], () => {
+      _ = ask("ada", third_floor)
+      _ = tasks.all(
+        () => ask("keller", on_trial("promise", 1)),
+        () => ask("ada", trying([house_to(`"floors":9`)])),
+      )
+      shown = trial_seen_by("otto")
+      expect shown.blocks[0].floors == 9 and shown.promised.is_empty()
+      expect ask("otto", on_trial("take", shown.trial)) == "revision 4"
+      expect report_seen_by("rossi").agreements == [kellers(3, 4)]
+    })
+  })
+}
+
+test "when a take, a drop and a withdrawal cross, only the first acts on the trial" {
+  with_agreed_house(() => {
+    simulate(only: [], () => {
+      _ = ask("ada", trying([house_to(`"y":1000`)]))
+      _ = ask("rossi", on_trial("promise", 1))
+      shown = trial_seen_by("meier")
+      replies = tasks.all(
+        () => ask("ada", on_trial("take", 2)),
+        () => ask("otto", on_trial("drop", 2)),
+        () => ask("rossi", withdraw_all),
+      )
+
+      lines = receive("meier")
+      if replies.0 == "revision 4" {
+        expect replies.1 == "stale" and replies.2 == "revision 5"
+        expect news_in(lines) == ["report 4", "report 5"]
+        expect reports_in(lines)[0].agreements == shown.agreements
+      } else if replies.1 == "trial 2" {
+        expect replies.0 == "stale" and replies.2 == "no_agreement"
+        expect news_in(lines) == ["dropped 2"]
+      } else {
+        expect replies.0 == "stale" and replies.1 == "stale" and replies.2 == "trial 3"
+        expect news_in(lines) == ["trial 3 on 3"]
+      }
+    })
+  })
+}
+
+// These run many times, with a crash, a power loss or a bad disk at each step in turn.
+test "whatever fails, a trial that anyone has heard of is kept, and its number isn't used again" {
+  with_agreed_house(() => {
+    heard = simulate(() => send("ada", third_floor) + receive("keller"))
+
+    start([])
+    kept = trials_in(rejoin("otto")).size
+    if heard.contains(`"trial":1`) { expect kept == 1 }
+    if heard.contains("unavailable") { expect kept == 0 }
+    expect ask("otto", third_floor) == "trial {kept + 1}"
+  })
+}
+
+test "whatever fails, a trial is taken with its promises, or is still open with them" {
+  with_agreed_house(() => {
+    _ = ask("ada", third_floor)
+    _ = ask("keller", on_trial("promise", 1))
+    shown = trial_seen_by("otto")
+    heard = simulate(() => send("ada", on_trial("take", 2)) + receive("keller"))
+
+    start([])
+    kept = rejoin("otto")
+    if reports_in(kept)[0].revision == 3 {
+      expect not heard.contains(`"revision":4`) and trials_in(kept) == [shown]
+    } else {
+      expect not heard.contains("unavailable") and trials_in(kept).is_empty()
+      expect reports_in(kept) == [shown.as_report()]
+    }
+  })
+}

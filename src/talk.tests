@@ -1,0 +1,86 @@
+import ./building { Reshaping }
+import ./protocol { Agree, Reshape, TryEdits }
+import ./proposal { ReshapeBlock }
+import ./samples { block, hillside }
+import ./site { Site }
+
+type Action = reshape | agree | try_out | promise | take_it | drop_it
+
+// Refusals don't matter here, since they change nothing.
+fn act(edit state: State, action: Action) {
+  (seen, to) = (state.review().revision, Reshaping { floors: 2 })
+  open = OnTrial { trial: state.latest_progress().trial }
+  asked: (Name, Request) = match action {
+    :reshape => ("ada", :reshape(Reshape { seen, name: "house", to }))
+    :agree => ("keller", :agree(Agree { seen }))
+    :try_out =>
+      ("ada", :try_edits(TryEdits { seen, edits: [:reshape(ReshapeBlock { name: "house", to })] }))
+    :promise => ("keller", :promise(open))
+    :take_it => ("ada", :take_trial(open))
+    :drop_it => ("ada", :drop_trial(open))
+  }
+
+  _ = state.revise((review, trials) => asked.1.apply(edit review, edit trials, asked.0)) catch _ {
+    return
+  }
+}
+
+// What a client shows, going only by the messages that it gets.
+data Screen { sent: Progress, revision: Int = 0, trial: Int? = none, last_trial: Int = 0 }
+
+// Returns false if there's nothing to get.
+fn Screen.get_one(edit self, state: State) -> Bool {
+  match next_message(state, edit @sent, "rossi") else return false {
+    :report(it) => {
+      expect it.revision > @revision
+      @revision = it.revision
+      @trial = none
+    }
+    :trial(it) => {
+      expect it.based_on == @revision and it.trial > @last_trial
+      @trial = it.trial
+      @last_trial = it.trial
+    }
+    :dropped(it) => expect @trial.take() == it.trial
+    else => panic("that isn't news")
+  }
+
+  true
+}
+
+fn Screen.catch_up(edit self, state: State) {
+  while @get_one(state) {}
+
+  // Keller can promise exactly if a trial is open.
+  var probed = copy state
+  act(edit probed, :promise)
+  number = state.latest_progress().trial
+  expect @trial == if probed.latest_progress().trial > number { some(number) } else { none }
+  expect @revision == state.review().revision
+}
+
+// A flood is more than the server keeps.
+type Happening = once(Action) | flood(Action) | get_one | catch_up | rejoin
+
+test "however a client lags, it gets trials in their place, and ends up showing just the open one" (
+  happenings: [Happening; 12],
+) {
+  var state = State.new()
+  state.open(Site { ..hillside(), suns: [] })
+  _ = state.revise((review, _) => review.add("ada", block("house", 200, 500, 1000, 800, 2)))
+  act(edit state, :try_out)
+  var screen = Screen { sent: state.progress_at_joining() }
+  screen.catch_up(state)
+
+  for it in happenings {
+    match it {
+      :once(action) => act(edit state, action)
+      :flood(action) => for _ in 0..66 { act(edit state, action) }
+      :get_one => _ = screen.get_one(state)
+      :catch_up => screen.catch_up(state)
+      :rejoin => screen = Screen { sent: state.progress_at_joining() }
+    }
+  }
+
+  screen.catch_up(state)
+}
