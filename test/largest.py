@@ -9,11 +9,13 @@ import os
 import socket
 import subprocess
 import time
+from concurrent.futures import ThreadPoolExecutor
 
 PORT = int(os.environ["PORT"])
 NEIGHBORS = [f"n{i}" for i in range(32)]
 RADIUS = 5000
 REPORT = b'{"type":"report"'
+TRIAL = b'{"type":"trial"'
 
 
 def at(turns, radius):
@@ -55,21 +57,25 @@ class Client:
         assert self.next()["name"] == name
 
     def send(self, **request):
-        self.socket.sendall(json.dumps(request).encode() + b"\n")
+        self.socket.sendall(json.dumps(request, separators=",:").encode() + b"\n")
 
     def next(self):
         return json.loads(self.lines.readline())
 
     def change(self, **request):
-        """Returns the number of the new revision."""
+        """Returns the number of the new revision, or else of the trial."""
         self.send(**request)
-        reply = json.loads(next(line for line in self.lines if not line.startswith(REPORT)))
+        reply = json.loads(next(line for line in self.lines if not line.startswith((REPORT, TRIAL))))
         assert reply["type"] == "accepted", reply
-        return reply["revision"]
+        return reply.get("revision") or reply["trial"]
 
     def report_on(self, revision):
         """Skips the earlier reports without parsing them, which would take most of the time."""
         start = b'%s,"revision":%d,' % (REPORT, revision)
+        return json.loads(next(line for line in self.lines if line.startswith(start)))
+
+    def trial(self, number):
+        start = b'%s,"trial":%d,' % (TRIAL, number)
         return json.loads(next(line for line in self.lines if line.startswith(start)))
 
 
@@ -117,6 +123,42 @@ def raise_a_wall():
     return raised
 
 
+def try_raising_all(seen):
+    """The request nearly fills a line, and then every neighbor promises at once."""
+    ada = Client("ada")
+    neighbors = [Client(name) for name in NEIGHBORS]
+    edits = [{"type": "reshape", "name": f"wall-{i % 64}", "to": {"roof": 2}} for i in range(76)]
+
+    began = time.monotonic()
+    number = ada.change(type="try", seen=seen, edits=edits)
+    print(f"a trial took {time.monotonic() - began:.2f} s")
+    assert ada.trial(number)["would_lapse"]
+
+    # Each has a thread, since the server doesn't read from a client that has stopped reading.
+    def promise(neighbor):
+        neighbor.change(type="promise", trial=number)
+        return neighbor.trial(number + 32)
+
+    began = time.monotonic()
+    with ThreadPoolExecutor(32) as threads:
+        to_neighbors = threads.map(promise, neighbors)
+        shown = ada.trial(number + 32)
+    print(f"32 promises took {time.monotonic() - began:.2f} s")
+    assert shown["promised"] == NEIGHBORS and shown["would_lapse"] == []
+    for name, got in zip(NEIGHBORS, to_neighbors):
+        own = [it for it in shown["shadows"] if it["neighbor"] == name]
+        assert got == shown | {"shadows": own}
+    return shown
+
+
+def take(shown):
+    ada = Client("ada")
+    assert ada.trial(shown["trial"]) == shown
+    taken = ada.report_on(ada.change(type="take", trial=shown["trial"]))
+    assert all(shown[field] == taken[field] for field in taken.keys() - {"type", "revision"})
+    assert all(side["verdict"] == "agreed" for side in taken["distances"])
+
+
 # Shadows take nearly all of the time, so the suns are only added once the building is complete.
 server = start(SITE | {"suns": []})
 try:
@@ -130,6 +172,11 @@ try:
     server = start(SITE)
     watcher = Client("ada")
     assert watcher.next() == last
+    shown = try_raising_all(last["revision"])
+    server.kill()
+    server.wait()
+    server = start(SITE)
+    take(shown)
     server.terminate()
     assert server.wait(10) == 0
 finally:
