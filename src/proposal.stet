@@ -19,4 +19,4 @@ pub fn BlockEdit.block_name(self) -> Name {
 
 // `blocks` is the whole building once the edits are made, and `named` has the blocks that they
 // name.
-pub data Proposal { blocks: List<Block>, named: List<Name> }
+pub data Proposal { by: Name, blocks: List<Block>, named: List<Name> }

@@ -2,7 +2,7 @@
 import json { Json }
 import ./building { Block, Reshaping }
 import ./names { Name }
-import ./proposal { BlockEdit }
+import ./proposal { BlockEdit, RemoveBlock, ReshapeBlock }
 import ./refusal { Refusal }
 import ./report { Report }
 import ./review { Review }
@@ -42,23 +42,70 @@ pub data TryEdits { seen: Int, edits: List<BlockEdit> }
 pub data OnTrial { trial: Int }
 
 pub fn Request.apply(self, edit review: Review, edit trials: Trials, by: Name) {
-  // Only the team changes the building, and only a neighbor's own request makes an agreement of
-  // theirs stand.
+  // Only the team changes the building, and only a neighbor's own `agree`, or the taking of a trial
+  // that they've promised on, makes an agreement of theirs stand.
   claim (old review).site.is_in_team(by) or review.placed == (old review).placed
   claim every it in review.agreements {
-    not it.stands() or (old review).agreements.has(it) or (it.neighbor == by and self is :agree(_))
+    not it.stands()
+      or (old review).agreements.has(it)
+      or (it.neighbor == by and self is :agree(_))
+      or (self is :take_trial(_) and (old trials).is_promised_by(it.neighbor))
+  }
+
+  // **Trials.** One changes nothing until it's taken, which needs its latest number.
+  claim if self is :try_edits(_) | :promise(_) | :drop_trial(_) { identical(review, old review) }
+  claim if self is :withdraw { review.placed == (old review).placed }
+  claim if self is :withdraw and not (old review).is_agreed_by(by) { identical(review, old review) }
+  claim if succeeds and self is :take_trial(named) {
+    named.trial == (old trials).number
+      and (old trials).open is some(trial)
+      and trials.open is none
+      and if trial_report.measure(old review, trial, named.trial) returns shown
+          and report.measure(review) returns made {
+            made == shown.as_report()
+          }
+  }
+
+  // **Promises.** Each is that neighbor's own, made by a number that this very trial has had.
+  claim if succeeds and trials.open is some(now) {
+    every neighbor in now.promised {
+      (old trials).open is some(was)
+        and was.first_number == now.first_number
+        and was.proposal == now.proposal
+        and (was.promised.has(neighbor)
+          or (neighbor == by
+            and self is :promise(named)
+            and was.first_number <= named.trial <= (old trials).number))
+    }
+  }
+
+  claim if succeeds and self is :promise(_) { trials.is_promised_by(by) }
+  claim if succeeds and self is :withdraw {
+    not trials.is_promised_by(by) and not review.is_agreed_by(by)
   }
 
   // Each change is made in the sender's name, on the block and the revision that they named.
-  claim before Review.add(_, editor, block) { editor == by and self == :add(block) }
+  claim before Review.add(_, editor, block) {
+    editor == by and (self == :add(block) or (self is :try_edits(it) and it.edits.has(:add(block))))
+  }
+
   claim before Review.reshape(_, editor, seen, name, to) {
-    editor == by and self == :reshape(Reshape { seen, name, to })
+    editor == by
+      and (self == :reshape(Reshape { seen, name, to })
+        or (self is :try_edits(it)
+          and it.seen == seen
+          and it.edits.has(:reshape(ReshapeBlock { name, to }))))
   }
 
   claim before Review.remove(_, editor, seen, name) {
-    editor == by and self == :remove(Remove { seen, name })
+    editor == by
+      and (self == :remove(Remove { seen, name })
+        or (self is :try_edits(it)
+          and it.seen == seen
+          and it.edits.has(:remove(RemoveBlock { name }))))
   }
 
+  claim before Review.take_proposal(_, taker, _, _) { taker == by and self is :take_trial(_) }
   claim before Review.agree(_, neighbor, seen) { neighbor == by and self == :agree(Agree { seen }) }
   claim before Review.withdraw(_, neighbor) { neighbor == by and self is :withdraw }
 

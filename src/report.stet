@@ -222,6 +222,24 @@ pub fn measure(review: Review) -> Report {
   }
 }
 
+// A report doesn't depend on who changed a block, or when.
+pub proof fn ignores_editors(one: Review, other: Review) {
+  require identical(one.site, other.site), one.revision == other.revision
+  require one.blocks() == other.blocks(), one.agreements == other.agreements
+  claim if measure(one) returns first and measure(other) returns second { first == second }
+
+  prove one.solids() == other.solids()
+
+  if measure(one) returns first and measure(other) returns second {
+    prove first.shadows == second.shadows
+    prove first.heights == second.heights
+    prove first.floor_area.storeys == second.floor_area.storeys
+    prove first.distances == second.distances
+    prove first.outside_plot == second.outside_plot
+    prove first.agreements == second.agreements
+  }
+}
+
 // The report as one person may see it.
 pub fn Report.shown_to(take self, site: Site, person: Name) -> Report {
   // **Shadows.** A neighbor gets all of their own, and nobody else's. All else is the same for

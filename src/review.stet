@@ -31,8 +31,9 @@ pub type Review {
     self == old self or @revision == old @revision + 1
   }
 
-  // **Consent.** Only `agree` makes an agreement stand, so one that has lapsed stays lapsed.
-  claim every method except [agree] {
+  // **Consent.** Only `agree` or a promise makes an agreement stand, so one that has lapsed stays
+  // lapsed.
+  claim every method except [agree, take_proposal] {
     every it in @agreements { not it.stands() or (old @agreements).has(it) }
   }
 
@@ -293,21 +294,73 @@ pub fn Review.propose(self, by: Name, seen: Int, edits: [BlockEdit]) -> Proposal
     }
   }
 
-  Proposal { blocks: draft.blocks(), named: edits.map(it => it.block_name()) }
+  Proposal { by, blocks: draft.blocks(), named: edits.map(it => it.block_name()) }
 }
 
-// The next revision, if `by` were to take the proposal now. Each promise has to have been checked.
-pub fn Review.if_taken(self, by: Name, proposed: Proposal, promised: [Name]) -> Review {
+// Who takes a proposal makes no difference, except that its edits count as theirs.
+pub fn Review.take_proposal(edit self, by: Name, proposed: Proposal, promised: [Name]) {
+  claim identical(self, Review { ..(old self).if_taken(proposed, promised), placed: @placed })
+  claim @placed == (old self).placed_after(by, proposed) and @blocks() == proposed.blocks
+
+  self = Review { ..@if_taken(proposed, promised), placed: @placed_after(by, proposed) }
+}
+
+// The next revision, if the proposal were taken now. Each promise has to have been checked.
+pub fn Review.if_taken(self, proposed: Proposal, promised: [Name]) -> Review {
+  claim result.revision == @revision + 1 and identical(result.site, @site)
+  claim result.blocks() == proposed.blocks
+  claim result.follows(self) and result.respects_gardens()
+  claim if @honors_agreements() { result.honors_agreements() }
+
+  // Each promise becomes that neighbor's only agreement, and no other comes to stand.
+  claim every neighbor in promised { result.is_agreed_by(neighbor) }
+  claim every it in result.agreements {
+    if promised.has(it.neighbor) {
+      it.agreed_at == result.revision and result.is_offered(it.envelope, it.neighbor)
+    } else {
+      not it.stands() or @agreements.has(it)
+    }
+  }
+
+  // Anyone else's is judged on the finished building.
+  claim every was in @agreements {
+    if was.stands() and not promised.has(was.neighbor) {
+      result.agreements.has(was)
+        == (was.envelope.allows_all(result.solids())
+          and not @builds_in_garden_of(was.neighbor)
+          and not result.builds_in_garden_of(was.neighbor))
+    }
+  }
+
   var next = copy self
   next.start_revision()
-  next.placed = @placed_after(by, proposed)
+  next.placed = @placed_after(proposed.by, proposed)
   next.check_agreements()
-  for neighbor in promised {
+  spec judged = next
+  for at, neighbor in promised {
+    invariant identical(next, Review { ..judged, agreements: next.agreements })
+    invariant next.respects_gardens()
+    invariant if @honors_agreements() { next.honors_agreements() }
+    invariant every done in promised[..at] { next.is_agreed_by(done) }
+    invariant every it in next.agreements {
+      if promised[..at].has(it.neighbor) {
+        it.agreed_at == next.revision and judged.is_offered(it.envelope, it.neighbor)
+      } else {
+        judged.agreements.has(it)
+      }
+    }
+
+    invariant every it in judged.agreements { promised.has(it.neighbor) or next.agreements.has(it) }
+
     offered = next.envelope_for(neighbor, next.revision) catch _ {
       panic("a promise was checked on these blocks and this site")
     }
 
-    next.record_agreement(neighbor, offered)
+    record(edit next.agreements, Agreement {
+      neighbor,
+      envelope: offered,
+      agreed_at: next.revision,
+    })
   }
 
   next
@@ -315,11 +368,17 @@ pub fn Review.if_taken(self, by: Name, proposed: Proposal, promised: [Name]) -> 
 
 // Fails as the neighbor's `agree` would on the proposal's blocks.
 pub fn Review.check_promise(self, neighbor: Name, proposed: Proposal) {
-  draft = Review { ..self, revision: @revision + 1, placed: @placed_after(neighbor, proposed) }
+  draft = Review { ..self, revision: @revision + 1, placed: @placed_after(proposed.by, proposed) }
   _ = draft.envelope_for(neighbor, draft.revision)
 }
 
 fn Review.placed_after(self, by: Name, proposed: Proposal) -> List<Placed> {
+  claim result.map(it => it.block) == proposed.blocks
+  claim every it in result {
+    (it.changed_at == @revision + 1 and it.changed_by == by)
+      or (@placed.has(it) and not proposed.named.has(it.block.name))
+  }
+
   proposed.blocks.map(block => {
     was = @placed.first_where(it => it.block.name == block.name)
     if was is some(kept) and kept.block == block and not proposed.named.has(block.name) {
@@ -420,11 +479,27 @@ pub fn Review.agree(edit self, neighbor: Name, seen: Int) {
 
   offered = @envelope_for(neighbor, seen)
   @start_revision()
-  @record_agreement(neighbor, offered)
+  record(edit @agreements, Agreement { neighbor, envelope: offered, agreed_at: @revision })
+}
+
+// It's about that neighbor's own sides, and just the blocks that are beside those.
+spec fn Review.is_offered(self, offered: Envelope, neighbor: Name) -> Bool {
+  is_strip_of(offered.strip, @site, neighbor) and every placed in @placed {
+    offered.solids.has(placed.block.solid(@site.storey_height))
+      == offered.strip.reaches(placed.block.footprint())
+  }
 }
 
 // What the neighbor would be agreeing to, if they may.
 fn Review.envelope_for(self, neighbor: Name, seen: Int) -> Envelope {
+  claim if succeeds {
+    @is_offered(result, neighbor) and not @builds_in_garden_of(neighbor)
+  }
+
+  claim if succeeds {
+    every it in @placed { result.covers(it.block.solid(@site.storey_height)) }
+  }
+
   if @site.role_of(neighbor) != :neighbor { fail Refusal.not_allowed }
   @check_exists(seen)
 
@@ -458,9 +533,10 @@ fn Review.envelope_for(self, neighbor: Name, seen: Int) -> Envelope {
   Envelope { strip, solids }
 }
 
-fn Review.record_agreement(edit self, neighbor: Name, take agreed: Envelope) {
-  @agreements.retain(it => it.neighbor != neighbor)
-  @agreements.push(Agreement { neighbor, envelope: agreed, agreed_at: @revision })
+// It replaces any that the neighbor had.
+fn record(edit agreements: List<Agreement>, take agreed: Agreement) {
+  agreements.retain(it => it.neighbor != agreed.neighbor)
+  agreements.push(agreed)
 }
 
 pub fn Review.withdraw(edit self, neighbor: Name) {
@@ -491,6 +567,13 @@ fn Review.start_revision(edit self) {
 
 fn Review.check_agreements(edit self) {
   claim agreements_follow(old self, self)
+  claim every it in @agreements {
+    if it.stands() {
+      (old @agreements).has(it)
+        and every placed in @placed { it.envelope.covers(placed.block.solid(@site.storey_height)) }
+    }
+  }
+
   claim identical(self, Review { ..old self, agreements: @agreements })
 
   solids = @solids()

@@ -257,7 +257,9 @@ fn shed_at(x: Int) -> BlockEdit { :add(block("shed", x, 600, 200, 200, 1)) }
 
 // Ada proposes the edits, and Otto takes them.
 fn Review.after(self, edits: [BlockEdit]) -> Review {
-  @if_taken("otto", @propose("ada", @revision, edits), [])
+  var next = copy self
+  next.take_proposal("otto", @propose("ada", @revision, edits), [])
+  next
 }
 
 test "edits apply in order, in one revision, and only the finished building can end an agreement" {

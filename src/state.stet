@@ -8,7 +8,7 @@ import ./report { Report }
 import ./review { Review }
 import ./site { Site }
 import ./trial_report { TrialReport }
-import ./trials { Trials }
+import ./trials { Trial, Trials }
 
 // A client that falls further behind than this skips to the latest revision, or misses trials.
 const reports_kept = 64
@@ -32,8 +32,16 @@ pub State is saved_state.Stored {
     if not tx.skips_proof {
       proved require if before.honors_agreements() { after.honors_agreements() }
       proved require after.latest == before.latest or after.respects_gardens()
-      proved require after.publishes_latest(before) or after.keeps_design(before)
+      proved require after.keeps_design(before) or after.publishes_latest(before)
+      proved require after.publishes_open_trial()
+      proved require after.keeps_trial_as_seen(before)
     }
+
+    is_anew = after.trials != before.trials or after.latest != before.latest
+    next_number = before.trials.number + Int(is_anew and after.trials.open is not none)
+    kept_numbers =
+      tx.keeps_rule("each trial has the next number", after.trials.number == next_number)
+    proved require kept_numbers
 
     earlier = before.latest else return
     is_numbered = after.latest == before.latest or after.latest?.revision == earlier.revision + 1
@@ -63,6 +71,29 @@ spec fn State.keeps_design(self, before: State) -> Bool {
   }
 }
 
+// **Trials.** Under its latest number, the open trial is published as measured on the latest
+// design.
+spec fn State.publishes_open_trial(self) -> Bool {
+  trial = @trials.open else return true
+  @latest is some(review)
+    and @trial_reports.row(@trials.number) is some(published)
+    and not published.is_dropped
+    and published.report == trial_report.measure(review, trial, @trials.number)
+}
+
+// An open trial is either new, with a new number and no promises, or has the same blocks as before,
+// over the same building and site.
+spec fn State.keeps_trial_as_seen(self, before: State) -> Bool {
+  now = @trials.open else return true
+  if now.first_number == before.trials.number + 1 and now.promised.is_empty() { return true }
+  before.trials.open is some(was)
+    and now == Trial { ..was, promised: now.promised }
+    and @latest is some(review)
+    and before.latest is some(earlier)
+    and review.placed == earlier.placed
+    and identical(review.site, earlier.site)
+}
+
 // A new server starts out so, and the rules above keep it so.
 spec fn State.honors_agreements(self) -> Bool {
   if @latest is some(review) { review.honors_agreements() } else { true }
@@ -76,8 +107,8 @@ pub fn State.new() -> State { State {} }
 
 // Begins the review, or carries on with the saved one. This runs at each start.
 pub fn State.open(edit self, site: Site) {
+  if @latest?.site != site { @trials.end() }
   var review = @latest else Review.new(site)
-  if site != review.site { @trials.end() }
   review.adopt(site)
   @publish(report.measure(review))
   @latest = review
@@ -154,6 +185,11 @@ pub fn State.news_after(self, sent: Progress) -> News? {
 }
 
 pub fn State.trial_report_for(self, number: Int, person: Name) -> TrialReport {
+  // It's a published one, as that person may see it.
+  claim @trial_reports.row(number) is some(published)
+    and result == published.report.shown_to(@review().site, person)
+  claim @review().site.is_in_team(person) or every it in result.shadows { it.neighbor == person }
+
   published = @trial_reports.get(number) else panic("only a trial that's kept is news")
   published.report.shown_to(@review().site, person)
 }

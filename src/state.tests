@@ -25,6 +25,24 @@ test "a revision's number can't be given to another design, or go back" {
   expect not is_allowed(one, opened())
 }
 
+fn try_shed(edit state: State, name: Name) {
+  shed = block(name, 500, 500, 100, 100, 1)
+  _ = state.revise((review, trials) => trials.begin(review, "ada", 1, [:add(shed)]))
+}
+
+test "a trial's number can't be given to another trial, outlast its revision, or go back" {
+  var one = opened(), other = opened()
+  try_shed(edit one, "one")
+  try_shed(edit other, "other")
+  expect is_allowed(opened(), one) and is_allowed(one, one)
+  expect not is_allowed(one, other)
+  expect not is_allowed(one, opened())
+
+  var revised = copy one
+  if edit revised.latest is some(review) { review.add("ada", block("barn", 900, 500, 9, 9, 1)) }
+  expect not is_allowed(one, revised)
+}
+
 test "a client skips to the latest report only once it's more than 64 behind" {
   var state = opened()
   for i in 0..64 { add_shed(edit state, "shed-{i}") }

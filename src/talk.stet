@@ -37,6 +37,15 @@ pub fn handle_connection(edit connection: listener.Connection, tokens: config.To
     }
   }
 
+  // So was each trial.
+  claim before send(_, message) {
+    if message is :trial(sent) {
+      any admit(_, _, _) returned joined {
+        last State.trial_report_for(person: joined.name) returned made and identical(made, sent)
+      }
+    }
+  }
+
   // And each request is made in that person's name.
   claim before respond(person, _) {
     any admit(_, _, _) returned joined { person == joined.name }
@@ -127,6 +136,7 @@ fn respond(person: Name, line: [u8]) -> Message fails listener.EndReason {
 
   // A reply isn't made from a report, so it can't quote anyone's shadow.
   claim never uses State.report_after
+  claim never uses State.trial_report_for
   claim never uses shadows.cast except [State.revise]
 
   request = json.decode_strict<Request>(line) catch e {

@@ -40,7 +40,17 @@ pub fn TrialReport.as_report(self) -> Report {
 }
 
 pub fn measure(review: Review, trial: Trial, number: Int) -> TrialReport {
-  taken = review.if_taken(trial.by, trial.proposal, trial.promised)
+  claim result.as_report() == report.measure(review.if_taken(trial.proposal, trial.promised))
+  claim result.trial == number and result.promised == trial.promised
+
+  // A neighbor is warned exactly if their agreement stands now, and wouldn't then.
+  claim every neighbor in review.site.neighbors {
+    result.would_lapse.has(neighbor.name)
+      == (review.is_agreed_by(neighbor.name)
+        and not any it in result.agreements { it.neighbor == neighbor.name and it.stands })
+  }
+
+  taken = review.if_taken(trial.proposal, trial.promised)
   would_lapse = review.site.neighbor_names()
     .filter(name => review.is_agreed_by(name) and not taken.is_agreed_by(name))
 
@@ -60,7 +70,7 @@ pub fn measure(review: Review, trial: Trial, number: Int) -> TrialReport {
   TrialReport {
     trial: number,
     based_on: review.revision,
-    by: trial.by,
+    by: trial.proposal.by,
     would_lapse,
     promised: trial.promised,
     breaches,
@@ -75,6 +85,11 @@ pub fn measure(review: Review, trial: Trial, number: Int) -> TrialReport {
 }
 
 pub fn TrialReport.shown_to(take self, site: Site, person: Name) -> TrialReport {
+  // **Shadows.** As in a report, a neighbor gets all of their own, and nobody else's.
+  claim result.shadows
+    == if site.is_in_team(person) { @shadows } else { @shadows.filter(it => it.neighbor == person) }
+  claim result == TrialReport { ..self, shadows: result.shadows }
+
   if site.is_in_team(person) { return self }
   TrialReport { ..self, shadows: @shadows.filter(it => it.neighbor == person) }
 }

@@ -3,11 +3,12 @@ import server/store
 import ./names { Name }
 import ./proposal { BlockEdit, Proposal }
 import ./refusal { Refusal }
+import ./report
 import ./review { Review }
+import ./trial_report
 
 pub data Trial {
   first_number: Int,  // It has had each number from this one on.
-  by: Name,
   proposal: Proposal,
   promised: List<Name> = [],  // In the site file's order.
 }
@@ -25,7 +26,7 @@ pub fn Trials.new() -> Trials { Trials {} }
 pub fn Trials.begin(edit self, review: Review, by: Name, seen: Int, edits: [BlockEdit]) {
   proposal = review.propose(by, seen, edits)
   @number += 1
-  @open = Trial { first_number: @number, by, proposal }
+  @open = Trial { first_number: @number, proposal }
 }
 
 // A trial's blocks and site never change, so any of its numbers showed what's being promised.
@@ -44,13 +45,23 @@ pub fn Trials.withdraw(edit self, edit review: Review, neighbor: Name) {
   if edit @open is some(trial) { trial.promised.retain(it => it != neighbor) }
 }
 
-fn Trials.is_promised_by(self, neighbor: Name) -> Bool {
+pub fn Trials.is_promised_by(self, neighbor: Name) -> Bool {
   @open is some(trial) and trial.promised.has(neighbor)
 }
 
 pub fn Trials.take_open(edit self, edit review: Review, by: Name, number: Int) {
+  // **Taking.** Whoever takes a trial, the report is the one that its number showed.
+  claim if succeeds { old @open is not none and number == old @number }
+  claim if succeeds and old @open is some(trial) {
+    if trial_report.measure(old review, trial, number) returns shown
+        and report.measure(review) returns made {
+      made == shown.as_report()
+    }
+  }
+
   trial = @find_to_end(review, by, number)
-  review = review.if_taken(by, trial.proposal, trial.promised)
+  review.take_proposal(by, trial.proposal, trial.promised)
+  proof report.ignores_editors(review, (old review).if_taken(trial.proposal, trial.promised))
   @end()
 }
 
