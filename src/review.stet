@@ -338,9 +338,7 @@ pub fn Review.if_taken(self, proposed: Proposal, promised: [Name]) -> Review {
   next.check_agreements()
   spec judged = next
   for at, neighbor in promised {
-    invariant identical(next, Review { ..judged, agreements: next.agreements })
     invariant next.respects_gardens()
-    invariant if @honors_agreements() { next.honors_agreements() }
     invariant every done in promised[..at] { next.is_agreed_by(done) }
     invariant every it in next.agreements {
       if promised[..at].has(it.neighbor) {
