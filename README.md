@@ -3,7 +3,8 @@
 A TCP server for a consent meeting. An architect and the officers move and resize blocks on a
 sloping plot. After each change, everyone gets a report on that revision's height, floor area and
 boundary distances. Each neighbor also gets the shadow on their own plot, and can agree to a closer
-wall. The design is saved, so a meeting can carry on after a restart.
+wall. A change can be tried before it's made. The design is saved, so a meeting can carry on after a
+restart.
 
 ## Running it
 
@@ -44,6 +45,15 @@ attic would end it.
 Such an attic can still take your sun. Each report has the shadow on your plot, so watch that, and
 if you no longer agree, send `{"type":"withdraw"}`. The close wall is then a breach again.
 
+The team may show you a trial, which is a change that hasn't been made. It does nothing to your
+agreement, and your name is in its `would_lapse` if making it would end that. To accept trial 1 in
+advance, send `{"type":"promise","trial":1}`. If the team takes that trial, your promise becomes
+your agreement at that moment, in place of any old one. If the trial ends in any other way, your
+promise is void, even if the next trial is just the same. It does nothing for the present design.
+
+**`withdraw` takes back both your promise and your agreement.** If you only meant the promise, send
+`agree` again afterward.
+
 ## The site file
 [example/site.json](example/site.json) is a whole one. Everywhere, lengths are whole centimeters and
 areas are square centimeters. x runs east and y north, within 10 km of an origin that you choose.
@@ -62,7 +72,7 @@ Walls follow those axes, so for a building at an angle, turn the whole site and 
 ## The protocol
 Each message is one line of JSON, whose `type` says what it is. Begin with `join`. The server sends a
 `welcome` with your `name`, your `role` and the `site`, then the latest `report`, and then one for
-each new revision.
+each new revision. It also sends each [trial](#trials).
 
 | Request | Who | Fields |
 |-|-|-|
@@ -72,14 +82,18 @@ each new revision.
 | `remove` | the team | `seen`, `name` |
 | `agree` | a neighbor | `seen` |
 | `withdraw` | a neighbor | none |
+| `try` | the team | `seen`, and `edits`, a list of one or more `add`, `reshape` and `remove` requests without their own `seen` |
+| `promise` | a neighbor | `trial`, any number that the open trial has had |
+| `take`, `drop` | the team | `trial`, the open trial's latest number |
 
 `seen` is the revision that you were looking at. An edit is refused as `stale` if somebody else has
 since changed that block, and an agreement is if a block that's now beside you has changed. A block
 is beside you if it's too close to one of your sides, or in your garden.
 
 Each later request gets one reply, in order, though reports may come between. It's `accepted` with
-the new `revision`, once that's on disk, or `refused` with a `reason` and a `detail`
-(src/refusal.stet lists them). If the connection ends with no reply, join again and read the report.
+the new `revision`, or with `trial` if it made none, once that's on disk. Or it's `refused` with a
+`reason` and a `detail` (src/refusal.stet lists them). If the connection ends with no reply, join
+again and read the report and any trial.
 
 | In a `report` | |
 |-|-|
@@ -94,6 +108,39 @@ the new `revision`, once that's on disk, or `refused` with a `reason` and a `det
 
 A height, floor area or distance has `measured`, `limit` and a `verdict`, which is `ok`, `breach` or,
 for a distance, `agreed`. While there are no blocks, a distance has no `measured`.
+
+## Trials
+A trial shows everyone what some edits would do, and changes nothing until it's taken.
+
+    {"type":"try","seen":3,"edits":[{"type":"reshape","name":"house","to":{"floors":3}}]}
+
+The edits apply in order to the latest design, and the first that would be refused refuses the whole
+`try`. Agreements are judged only on the finished building. One trial is open at a time, and a new
+one replaces it. Trials are numbered from 1, and no number is used twice.
+
+Everyone is sent a `trial` message, including those who join later. It has all that their own report
+would have if the trial were taken now, with these in place of `revision`:
+
+| In a `trial` | |
+|-|-|
+| `trial`, `by` | Its number, and who tried it |
+| `based_on` | The latest revision. The trial comes after that report, and before any later one |
+| `would_lapse` | The neighbors whose agreements stand now and wouldn't then, in the site file's order |
+| `promised` | The neighbors who have promised, in the same order |
+
+A `promise` is refused as `nothing_close` or `outside_plot` just as `agree` would be on the trial's
+blocks. After each accepted `promise`, `agree` or `withdraw`, the open trial is measured again and
+sent under the next number. A `withdraw` makes no revision if there was only a promise to take back.
+
+- `take` makes the trial one revision, in which its promises become agreements. The blocks that its
+  edits name count as changed by whoever takes it.
+- `drop` ends it, and sends everyone `dropped` with that `trial`.
+- An ordinary edit or a changed site file ends it too, and the report is the only notice of that. A
+  plain restart keeps the trial and its promises.
+
+So a client shows a trial until it gets a `report`, another `trial` or `dropped`. One that falls far
+behind may miss trials that are over. A `promise`, `take` or `drop` with the wrong number is
+`stale`, but the wrong role is `not_allowed` first.
 
 ## What's proved
 **Measuring**
@@ -125,35 +172,56 @@ for a distance, `agreed`. While there are no blocks, a distance has no `measured
 - After every change that's saved, each agreement that stands is about just its neighbor's sides,
   and allows the whole building. That's proved from a new data folder on, and isn't checked when one
   is read.
-- Only a neighbor's own `agree` makes their agreement stand. It takes just the blocks that are
-  beside them, and each of those was the same in the revision that they name. Changes to blocks
-  that aren't beside them don't get it refused.
+- Only a neighbor's own `agree`, or their promise on a trial that's taken, makes their agreement
+  stand. `agree` takes just the blocks that are beside them, and each of those was the same in the
+  revision that they name. Changes to blocks that aren't beside them don't get it refused.
+
+**Trials**
+- `try`, `promise` and `drop` change neither the design nor any agreement. Nor does `withdraw`, if
+  that neighbor has no agreement that stands.
+- `take` needs the open trial's latest number. Whoever takes it, the new report has just the blocks
+  and findings that were published under that number. Working out those blocks from the edits is
+  only tested, and so is whose change each block then counts as.
+- Each change that leaves a trial open, and alters it or the design, takes the next trial number,
+  which is also checked at every save.
+- A promise is only recorded by that neighbor's own request, naming a number that the open trial has
+  had. Under all those numbers it has the same blocks and site. A new trial has no promises, and
+  `withdraw` leaves that neighbor with none. When a promise is refused is only tested.
+- Taking a trial makes each promise an agreement to just the blocks beside that neighbor. Anyone
+  else's stands exactly if it stood before and allows the finished building, and no block is or just
+  was in their garden. A neighbor is in `would_lapse` exactly if theirs stands now and wouldn't
+  then.
 
 **Revisions and people**
 - Each saved change to the design takes the next revision number, which is also checked at every
   save. The only report that it publishes is the one on the design that it saves.
-- Only the team can change the building. An edit touches just the block that it names, and not if
-  somebody else has changed that since the revision that it names. A request acts in the name that
-  its connection signed in with, but signing in is only tested.
-- Each report that's sent is a published one, filtered for that same name. A neighbor's has the
-  shadow on their own plot for each sun, and nobody else's. The shape and area of a shadow are only
-  tested. Shadows aren't a secret, since everyone gets the site and the blocks that they come from.
+- Only the team can change the building. An ordinary edit touches just the block that it names, and
+  not if somebody else has changed that since the revision that it names. A request acts in the name
+  that its connection signed in with, but signing in is only tested.
+- Each report or trial that's sent is a published one, filtered for that same name. A neighbor's has
+  the shadow on their own plot for each sun, and nobody else's. The shape and area of a shadow are
+  only tested. Shadows aren't a secret, since everyone gets the site and the blocks that they come
+  from.
 
 The proofs are about calls that return, so they don't rule out a panic. They trust the store, the
 listener and the JSON library.
 
-The rest is only tested. Shadows, gardens, blocks outside the plot and "behind" are compared with
-slow models. Delivery, races, crashes, disk faults and the limits on clients run in simulation, and
-the checks on a site file have examples. test/largest.py runs the largest site, on which a change
-takes up to about half a second. So does one in test/gardens.py, where 63 blocks each cross 32
-jagged plots. A contrived agreement is far slower: behind a staircase of 64 agreed blocks that
-overlap by 1 cm, along a slanted side, each block adds about 0.1 s to every `add` and `reshape` at a
-4 m distance, and 1 s at 30 m.
+The rest is only tested. Shadows, gardens, blocks outside the plot, "behind" and whole meetings with
+trials are compared with slow models. Delivery, including where a trial comes among the reports,
+races, crashes, disk faults and the limits on clients run in simulation, and the checks on a site
+file have examples. test/largest.py runs the largest site, on which a change, a trial or a promise
+takes up to about half a second. So does a change in test/gardens.py, where 63 blocks each cross 32
+jagged plots. While a trial is open, `agree` and `withdraw` can take twice as long, since both the
+design and the trial are measured. A contrived agreement is far slower: behind a staircase of 64
+agreed blocks that overlap by 1 cm, along a slanted side, each block adds about 0.1 s to every `add`
+and `reshape` at a 4 m distance, and 1 s at 30 m. It adds as much each time that a trial is measured
+or taken.
 
 ## The code
 In src/, **main** starts the server, **talk** handles a connection, and **protocol** has its messages.
 **seats** limits a neighbor's connections. **state** saves a **review**, which is the **site**, the
 **building** and each **agreement**. **envelope** decides what an agreement allows. **report**
 measures a revision, with **floors** and **shadows**. **geometry** is exact, and only shadows use
-the floating point in **convex**.
+the floating point in **convex**. **trials** keeps the open trial, which is a **proposal** and its
+promises, and **trial_report** measures it.
 The longer proofs are in src/proofs/, and `stet prove` saves its long searches in proofs/.
