@@ -23,6 +23,10 @@ None.
 11. No trial's number is used twice, even after a crash.
 12. A trial comes after the report that it's based on, and before any later one. Nobody is left
     showing a trial that's over.
+13. An undo gives back exactly the blocks that were there before that change, in the same order.
+14. Nobody undoes a change that they haven't seen.
+15. No restart forgets a change that could be undone, even after a crash or with a changed site
+    file.
 
 ## Other rules
 - On our own plot, "beside" a neighbor is the ground that's closer to the boundary they share than
@@ -72,6 +76,14 @@ None.
 - A neighbor may promise again, which only gives the trial its next number. Their `agree` leaves
   their promise as it is.
 - In a report, the agreements that promises became come last, in the site file's order.
+- An undo only puts back blocks, and agreements are judged on them as after any edit. So it can end
+  one, and revives none. A promise that became an agreement stays one when its `take` is undone, and
+  the agreement that it replaced doesn't return.
+- The blocks that an undo alters or brings back count as changed by its sender, and no others do,
+  even if the undone change named them. One that's brought back is still the same block, so its
+  removal and earlier changes to it still make an old edit stale.
+- An earlier release didn't record when a block was removed. So if only such removals have come
+  since its `seen`, an `undo` is refused as `nothing_to_undo`, and not as `stale`.
 - A client is sent each number of each trial, unless it falls more than 64 numbers or revisions
   behind. It's only sent `dropped` for the trial that it was last sent.
 - Earlier revisions can't be fetched. A client that falls more than 64 behind skips to the latest,
