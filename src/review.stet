@@ -19,6 +19,9 @@ pub data Placed {
   others_changed_at: Int = 0,  // The last revision in which anyone else changed it, or 0.
 }
 
+// An edit or a taken trial, with the whole building as it was just before.
+pub data Change { by: Name, revision: Int, before: List<Placed> }
+
 pub type Review {
   pub readonly revision: Int = 1,
   pub readonly site: Site,
@@ -198,8 +201,12 @@ fn Placed.reshaped(self, to: Reshaping, by: Name, revision: Int) -> Placed {
       == if person == by { @changed_by_others_at(by) } else { revision }
   }
 
+  @changed_to(@block.reshaped(to), by, revision)
+}
+
+fn Placed.changed_to(self, block: Block, by: Name, revision: Int) -> Placed {
   Placed {
-    block: @block.reshaped(to),
+    block,
     changed_at: revision,
     changed_by: by,
     others_changed_at: @changed_by_others_at(by),
@@ -390,6 +397,24 @@ fn Review.placed_after(self, by: Name, proposed: Proposal) -> List<Placed> {
       others_changed_at: was?.changed_by_others_at(by) else 0,
     }
   })
+}
+
+// ## Taking a change back
+
+// Puts the blocks back as they were before the change. Like any edit, that's a new revision, which
+// can end an agreement and revives none.
+pub fn Review.revert(edit self, by: Name, change: Change) {
+  @start_revision()
+  @placed = change.before.map(was => {
+    now = @placed.first_where(it => it.block.name == was.block.name)
+    if now is some(kept) and kept.block == was.block { return kept }
+
+    // If the block is gone, then this change removed it, and that's part of its history.
+    latest = now else was.changed_to(was.block, change.by, change.revision)
+    latest.changed_to(was.block, by, @revision)
+  })
+
+  @check_agreements()
 }
 
 // ## Agreements
