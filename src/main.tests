@@ -821,3 +821,125 @@ test "whatever fails, a trial is taken with its promises, or is still open with 
     }
   })
 }
+
+// ## Undoing
+
+// Ends at revision 3, and passes on its report. Everyone has read all that they've been sent.
+fn with_house_and_wing(scenario: fn(Report)) {
+  with_server(() => {
+    for person in ["ada", "otto", "keller"] { _ = join(person) }
+    add_wing = `{"type":"add","name":"wing","x":1400,"y":500,"width":600,"depth":400,"floors":1}`
+    expect ask("ada", "{add_house}\n{add_wing}") == "revision 2, revision 3"
+    _ = receive("keller")
+    scenario(report_seen_by("otto"))
+  })
+}
+
+fn undo(seen: Int) -> Text { "\{\"type\":\"undo\",\"seen\":{seen}}" }
+
+fn reshape_house(fields: Str) -> Text { raise_house.replace(`"roof":10`, fields) }
+
+fn names_in(report: Report) -> List<Text> { report.blocks.map(it => it.name) }
+
+test "an undo gives everyone the report from before the change, and sent twice it undoes once" {
+  with_house_and_wing(third => {
+    expect third.heights[0].measured == 650 and third.floor_area.measured == 1_800_000
+    expect third.breaches == 0
+    _ = ask("ada", reshape_house(`"floors":4`))
+    slip = report_seen_by("otto")
+    expect slip.revision == 4 and slip.heights[0].measured == 1250
+    expect slip.floor_area.measured == 3_400_000 and slip.breaches == 2
+
+    to_otto = send("otto", `{"type":"undo","seen":4}`)
+    expect to_otto.starts_with(`{"type":"accepted","revision":5}`)
+    fifth = Report { ..third, revision: 5 }
+    expect reports_in(to_otto) == [fifth] and report_seen_by("ada") == fifth
+    expect report_seen_by("keller") == Report { ..fifth, shadows: third.shadows[..2] }
+    expect ask("otto", undo(4)) == "stale"
+  })
+}
+
+test "each undo goes one change further back, until there's none left" {
+  with_house_and_wing(_ => {
+    _ = ask("ada", `{"type":"remove","seen":3,"name":"house"}`)
+    for seen in 4..=6 { expect ask("ada", undo(seen)) == "revision {seen + 1}" }
+    reports = reports_in(receive("otto"))
+    expect reports.map(it => names_in(it)) == [["wing"], ["house", "wing"], ["house"], []]
+    expect reports[2].revision == 6 and reports[2].floor_area.measured == 1_600_000
+
+    expect ask("ada", undo(7)) == "nothing_to_undo"
+    expect ask("ada", undo(6)) == "stale"
+  })
+}
+
+test "a take is undone whole, which ends an open trial without a word" {
+  with_house_and_wing(third => {
+    _ = ask("ada", trying([house_to(`"x":600`), `{"type":"remove","name":"wing"}`]))
+    expect ask("ada", on_trial("take", 1)) == "revision 4"
+    expect ask("ada", third_floor.replace(`"seen":3`, `"seen":4`)) == "trial 2"
+    _ = receive("keller")
+
+    expect ask("otto", undo(4)) == "revision 5"
+    lines = receive("keller")
+    expect news_in(lines) == ["report 5"] and reports_in(lines)[0].blocks == third.blocks
+    expect ask("ada", on_trial("take", 2)) == "stale"
+  })
+}
+
+test "a refused undo changes nothing, and a trial that's dropped is no change" {
+  with_house_and_wing(_ => {
+    _ = ask("ada", third_floor)
+    expect ask("keller", undo(9)) == "not_allowed"
+    for seen in [0, 4, 9] { expect ask("ada", undo(seen)) == "no_such_revision" }
+    expect ask("ada", undo(2)) == "stale"
+    expect ask("ada", `{"type":"undo"}`) == "bad_request"
+    expect news_in(rejoin("otto")) == ["report 3", "trial 1 on 3"]
+
+    expect ask("ada", on_trial("drop", 1)) == "trial 1"
+    expect ask("ada", undo(3)) == "revision 4"
+    expect names_in(report_seen_by("otto")) == ["house"]
+  })
+}
+
+test "20 changes are remembered, and one more forgets the oldest" {
+  with_house_and_wing(_ => {
+    for i in 1..=22 {
+      expect ask("ada", reshape_house("\"roof\":{10 * i}")) == "revision {3 + i}"
+    }
+
+    for seen in 25..45 { expect ask("ada", undo(seen)) == "revision {seen + 1}" }
+    last = reports_in(rejoin("otto"))[0]
+    expect last.revision == 45 and last.blocks[0].roof == 20 and last.heights[0].measured == 670
+    expect ask("ada", undo(45)) == "nothing_to_undo"
+  })
+}
+
+test "a crash and a changed site file forget no change, and an undo keeps the new site" {
+  with_house_and_wing(third => {
+    requests = [reshape_house(`"roof":50`), undo(4), reshape_house(`"depth":700`)]
+    expect ask("ada", requests.join("\n")) == "revision 4, revision 5, revision 6"
+
+    kill()
+    write_file("site.json", samples.site_file.replace(`"height": 1000`, `"height": 600`))
+    start([])
+    for person in ["ada", "otto"] { expect news_in(rejoin(person)) == ["report 7"] }
+    expect ask("otto", undo(6)) == "revision 8"
+    eighth = report_seen_by("ada")
+    expect eighth.blocks == third.blocks and eighth.heights[0].limit == 600
+    expect eighth.breaches == 1 and eighth.heights[0].verdict is :breach
+
+    expect ask("otto", undo(8)) == "revision 9"
+    expect names_in(report_seen_by("ada")) == ["house"]
+  })
+}
+
+test "a promise that became an agreement outlasts the undoing of its trial" {
+  with_agreed_house(() => {
+    _ = ask("ada", third_floor)
+    _ = ask("keller", on_trial("promise", 1))
+    _ = ask("ada", on_trial("take", 2))
+    expect ask("ada", undo(4)) == "revision 5"
+    undone = report_seen_by("otto")
+    expect undone.blocks[0].floors == 2 and undone.agreements == [kellers(4, none)]
+  })
+}

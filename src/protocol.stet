@@ -1,11 +1,12 @@
 // The messages on the wire. Each is one line of JSON, whose "type" says what it is.
 import json { Json }
 import ./building { Block, Reshaping }
+import ./history { History }
 import ./names { Name }
 import ./proposal { BlockEdit, RemoveBlock, ReshapeBlock }
 import ./refusal { Refusal }
 import ./report { Report }
-import ./review { Review }
+import ./review { Change, Review }
 import ./site { Role, Site }
 import ./trial_report { TrialReport }
 import ./trials { Trials }
@@ -26,6 +27,7 @@ pub type Request =
   | promise(OnTrial)
   | take_trial(OnTrial)
   | drop_trial(OnTrial)
+  | undo(Undo)
 
 pub Request is Json {
   tag = :member("type")
@@ -39,9 +41,16 @@ pub data Reshape { seen: Int, name: Name, to: Reshaping }
 pub data Remove { seen: Int, name: Name }
 pub data Agree { seen: Int }
 pub data TryEdits { seen: Int, edits: List<BlockEdit> }
+pub data Undo { seen: Int }
 pub data OnTrial { trial: Int }
 
-pub fn Request.apply(self, edit review: Review, edit trials: Trials, by: Name) {
+pub fn Request.apply(
+  self,
+  edit review: Review,
+  edit trials: Trials,
+  edit history: History,
+  by: Name,
+) {
   // Only the team changes the building, and only a neighbor's own `agree`, or the taking of a trial
   // that they've promised on, makes an agreement of theirs stand.
   claim (old review).site.is_in_team(by) or review.placed == (old review).placed
@@ -109,6 +118,7 @@ pub fn Request.apply(self, edit review: Review, edit trials: Trials, by: Name) {
   claim before Review.agree(_, neighbor, seen) { neighbor == by and self == :agree(Agree { seen }) }
   claim before Review.withdraw(_, neighbor) { neighbor == by and self is :withdraw }
 
+  before = review.placed
   match self {
     :add(block) => review.add(by, block)
     :reshape(it) => review.reshape(by, it.seen, it.name, it.to)
@@ -119,9 +129,14 @@ pub fn Request.apply(self, edit review: Review, edit trials: Trials, by: Name) {
     :promise(it) => trials.promise(review, by, it.trial)
     :take_trial(it) => trials.take_open(edit review, by, it.trial)
     :drop_trial(it) => trials.drop_open(review, by, it.trial)
+    :undo(it) => history.undo(edit review, by, it.seen)
   }
 
-  if self is :add(_) | :reshape(_) | :remove(_) { trials.end() }
+  if self is :add(_) | :reshape(_) | :remove(_) | :take_trial(_) {
+    history.remember(Change { by, revision: review.revision, before })
+  }
+
+  if self is :add(_) | :reshape(_) | :remove(_) | :undo(_) { trials.end() }
   if self is :promise(_) | :agree(_) | :withdraw { trials.renumber() }
 }
 

@@ -13,5 +13,6 @@ pub table Refusal      | explanation: Str {
   nothing_close        | "No wall is too close to your boundary."
   outside_plot         | "A block beside you is outside the plot, which no agreement can excuse."
   no_agreement         | "You have no agreement that stands."
+  nothing_to_undo      | "There is no change left to undo."
   unavailable          | "The change couldn't be saved, and wasn't made."
 }

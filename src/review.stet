@@ -278,7 +278,7 @@ fn Review.find_to_edit(self, by: Name, seen: Int, name: Name) -> Size {
   index
 }
 
-fn Review.check_exists(self, revision: Int) {
+pub fn Review.check_exists(self, revision: Int) {
   if not 1 <= revision <= @revision { fail Refusal.no_such_revision }
 }
 

@@ -1,6 +1,7 @@
 // The stored data, and the rules that every change to it has to follow.
 import server/saved_state
 import server/store
+import ./history { History }
 import ./names { Name }
 import ./protocol { Accepted }
 import ./refusal { Refusal }
@@ -18,6 +19,7 @@ data PublishedTrial { report: TrialReport, is_dropped: Bool = false }
 pub type State {
   latest: Review? = none,  // There's none until the first start has read a site file.
   trials: Trials = Trials.new(),
+  history: History = History.new(),
   reports: store.Table<Int, Report, store.Unsaved> = store.Table(),                // By revision.
   trial_reports: store.Table<Int, PublishedTrial, store.Unsaved> = store.Table(),  // By number.
 }
@@ -119,10 +121,13 @@ pub fn State.review(self) -> read Review {
   if @latest is some(review) { review } else { panic("the review is opened at the start") }
 }
 
-pub fn State.revise(edit self, change: fn(edit Review, edit Trials) fails Refusal) -> Accepted {
+pub fn State.revise(
+  edit self,
+  change: fn(edit Review, edit Trials, edit History) fails Refusal,
+) -> Accepted {
   edit review = @latest else panic("the review is opened at the start")
   earlier = review.revision
-  change(edit review, edit @trials)
+  change(edit review, edit @trials, edit @history)
   revision = review.revision
   if revision != earlier {
     @publish(report.measure(review))

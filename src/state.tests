@@ -7,7 +7,7 @@ fn opened() -> State {
 }
 
 fn add_shed(edit state: State, name: Name) {
-  _ = state.revise((review, _) => review.add("ada", block(name, 500, 500, 100, 100, 1)))
+  _ = state.revise((review, _, _) => review.add("ada", block(name, 500, 500, 100, 100, 1)))
 }
 
 fn is_allowed(before: State, after: State) -> Bool {
@@ -27,7 +27,7 @@ test "a revision's number can't be given to another design, or go back" {
 
 fn try_shed(edit state: State, name: Name) {
   shed = block(name, 500, 500, 100, 100, 1)
-  _ = state.revise((review, trials) => trials.begin(review, "ada", 1, [:add(shed)]))
+  _ = state.revise((review, trials, _) => trials.begin(review, "ada", 1, [:add(shed)]))
 }
 
 test "a trial's number can't be given to another trial, outlast its revision, or go back" {
@@ -49,4 +49,16 @@ test "a client skips to the latest report only once it's more than 64 behind" {
   expect state.reports.size() == 64
   expect state.report_after(1, "ada").revision == 2
   expect state.report_after(0, "ada").revision == 65
+}
+
+fn undo(edit state: State, seen: Int) {
+  _ = state.revise((review, _, history) => history.undo(edit review, "ada", seen))
+}
+
+test "a meeting that was saved without a history has nothing to undo" {
+  var state = opened()
+  add_shed(edit state, "shed")
+  expect state.history == History.new()
+  expect undo(edit state, 1) fails :stale
+  expect undo(edit state, 2) fails :nothing_to_undo
 }

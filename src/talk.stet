@@ -132,7 +132,7 @@ fn send(edit connection: listener.Connection, message: Message) {
 }
 
 fn respond(person: Name, line: [u8]) -> Message fails listener.EndReason {
-  claim before Request.apply(_, _, _, by) { by == person }
+  claim before Request.apply(_, _, _, _, by) { by == person }
 
   // A reply isn't made from a report, so it can't quote anyone's shadow.
   claim never uses State.report_after
@@ -149,7 +149,9 @@ fn respond(person: Name, line: [u8]) -> Message fails listener.EndReason {
   }
 
   accepted = database.change(rules.no_caller(), (state, _) => {
-    state.revise((review, trials) => request.apply(edit review, edit trials, person))
+    state.revise((review, trials, history) => {
+      request.apply(edit review, edit trials, edit history, person)
+    })
   }) catch e {
     match e {
       Refusal(reason) => return protocol.refused(reason)

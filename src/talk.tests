@@ -1,10 +1,10 @@
 import ./building { Reshaping }
-import ./protocol { Agree, Reshape, TryEdits }
+import ./protocol { Agree, Reshape, TryEdits, Undo }
 import ./proposal { ReshapeBlock }
 import ./samples { block, hillside }
 import ./site { Site }
 
-type Action = reshape | agree | try_out | promise | take_it | drop_it
+type Action = reshape | agree | try_out | promise | take_it | drop_it | undo
 
 // Refusals don't matter here, since they change nothing.
 fn act(edit state: State, action: Action) {
@@ -18,9 +18,12 @@ fn act(edit state: State, action: Action) {
     :promise => ("keller", :promise(open))
     :take_it => ("ada", :take_trial(open))
     :drop_it => ("ada", :drop_trial(open))
+    :undo => ("ada", :undo(Undo { seen }))
   }
 
-  _ = state.revise((review, trials) => asked.1.apply(edit review, edit trials, asked.0)) catch _ {
+  _ = state.revise((review, trials, history) => {
+    asked.1.apply(edit review, edit trials, edit history, asked.0)
+  }) catch _ {
     return
   }
 }
@@ -67,7 +70,7 @@ test "however a client lags, it gets trials in their place, and ends up showing 
 ) {
   var state = State.new()
   state.open(Site { ..hillside(), suns: [] })
-  _ = state.revise((review, _) => review.add("ada", block("house", 200, 500, 1000, 800, 2)))
+  _ = state.revise((review, _, _) => review.add("ada", block("house", 200, 500, 1000, 800, 2)))
   act(edit state, :try_out)
   var screen = Screen { sent: state.progress_at_joining() }
   screen.catch_up(state)

@@ -200,6 +200,7 @@ fn Model.answer(edit self, request: Request, by: Name) -> Accepted {
       _ = @end_trial(it.trial)
       Accepted { trial: it.trial }
     }
+    :undo(_) => panic("no step sends one")
   }
 }
 
@@ -216,7 +217,7 @@ fn expect_shown(state: State, model: Model) {
   trial = model.trial else return
   var after = copy model, taken = copy state
   _ = after.take_trial("otto", model.last_number)
-  _ = taken.revise((review, trials) => trials.take_open(edit review, "otto", model.last_number))
+  _ = taken.revise((review, trials, _) => trials.take_open(edit review, "otto", model.last_number))
   expect taken.review().agreements == after.agreements
 
   shown = state.trial_report_for(model.last_number, "ada")
@@ -252,9 +253,11 @@ fn take_step(edit state: State, edit model: Model, step: Step) {
   }
 
   (by, request) = asked
-  expect reply_of(
-    () => state.revise((review, trials) => request.apply(edit review, edit trials, by))
-  ) == reply_of(() => model.answer(request, by))
+  reply = reply_of(() => state.revise((review, trials, history) => {
+    request.apply(edit review, edit trials, edit history, by)
+  }))
+
+  expect reply == reply_of(() => model.answer(request, by))
 }
 
 // Keller has agreed to the house, and it's being tried where it's close to Rossi too.
