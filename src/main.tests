@@ -911,6 +911,10 @@ test "20 changes are remembered, and one more forgets the oldest" {
     last = reports_in(rejoin("otto"))[0]
     expect last.revision == 45 and last.blocks[0].roof == 20 and last.heights[0].measured == 670
     expect ask("ada", undo(45)) == "nothing_to_undo"
+
+    // They stay forgotten once there's room again.
+    expect ask("ada", "{raise_house}\n{undo(46)}\n{undo(47)}")
+      == "revision 46, revision 47, nothing_to_undo"
   })
 }
 

@@ -58,7 +58,7 @@ fn undo(edit state: State, seen: Int) {
 test "a meeting that was saved without a history has nothing to undo" {
   var state = opened()
   add_shed(edit state, "shed")
-  expect state.history == History.new()
+  expect state.history.changes.size() == 0 and state.history.changed_at == 0
   expect undo(edit state, 1) fails :stale
   expect undo(edit state, 2) fails :nothing_to_undo
 }
