@@ -1,9 +1,9 @@
-// Compares a meeting with a model that's written from the rules for trials. The model knows nothing
-// of proposals: it edits a plain list of blocks, and keeps the whole history of each.
+// Compares a meeting with a model that's written from the rules for trials and undo. The model
+// knows nothing of proposals: it edits a plain list of blocks, and keeps the whole history of each.
 import ./agreement { Agreement }
 import ./building { Block, Reshaping }
 import ./proposal { RemoveBlock, ReshapeBlock }
-import ./protocol { Accepted, Agree, OnTrial, Remove, Request, Reshape, TryEdits }
+import ./protocol { Accepted, Agree, OnTrial, Remove, Request, Reshape, TryEdits, Undo }
 import ./samples { block, hillside }
 import ./site { Site }
 import ./state { State }
@@ -35,6 +35,7 @@ type Step =
   | withdraw(Nextdoor)
   | take_it(Editor, Lag)
   | drop_it(Lag)
+  | undo(Editor, Lag)
   | change_site
 
 fn Work.as_edit(self) -> BlockEdit {
@@ -56,8 +57,14 @@ fn as_request(step: BlockEdit, seen: Int) -> Request {
 
 // ## The model
 
-data Change { name: Name, by: Name, revision: Int }
-data Design { blocks: List<Block> = [], history: List<Change> = [] }
+// Blocks that have had the same name are told apart by the revision that added them.
+data Design {
+  blocks: List<Block> = [],
+  added_at: Map<Name, Int> = Map(),
+  history: List<Change> = [],
+}
+
+data Change { name: Name, added_at: Int, by: Name, revision: Int }
 data ModelTrial { numbers: List<Int>, blocks: List<Block>, named: Set<Name>, promised: Set<Name> }
 
 data Model {
@@ -67,6 +74,18 @@ data Model {
   agreements: List<Agreement> = [],
   last_number: Int = 0,
   trial: ModelTrial? = none,
+  past: List<Design> = [],            // From before each change that can be undone.
+  changes_and_undos: List<Int> = [],  // Their revisions.
+}
+
+fn Design.note_change(edit self, name: Name, by: Name, revision: Int) {
+  @history.push(Change { name, added_at: @added_at[name], by, revision })
+}
+
+fn Design.is_stale(self, name: Name, by: Name, seen: Int) -> Bool {
+  @history.any(
+    it => it.name == name and it.added_at == @added_at[name] and it.by != by and it.revision > seen
+  )
 }
 
 fn Design.apply(edit self, step: BlockEdit, by: Name, seen: Int, revision: Int) {
@@ -75,13 +94,10 @@ fn Design.apply(edit self, step: BlockEdit, by: Name, seen: Int, revision: Int) 
   if step is :add(added) {
     if found is not none { fail Refusal.name_taken }
     @blocks.push(added)
-    @history.retain(it => it.name != name)
+    @added_at[name] = revision
   } else {
     at = found else fail Refusal.no_such_block
-    if @history.any(it => it.name == name and it.by != by and it.revision > seen) {
-      fail Refusal.stale
-    }
-
+    if @is_stale(name, by, seen) { fail Refusal.stale }
     if step is :reshape(it) {
       @blocks[at] = @blocks[at].reshaped(it.to)
     } else {
@@ -89,7 +105,7 @@ fn Design.apply(edit self, step: BlockEdit, by: Name, seen: Int, revision: Int) 
     }
   }
 
-  @history.push(Change { name, by, revision })
+  @note_change(name, by, revision)
 }
 
 // What an ordinary `agree` would make of those blocks, in the next revision.
@@ -137,14 +153,18 @@ fn Model.end_trial(edit self, number: Int) -> ModelTrial {
   @trial.take() else panic("it has that number")
 }
 
+fn Model.remember(edit self, before: Design) {
+  @past.push(before)
+  @past = copy @past.last_items(20)
+  @changes_and_undos.push(@revision + 1)
+}
+
 fn Model.take_trial(edit self, by: Name, number: Int) -> Accepted {
   trial = @end_trial(number)
+  @remember(@design)
   for name in trial.named {
-    if not @design.blocks.any(it => it.name == name) {
-      @design.history.retain(it => it.name != name)
-    }
-
-    @design.history.push(Change { name, by, revision: @revision + 1 })
+    if not @design.blocks.any(it => it.name == name) { @design.added_at[name] = @revision + 1 }
+    @design.note_change(name, by, @revision + 1)
   }
 
   @design.blocks = trial.blocks
@@ -157,7 +177,20 @@ fn in_order(promised: Set<Name>) -> List<Name> {
 }
 
 fn Model.work(edit self, step: BlockEdit, by: Name, seen: Int) -> Accepted {
+  before = @design
   @design.apply(step, by, seen, @revision + 1)
+  @remember(before)
+  @trial = none
+  @revise()
+}
+
+fn Model.undo(edit self, by: Name, seen: Int) -> Accepted {
+  if @changes_and_undos.any(it => it > seen) { fail Refusal.stale }
+  before = @past.pop() else fail Refusal.nothing_to_undo
+  altered = before.blocks.filter(it => not @design.blocks.has(it))
+  @design = Design { ..before, history: @design.history }
+  for it in altered { @design.note_change(it.name, by, @revision + 1) }
+  @changes_and_undos.push(@revision + 1)
   @trial = none
   @revise()
 }
@@ -200,7 +233,7 @@ fn Model.answer(edit self, request: Request, by: Name) -> Accepted {
       _ = @end_trial(it.trial)
       Accepted { trial: it.trial }
     }
-    :undo(_) => panic("no step sends one")
+    :undo(it) => @undo(by, it.seen)
   }
 }
 
@@ -244,6 +277,7 @@ fn take_step(edit state: State, edit model: Model, step: Step) {
     :withdraw(by) => (by.name, :withdraw)
     :take_it(by, lag) => (by.name, :take_trial(model.naming(lag)))
     :drop_it(lag) => ("otto", :drop_trial(model.naming(lag)))
+    :undo(by, lag) => (by.name, :undo(Undo { seen: model.seen(lag) }))
     :change_site => {
       model.site.limits.height += 1
       model.trial = none
@@ -267,7 +301,23 @@ const opening: List<Step> = [
   :try_out(:ada, 0, :move(:house, :by_both, 1), none, none),
 ]
 
-test "a meeting with trials does what the model does" (steps: List<Step>) {
+// Whichever revision an editor names, their edit is stale just when the model's is.
+fn expect_same_staleness(review: Review, model: Model) {
+  for it in model.design.blocks {
+    for by in Editor.all {
+      for seen in 1..=model.revision {
+        removal = BlockEdit.remove(RemoveBlock { name: it.name })
+        if model.design.is_stale(it.name, by.name, seen) {
+          expect review.propose(by.name, seen, [removal]) fails :stale
+        } else {
+          _ = review.propose(by.name, seen, [removal])
+        }
+      }
+    }
+  }
+}
+
+fn compare(steps: [Step]) {
   var model = Model { site: hillside() }, state = State.new()
   state.open(model.site)
   for step in opening + steps {
@@ -276,5 +326,12 @@ test "a meeting with trials does what the model does" (steps: List<Step>) {
     expect review.revision == model.revision and review.blocks() == model.design.blocks
     expect review.agreements == model.agreements
     expect_shown(state, model)
+    expect_same_staleness(review, model)
   }
+}
+
+test "a meeting with trials does what the model does" (steps: List<Step>) { compare(steps) }
+
+test "so does one that goes on to undo all that it can" (steps: List<Step>, undoers: [Editor; 22]) {
+  compare(steps + undoers.map(by => Step.undo(by, 0)))
 }
