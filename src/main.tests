@@ -947,3 +947,72 @@ test "a promise that became an agreement outlasts the undoing of its trial" {
     expect undone.blocks[0].floors == 2 and undone.agreements == [kellers(4, none)]
   })
 }
+
+// ## Undoing under races and failures
+
+test "when two people undo the same slip at once, only that is undone" {
+  with_house_and_wing(third => {
+    simulate(only: [], () => {
+      _ = ask("ada", raise_house)
+      replies = tasks.map(["ada", "otto"], person => ask(person, undo(4)))
+      expect replies.sorted() == ["revision 5", "stale"]
+      expect report_seen_by("keller").blocks == third.blocks
+    })
+  })
+}
+
+test "an undo that crosses with a new change never takes that back" {
+  with_house_and_wing(_ => {
+    simulate(only: [], () => {
+      replies = tasks.all(() => ask("otto", undo(3)), () => ask("ada", raise_house))
+      latest = report_seen_by("keller")
+      expect latest.blocks[0].roof == 10
+      if replies.0 == "stale" {
+        expect replies.1 == "revision 4" and names_in(latest) == ["house", "wing"]
+      } else {
+        expect replies.0 == "revision 4" and replies.1 == "revision 5"
+        expect names_in(latest) == ["house"]
+      }
+    })
+  })
+}
+
+test "an agreement that crosses with an undo never covers the wall that comes back" {
+  with_server(() => {
+    simulate(only: [], () => {
+      propose_close_wall()
+      _ = ask("ada", reshape_house(`"x":300`))
+      _ = tasks.all(() => ask("keller", agree.replace("3", "4")), () => ask("ada", undo(4)))
+      latest = reports_in(join("otto"))[0]
+      expect latest.blocks[0].x == 200 and latest.distances[3].verdict is :breach
+    })
+  })
+}
+
+// These run many times, with a crash, a power loss or a bad disk at each step in turn.
+test "whatever fails, a change that's kept can be undone, and a lost one isn't remembered" {
+  with_house_and_wing(third => {
+    _ = simulate(() => send("ada", raise_house))
+
+    start([])
+    kept = reports_in(rejoin("otto"))[0]
+    undone = reports_in(send("otto", undo(kept.revision)))[0]
+    expect undone.blocks == if kept.revision == 4 { third.blocks } else { third.blocks[..1] }
+  })
+}
+
+test "whatever fails, an undo that's sent again afterward has undone just one change" {
+  with_house_and_wing(_ => {
+    heard = simulate(() => send("ada", undo(3)) + receive("keller"))
+
+    start([])
+    _ = rejoin("otto")
+    again = ask("otto", undo(3))
+    if heard.contains(`"revision":4`) { expect again == "stale" }
+    if heard.contains("unavailable") { expect again == "revision 4" }
+    kept = reports_in(rejoin("keller"))[0]
+    expect kept.revision == 4 and names_in(kept) == ["house"]
+
+    expect ask("otto", "{undo(4)}\n{undo(5)}") == "revision 5, nothing_to_undo"
+  })
+}
