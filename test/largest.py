@@ -159,6 +159,25 @@ def take(shown):
     assert all(side["verdict"] == "agreed" for side in taken["distances"])
 
 
+def undo_all(before_take):
+    """The last 20 changes are the take, the raised wall, and the adding of the last 18 walls."""
+    ada = Client("ada")
+    seen = ada.next()["revision"]
+
+    began = time.monotonic()
+    seen = ada.change(type="undo", seen=seen)
+    print(f"an undo took {time.monotonic() - began:.2f} s")
+    undone = ada.report_on(seen)
+    for field in ["blocks", "heights", "floor_area", "shadows"]:
+        assert undone[field] == before_take[field]
+
+    for _ in range(19):
+        seen = ada.change(type="undo", seen=seen)
+    assert ada.report_on(seen)["blocks"] == [it | {"roof": 0} for it in undone["blocks"][:46]]
+    ada.send(type="undo", seen=seen)
+    assert ada.next()["reason"] == "nothing_to_undo"
+
+
 # Shadows take nearly all of the time, so the suns are only added once the building is complete.
 server = start(SITE | {"suns": []})
 try:
@@ -177,6 +196,10 @@ try:
     server.wait()
     server = start(SITE)
     take(shown)
+    server.kill()
+    server.wait()
+    server = start(SITE)
+    undo_all(last)
     server.terminate()
     assert server.wait(10) == 0
 finally:
