@@ -93,6 +93,20 @@ pub fn Request.apply(
     not trials.is_promised_by(by) and not review.is_agreed_by(by)
   }
 
+  // **Undo.** Each edit or take is remembered, even if it altered nothing, and nothing else is.
+  claim if succeeds {
+    match self {
+      :add(_) | :reshape(_) | :remove(_) | :take_trial(_) => history.has_pushed(
+        old history,
+        Change { by, revision: review.revision, before: (old review).placed },
+      )
+      :undo(it) => history.has_undone(old history, review)
+        and (old history).changed_at <= it.seen
+        and trials.open is none
+      else => identical(history, old history)
+    }
+  }
+
   // Each change is made in the sender's name, on the block and the revision that they named.
   claim before Review.add(_, editor, block) {
     editor == by and (self == :add(block) or (self is :try_edits(it) and it.edits.has(:add(block))))
@@ -115,6 +129,7 @@ pub fn Request.apply(
   }
 
   claim before Review.take_proposal(_, taker, _, _) { taker == by and self is :take_trial(_) }
+  claim before Review.revert(_, undoer, _) { undoer == by and self is :undo(_) }
   claim before Review.agree(_, neighbor, seen) { neighbor == by and self == :agree(Agree { seen }) }
   claim before Review.withdraw(_, neighbor) { neighbor == by and self is :withdraw }
 

@@ -404,6 +404,12 @@ fn Review.placed_after(self, by: Name, proposed: Proposal) -> List<Placed> {
 // Puts the blocks back as they were before the change. Like any edit, that's a new revision, which
 // can end an agreement and revives none.
 pub fn Review.revert(edit self, by: Name, change: Change) {
+  claim @blocks() == change.before.map(it => it.block) and identical(@site, old @site)
+  claim @revision == old @revision + 1 and agreements_follow(old self, self)
+  claim every it in @placed {
+    (it.changed_at == @revision and it.changed_by == by) or (old @placed).has(it)
+  }
+
   @start_revision()
   @placed = change.before.map(was => {
     now = @placed.first_where(it => it.block.name == was.block.name)

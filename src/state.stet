@@ -37,6 +37,7 @@ pub State is saved_state.Stored {
       proved require after.keeps_design(before) or after.publishes_latest(before)
       proved require after.publishes_open_trial()
       proved require after.keeps_trial_as_seen(before)
+      proved require after.keeps_history(before)
     }
 
     is_anew = after.trials != before.trials or after.latest != before.latest
@@ -94,6 +95,20 @@ spec fn State.keeps_trial_as_seen(self, before: State) -> Bool {
     and before.latest is some(earlier)
     and review.placed == earlier.placed
     and identical(review.site, earlier.site)
+}
+
+// **Undo.** A save leaves both the blocks and the history alone, as every start does. Or else it
+// makes a revision that's remembered with the blocks from before it, or that undoes the last such.
+spec fn State.keeps_history(self, before: State) -> Bool {
+  earlier = before.latest else return identical(@history, before.history)
+  review = @latest else return false
+  if identical(@history, before.history) { return review.placed == earlier.placed }
+  if review.revision != earlier.revision + 1 { return false }
+  @history.has_undone(before.history, review)
+    or (@history.changes.row(@history.depth) is some(change)
+      and change.revision == review.revision
+      and change.before == earlier.placed
+      and @history.has_pushed(before.history, change))
 }
 
 // A new server starts out so, and the rules above keep it so.
