@@ -3,8 +3,8 @@
 A TCP server for a consent meeting. An architect and the officers move and resize blocks on a
 sloping plot. After each change, everyone gets a report on that revision's height, floor area and
 boundary distances. Each neighbor also gets the shadow on their own plot, and can agree to a closer
-wall. A change can be tried before it's made. The design is saved, so a meeting can carry on after a
-restart.
+wall. A change can be tried before it's made, and undone afterward. The design is saved, so a
+meeting can carry on after a restart.
 
 ## Running it
 
@@ -54,6 +54,10 @@ promise is void, even if the next trial is just the same. It does nothing for th
 **`withdraw` takes back both your promise and your agreement.** If you only meant the promise, send
 `agree` again afterward.
 
+The team may undo a change, which counts like any other: if it brings back a closer or taller wall,
+your agreement lapses. One that has lapsed stays so until you agree again, even if the change that
+ended it is undone. If they undo a trial that you promised on, you've still agreed to it.
+
 ## The site file
 [example/site.json](example/site.json) is a whole one. Everywhere, lengths are whole centimeters and
 areas are square centimeters. x runs east and y north, within 10 km of an origin that you choose.
@@ -85,6 +89,7 @@ each new revision. It also sends each [trial](#trials).
 | `try` | the team | `seen`, and `edits`, a list of one or more `add`, `reshape` and `remove` requests without their own `seen` |
 | `promise` | a neighbor | `trial`, any number that the open trial has had |
 | `take`, `drop` | the team | `trial`, the open trial's latest number |
+| [`undo`](#undoing) | the team | `seen` |
 
 `seen` is the revision that you were looking at. An edit is refused as `stale` if somebody else has
 since changed that block, and an agreement is if a block that's now beside you has changed. A block
@@ -135,12 +140,36 @@ sent under the next number. A `withdraw` makes no revision if there was only a p
 - `take` makes the trial one revision, in which its promises become agreements. The blocks that its
   edits name count as changed by whoever takes it.
 - `drop` ends it, and sends everyone `dropped` with that `trial`.
-- An ordinary edit or a changed site file ends it too, and the report is the only notice of that. A
-  plain restart keeps the trial and its promises.
+- An ordinary edit, an `undo` or a changed site file ends it too, and the report is the only notice
+  of that. A plain restart keeps the trial and its promises.
 
 So a client shows a trial until it gets a `report`, another `trial` or `dropped`. One that falls far
 behind may miss trials that are over. A `promise`, `take` or `drop` with the wrong number is
 `stale`, but the wrong role is `not_allowed` first.
+
+## Undoing
+Anyone in the team can put the building back just as it was before the last change, whoever made it.
+
+    {"type":"undo","seen":4}
+
+A change is an accepted `add`, `reshape`, `remove` or `take`, even one that altered nothing, and a
+`take` is undone whole. The undo makes a new revision, whose report everyone gets, and ends any open
+trial. It only puts back blocks, so the site stays as it is, and no agreement comes back.
+
+Another `undo` goes one change further back. An `undo` can't itself be undone, and there's no redo.
+After a new change, `undo` takes that one back, and then goes on with the earlier ones that haven't
+been undone. Up to 20 changes are remembered, and one more forgets the oldest for good. A restart
+forgets none, even after a crash or with a changed site file. A meeting that an earlier release
+saved has nothing to undo yet.
+
+The first of these that applies refuses an `undo`, and nothing changes:
+
+| Reason | |
+|-|-|
+| `not_allowed` | You aren't in the team |
+| `no_such_revision` | There has been no revision `seen` |
+| `stale` | There has been a change or an `undo` since `seen`, even your own. So a request that's sent twice only undoes once |
+| `nothing_to_undo` | No change is remembered |
 
 ## What's proved
 **Measuring**
@@ -156,10 +185,11 @@ behind may miss trials that are over. A `promise`, `take` or `drop` with the wro
   tested.
 
 **Agreements**
-- After a block is added or reshaped, an agreement stands exactly if it stood before and allows
-  every block, and no block is or just was in that neighbor's garden. So it does with a new site
-  file, if the ground, the distance and that neighbor's sides are the same, in any order or
-  direction, and otherwise it lapses. Removing a block leaves it alone, unless it's overdue.
+- After a block is added or reshaped, or a change is undone, an agreement stands exactly if it stood
+  before and allows every block, and no block is or just was in that neighbor's garden. So it does
+  with a new site file, if the ground, the distance and that neighbor's sides are the same, in any
+  order or direction, and otherwise it lapses. Removing a block leaves it alone, unless it's
+  overdue.
 - No new revision has an agreement that stands with a block in that neighbor's garden, and their
   `agree` is refused while one is there. Whether a block is in a garden is only tested. An earlier
   release could save such an agreement. It opens as it was, and is overdue: the next change ends it.
@@ -192,6 +222,16 @@ behind may miss trials that are over. A `promise`, `take` or `drop` with the wro
   was in their garden. A neighbor is in `would_lapse` exactly if theirs stands now and wouldn't
   then.
 
+**Undoing**
+- Each accepted `add`, `reshape`, `remove` and `take` is remembered with the blocks from just before
+  it, and forgets only the change that's 20 before it among those that haven't been undone. Apart
+  from those and `undo`, nothing that's saved alters the blocks or what's remembered, even at a
+  start with a changed site file.
+- An `undo` gives back exactly the blocks from before the last remembered change, in the same order.
+  It forgets just that change, and ends any open trial.
+- It's only accepted if there has been no change or `undo` since its `seen`. Which reason a refusal
+  gives is only tested, and so is which edits an `undo` makes stale.
+
 **Revisions and people**
 - Each saved change to the design takes the next revision number, which is also checked at every
   save. The only report that it publishes is the one on the design that it saves.
@@ -207,15 +247,15 @@ The proofs are about calls that return, so they don't rule out a panic. They tru
 listener and the JSON library.
 
 The rest is only tested. Shadows, gardens, blocks outside the plot, "behind" and whole meetings with
-trials are compared with slow models. Delivery, including where a trial comes among the reports,
-races, crashes, disk faults and the limits on clients run in simulation, and the checks on a site
-file have examples. test/largest.py runs the largest site, on which a change, a trial or a promise
-takes up to about half a second. So does a change in test/gardens.py, where 63 blocks each cross 32
-jagged plots. While a trial is open, `agree` and `withdraw` can take twice as long, since both the
-design and the trial are measured. A contrived agreement is far slower: behind a staircase of 64
-agreed blocks that overlap by 1 cm, along a slanted side, each block adds about 0.1 s to every `add`
-and `reshape` at a 4 m distance, and 1 s at 30 m. It adds as much each time that a trial is measured
-or taken.
+trials and undos are compared with slow models. Delivery, including where a trial comes among the
+reports, races, crashes, disk faults and the limits on clients run in simulation, and the checks on
+a site file have examples. test/largest.py runs the largest site, on which a change, an undo, a
+trial or a promise takes up to about half a second. So does a change in test/gardens.py, where 63
+blocks each cross 32 jagged plots. While a trial is open, `agree` and `withdraw` can take twice as
+long, since both the design and the trial are measured. A contrived agreement is far slower: behind
+a staircase of 64 agreed blocks that overlap by 1 cm, along a slanted side, each block adds about
+0.1 s to every `add` and `reshape` at a 4 m distance, and 1 s at 30 m. It adds as much to an undo,
+and each time that a trial is measured or taken.
 
 ## The code
 In src/, **main** starts the server, **talk** handles a connection, and **protocol** has its messages.
@@ -223,5 +263,5 @@ In src/, **main** starts the server, **talk** handles a connection, and **protoc
 **building** and each **agreement**. **envelope** decides what an agreement allows. **report**
 measures a revision, with **floors** and **shadows**. **geometry** is exact, and only shadows use
 the floating point in **convex**. **trials** keeps the open trial, which is a **proposal** and its
-promises, and **trial_report** measures it.
+promises, and **trial_report** measures it. **history** keeps the changes that can be undone.
 The longer proofs are in src/proofs/, and `stet prove` saves its long searches in proofs/.
