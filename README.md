@@ -185,77 +185,88 @@ The first of these that applies refuses an `undo`, and nothing changes:
   tested.
 
 **Agreements**
-- After a block is added or reshaped, or a change is undone, an agreement stands exactly if it stood
-  before and allows every block, and no block is or just was in that neighbor's garden. So it does
-  with a new site file, if the ground, the distance and that neighbor's sides are the same, in any
-  order or direction, and otherwise it lapses. Removing a block leaves it alone, unless it's
-  overdue.
-- No new revision has an agreement that stands with a block in that neighbor's garden, and their
-  `agree` is refused while one is there. Whether a block is in a garden is only tested. An earlier
-  release could save such an agreement. It opens as it was, and is overdue: the next change ends it.
-- It allows a block exactly if each square centimeter that's too close to one of their sides is in
-  or behind an agreed block that's at least as tall. So a change that builds nothing new or taller
-  there is allowed. And a block is never allowed too close to a spot on their boundary, unless an
-  agreed one was as tall and as close to that very spot. What else counts as "behind" is only
-  tested: that a wall may move back, and that a gap which isn't closer to any spot still mustn't be
-  filled.
+- After an `add`, a `reshape` or an `undo`, an agreement stands exactly if it stood before, it
+  allows every block, and no block is in that neighbor's garden. A `remove` leaves it alone.
+- The same goes for a new site, if the ground, the minimum distance and that neighbor's sides are
+  unchanged. The sides may be listed in any order or direction. Otherwise the agreement lapses.
+- In no new revision does an agreement stand with a block in that neighbor's garden, and their
+  `agree` is refused while one is there. Whether a block is in a garden is only tested. If an
+  earlier release saved such an agreement, it opens as it was, and lapses in the next revision, even
+  one that clears the garden.
+- An agreement allows a block exactly if each square centimeter that's too close to one of that
+  neighbor's sides is in or behind an agreed block that's at least as tall. So it allows any change
+  that builds nothing new or taller there.
+- It never allows a block too close to a spot on their boundary, unless an agreed one was as tall
+  and as close to that very spot. The rest of what "behind" means is only tested: a wall may move
+  back, and a gap mustn't be filled.
 - After every change that's saved, each agreement that stands is about just its neighbor's sides,
   and allows the whole building. That's proved from a new data folder on, and isn't checked when one
   is read.
 - Only a neighbor's own `agree`, or their promise on a trial that's taken, makes their agreement
-  stand. `agree` takes just the blocks that are beside them, and each of those was the same in the
-  revision that they name. Changes to blocks that aren't beside them don't get it refused.
+  stand.
+- `agree` covers just the blocks that are beside that neighbor, as they were in revision `seen`. An
+  `add`, `reshape` or `remove` that isn't beside them doesn't get it refused.
 
 **Trials**
 - `try`, `promise` and `drop` change neither the design nor any agreement. Nor does `withdraw`, if
   that neighbor has no agreement that stands.
 - `take` needs the open trial's latest number. Whoever takes it, the new report has just the blocks
-  and findings that were published under that number. Working out those blocks from the edits is
-  only tested, and so is whose change each block then counts as.
-- Each change that leaves a trial open, and alters it or the design, takes the next trial number,
-  which is also checked at every save.
-- A promise is only recorded by that neighbor's own request, naming a number that the open trial has
-  had. Under all those numbers it has the same blocks and site. A new trial has no promises, and
-  `withdraw` leaves that neighbor with none. When a promise is refused is only tested.
-- Taking a trial makes each promise an agreement to just the blocks beside that neighbor. Anyone
-  else's stands exactly if it stood before and allows the finished building, and no block is or just
-  was in their garden. A neighbor is in `would_lapse` exactly if theirs stands now and wouldn't
-  then.
+  and findings that were shown under that number. Working out those blocks from the edits is only
+  tested.
+- Whenever the open trial or the design changes and a trial is left open, it gets the next number.
+  That's also checked at every save.
+- A promise is only made by that neighbor's own request, naming a number that the open trial has
+  had. The trial has the same blocks and site under all those numbers, and its promises never pass
+  to a trial with other blocks. `withdraw` leaves that neighbor with no promise. That `drop` or
+  another `try` always voids the promises is only tested.
+- Taking a trial makes each promise an agreement to the trial's blocks beside that neighbor. That it
+  covers nothing more, such as the blocks of their old agreement, is only tested.
+- Anyone else's agreement is judged on the finished building, as after an `add`. A neighbor is in
+  `would_lapse` exactly if theirs stands now and wouldn't then.
 
 **Undoing**
-- Each accepted `add`, `reshape`, `remove` and `take` is remembered with the blocks from just before
-  it, and forgets only the change that's 20 before it among those that haven't been undone. Apart
-  from those and `undo`, nothing that's saved alters the blocks or what's remembered, even at a
-  start with a changed site file.
+- Each accepted `add`, `reshape`, `remove` and `take` is remembered, with the blocks from just
+  before it. It only pushes out the oldest change, and only if 20 are remembered already. Apart from
+  `undo`, no other request alters the blocks or what's remembered. That a restart leaves both alone,
+  even with a changed site file, is only tested.
 - An `undo` gives back exactly the blocks from before the last remembered change, in the same order.
   It forgets just that change, and ends any open trial.
-- It's only accepted if there has been no change or `undo` since its `seen`. Which reason a refusal
-  gives is only tested, and so is which edits an `undo` makes stale.
+- It's only accepted if there has been no change or `undo` since its `seen`.
 
 **Revisions and people**
 - Each saved change to the design takes the next revision number, which is also checked at every
   save. The only report that it publishes is the one on the design that it saves.
-- Only the team can change the building. An ordinary edit touches just the block that it names, and
-  not if somebody else has changed that since the revision that it names. A request acts in the name
-  that its connection signed in with, but signing in is only tested.
+- Only the team can change the building. That a neighbor can't `try` or `drop` is only tested.
+- An `add`, `reshape` or `remove` touches just the block that it names. A `reshape` or `remove` is
+  refused if somebody else has added or reshaped that block since its `seen`.
+- A request acts in the name that its connection signed in with, but signing in is only tested.
 - Each report or trial that's sent is a published one, filtered for that same name. A neighbor's has
   the shadow on their own plot for each sun, and nobody else's. The shape and area of a shadow are
   only tested. Shadows aren't a secret, since everyone gets the site and the blocks that they come
   from.
 
-The proofs are about calls that return, so they don't rule out a panic. They trust the store, the
-listener and the JSON library.
+**Where the proofs stop**
+- A `take` or an `undo` also records who changed each block, and when. That's only tested. So after
+  either, it isn't proved that an old edit is `stale`, or that a change elsewhere won't get an
+  `agree` refused.
+- Unless a rule above says so, it's only tested that a good request is accepted, and that a refusal
+  gives the right reason.
+- Reading the site file, checking it and putting it to use at a start are only tested.
+- The proofs are about calls that return, so they don't rule out a panic. They trust the store, the
+  listener and the JSON library.
 
 The rest is only tested. Shadows, gardens, blocks outside the plot, "behind" and whole meetings with
 trials and undos are compared with slow models. Delivery, including where a trial comes among the
 reports, races, crashes, disk faults and the limits on clients run in simulation, and the checks on
-a site file have examples. test/largest.py runs the largest site, on which a change, an undo, a
-trial or a promise takes up to about half a second. So does a change in test/gardens.py, where 63
-blocks each cross 32 jagged plots. While a trial is open, `agree` and `withdraw` can take twice as
-long, since both the design and the trial are measured. A contrived agreement is far slower: behind
-a staircase of 64 agreed blocks that overlap by 1 cm, along a slanted side, each block adds about
-0.1 s to every `add` and `reshape` at a 4 m distance, and 1 s at 30 m. It adds as much to an undo,
-and each time that a trial is measured or taken.
+a site file have examples.
+
+test/largest.py runs the largest site, on which a change, an undo, a trial or a promise takes up to
+about half a second. So does a change in test/gardens.py, where 63 blocks each cross 32 jagged
+plots. While a trial is open, `agree` and `withdraw` can take twice as long, since both the design
+and the trial are measured. A contrived agreement is far slower: behind a staircase of 64 agreed
+blocks that overlap by 1 cm, along a slanted side, each block adds about 0.1 s to every `add` and
+`reshape` at a 4 m distance, and 1 s at 30 m. It adds as much to an undo, and each time that a trial
+is measured or taken.
 
 ## The code
 In src/, **main** starts the server, **talk** handles a connection, and **protocol** has its messages.
