@@ -94,6 +94,18 @@ test "the server doesn't start on a site file that has a slip" {
   })
 }
 
+test "nor on one that names a neighbor whose plot only touches the ends of that side" {
+  with_server(() => {
+    write_file("bad.json", json.encode(samples.with_rossi_around_keller("rossi")))
+    ended = run_command("--listen 127.0.0.1:8091 --site bad.json --data other")
+    expect ended.exit_code == 2 and ended.stderr.contains("side 3 doesn't run along rossi's plot")
+
+    write_file("site.json", json.encode(samples.with_rossi_around_keller("keller")))
+    start([])
+    expect reports_in(join("ada")).map(it => it.revision) == [2]
+  })
+}
+
 test "a token gives its holder the role that the site file says" {
   with_server(() => {
     for (person, role) in [("ada", "architect"), ("otto", "officer"), ("keller", "neighbor")] {

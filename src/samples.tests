@@ -3,7 +3,7 @@ import json
 import ./building { Block, Floors, Length }
 import ./geometry { Coordinate }
 import ./names { Name }
-import ./site { Site }
+import ./site { Corner, Site }
 
 // Keller is to the west, Rossi is uphill to the north, and Meier is beyond a slanted side to the
 // east. The south side is a street.
@@ -11,6 +11,25 @@ pub const site_file: [u8] = embed "../example/site.json"
 
 pub fn hillside() -> Site {
   json.decode<Site>(site_file) catch _ { panic("the example is valid") }
+}
+
+pub fn plot_of(corners: [(Int, Int)]) -> List<Corner> { corners.map(((x, y)) => Corner { x, y }) }
+
+// Rossi's plot goes around Keller's, and touches both ends of the west side.
+pub fn with_rossi_around_keller(west_neighbor: Name) -> Site {
+  var site = hillside()
+  site.boundary[3].neighbor = west_neighbor
+  site.neighbors[2].plot = plot_of([
+    (-2000, 2000),
+    (5500, 2000),
+    (5500, 4500),
+    (-2500, 4500),
+    (-2500, -500),
+    (0, -500),
+    (0, 0),
+    (-2000, 0),
+  ])
+  site
 }
 
 pub fn block(

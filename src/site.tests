@@ -1,4 +1,4 @@
-import ./samples { hillside }
+import ./samples { hillside, plot_of }
 
 fn problem_after(slip: fn(edit Site)) -> Text {
   var site = hillside()
@@ -57,4 +57,19 @@ test "each end of a shared side may be 5 cm from the neighbor's outline, and no 
   end = each(0, 3)
   expect problem_after(site => site.boundary[end].x = 5) == "none"
   expect problem_after(site => site.boundary[end].x = 6) == "side 3 doesn't run along keller's plot"
+}
+
+test "so may the rest of it, unless it's on their plot" {
+  (x, problem) = each((-5, "none"), (-6, "side 3 doesn't run along keller's plot"), (50, "none"))
+  notched = plot_of([
+    (-2000, 0),
+    (0, 0),
+    (0, 900),
+    (x, 900),
+    (x, 1100),
+    (0, 1100),
+    (0, 2000),
+    (-2000, 2000),
+  ])
+  expect problem_after(site => site.neighbors[0].plot = notched) == problem
 }
