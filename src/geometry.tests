@@ -1,3 +1,5 @@
+import ./samples { grown }
+
 fn outline_of(corners: [(Int, Int)]) -> List<Point> { corners.map(((x, y)) => Point { x, y }) }
 
 fn segment(x0: Int, y0: Int, x1: Int, y1: Int) -> Segment {
@@ -97,18 +99,6 @@ fn area_of(part: [(F64, F64)]) -> F64 {
   }
 
   doubled.abs() / 2.0
-}
-
-// Few lists of corners are simple, so this leaves out each corner that would spoil the outline.
-fn grown(start: [Point], corners: [Point]) -> List<Point> {
-  var outline = copy start
-  for i, corner in corners {
-    at = i * 5 % outline.size
-    outline.insert(at, corner)
-    if not is_simple(outline) { outline.remove(at) }
-  }
-
-  outline
 }
 
 type Short = Int where 1 <= it <= 5

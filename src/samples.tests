@@ -1,7 +1,7 @@
 // What the tests of several modules share.
 import json
 import ./building { Block, Floors, Length }
-import ./geometry { Coordinate }
+import ./geometry { Coordinate, Point, is_simple }
 import ./names { Name }
 import ./site { Corner, Site }
 
@@ -41,4 +41,16 @@ pub fn block(
   floors: Floors,
 ) -> Block {
   Block { name, x, y, width, depth, floors }
+}
+
+// Few lists of corners are simple, so this leaves out each corner that would spoil the outline.
+pub fn grown(start: [Point], corners: [Point]) -> List<Point> {
+  var outline = copy start
+  for i, corner in corners {
+    at = i * 5 % outline.size
+    outline.insert(at, corner)
+    if not is_simple(outline) { outline.remove(at) }
+  }
+
+  outline
 }

@@ -1,4 +1,4 @@
-import ./samples { hillside, plot_of }
+import ./samples { grown, hillside, plot_of }
 
 fn problem_after(slip: fn(edit Site)) -> Text {
   var site = hillside()
@@ -72,4 +72,70 @@ test "so may the rest of it, unless it's on their plot" {
     (-2000, 2000),
   ])
   expect problem_after(site => site.neighbors[0].plot = notched) == problem
+}
+
+// ## Any side and any plot
+
+const strays: Text = "side 0 doesn't run along keller's plot"
+
+// It has the one neighbor, who is named on side 0.
+fn sharing(side: Segment, plot: [Point]) -> Site {
+  Segment { from, to } = side
+  Site {
+    ..hillside(),
+    boundary: [
+      BoundaryCorner { x: from.x, y: from.y, neighbor: "keller" },
+      BoundaryCorner { x: to.x, y: to.y, neighbor: none },
+      BoundaryCorner { x: from.x, y: from.y + 1, neighbor: none },
+    ],
+    neighbors: [Neighbor { name: "keller", plot: plot_of(plot.map(it => (it.x, it.y))) }],
+  }
+}
+
+// Whether a spot is on the plot, and whether it's within 5 whole centimeters of its outline.
+fn survey(plot: [Point], x: F64, y: F64) -> (Bool, Bool) {
+  var turned = 0.0, is_near = false
+  for edge in geometry.edges(plot) {
+    (x0, y0) = (F64(edge.from.x) - x, F64(edge.from.y) - y)
+    (x1, y1) = (F64(edge.to.x) - x, F64(edge.to.y) - y)
+    turned += (x0 * y1 - y0 * x1).atan2(x0 * x1 + y0 * y1)
+
+    (dx, dy) = (x1 - x0, y1 - y0)
+    share = (-(x0 * dx + y0 * dy) / (dx * dx + dy * dy)).clamp(0.0, 1.0)
+    if (x0 + share * dx).powi(2) + (y0 + share * dy).powi(2) < 36.0 - 1e-10 { is_near = true }
+  }
+
+  (turned.abs() > 3.0, is_near)
+}
+
+fn passes_a_walk(side: Segment, plot: [Point]) -> Bool {
+  (dx, dy) = (F64(side.to.x - side.from.x), F64(side.to.y - side.from.y))
+  steps = (dx * dx + dy * dy).sqrt().ceil().to_int() else panic("it has a length")
+  for step in 0..=steps {
+    share = F64(step) / F64(steps)
+    (is_on, is_near) = survey(plot, F64(side.from.x) + share * dx, F64(side.from.y) + share * dy)
+    is_end = step == 0 or step == steps
+    if not is_near and (is_end or not is_on) { return false }
+  }
+
+  true
+}
+
+type Across = Int where -30 <= it <= 30
+type Along = Int where 1 <= it <= 30
+
+test "a side may name a neighbor exactly if a walk along it never strays from their plot" (
+  corners: [(Across, Across); 8],
+  east: Along,
+  north: Across,
+) {
+  (from, to) = (Point { x: -30, y: 0 }, Point { x: east, y: north })
+  plot = grown([from, to, Point { x: -30, y: -40 }], corners.map(it => Point { x: it.0, y: it.1 }))
+  for shift in -7..=7 {
+    line = Segment { from: Point { ..from, y: shift }, to: Point { ..to, y: north + shift } }
+    problem = if passes_a_walk(line, plot) { none } else { some(strays) }
+    for side in [line, line.reversed()] {
+      for outline in [plot, plot.reversed()] { expect sharing(side, outline).problem() == problem }
+    }
+  }
 }
