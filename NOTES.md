@@ -27,6 +27,7 @@ None.
 14. Nobody undoes a change that they haven't seen.
 15. No restart forgets a change that could be undone, even after a crash or with a changed site
     file.
+16. Nobody can agree to a wall along a side that their plot doesn't run along.
 
 ## Other rules
 - On our own plot, "beside" a neighbor is the ground that's closer to the boundary they share than
@@ -62,7 +63,9 @@ None.
   and is never a breach.
 - Shadows aren't secret. A neighbor is sent only their own, but gets the whole site and every block.
 - A site file is refused if a sun is behind the slope, an outline crosses itself, or a shared side's
-  ends are more than 5 cm from that neighbor's outline, in whole centimeters rounded down.
+  ends are more than 5 cm from that neighbor's outline, in whole centimeters rounded down. So it is
+  if any spot between those ends is that far from the outline, and off their plot. The spots are
+  evenly spread, at most a centimeter apart. Two neighbors' plots may overlap.
 - Restarting with a changed site file makes a new revision. An agreement then lapses if the ground,
   the minimum distance or that neighbor's sides changed, if the blocks beside them got taller, or if
   a block is now in their garden. The corners' order and direction make no difference, but a corner

@@ -73,6 +73,9 @@ Walls follow those axes, so for a building at an angle, turn the whole site and 
 | `neighbors` | Up to 32, each with a `name` and the 3 to 64 corners of their `plot` |
 | `suns` | Up to 8, each with a `name`, an `azimuth` clockwise from north and an `elevation`, in degrees |
 
+A side that names a neighbor has to run along their plot, or the server exits with 2. Its ends have
+to be within 5 cm of their outline, and so does every spot between that isn't on their plot.
+
 ## The protocol
 Each message is one line of JSON, whose `type` says what it is. Begin with `join`. The server sends a
 `welcome` with your `name`, your `role` and the `site`, then the latest `report`, and then one for

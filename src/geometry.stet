@@ -343,5 +343,77 @@ fn Segment.crossings(self, outline: [Point]) -> List<Fraction> {
 
 // Whether the walk is within the outline just after `at`. Each crossing leads in or out.
 fn is_within_after(at: Fraction, crossings: [Fraction]) -> Bool {
-  crossings.count(it => i128(it.along) * at.steps <= i128(at.along) * it.steps) % 2 == 1
+  crossings_up_to(at, crossings) % 2 == 1
+}
+
+fn crossings_up_to(at: Fraction, crossings: [Fraction]) -> Int {
+  crossings.count(it => i128(it.along) * at.steps <= i128(at.along) * it.steps)
+}
+
+// ## Along an outline
+
+// Whether each spot on the line is inside a simple outline, or at most `tolerance` from it, rounded
+// down. The spots are evenly spread from end to end, and at most a centimeter apart.
+pub fn Segment.keeps_to(self, outline: [Point], tolerance: Int) -> Bool {
+  require @from != @to
+
+  steps = (@from.squared_distance_to(@to) - 1).isqrt() + 1
+  Walk {
+    line: self,
+    steps,
+    edges: edges(outline),
+    crossings: @crossings(outline),
+    tolerance,
+  }.keeps_to_outline(0, steps)
+}
+
+// Its spots are numbered from 0 to `steps`.
+data Walk {
+  line: Segment,
+  steps: Int,
+  edges: List<Segment>,
+  crossings: List<Fraction>,
+  tolerance: Int,
+}
+
+// A line can have millions of spots, so this settles a whole stretch at once where it can.
+fn Walk.keeps_to_outline(self, first: Int, last: Int) -> Bool {
+  // The ground near one edge is convex, so it has all that's between two of its spots.
+  if @edges.any(edge => @is_near(first, edge) and @is_near(last, edge)) { return true }
+
+  crossed = @crossed_by(first)
+  if crossed % 2 == 1 and crossed == @crossed_by(last) { return true }
+  if first == last { return false }
+
+  middle = (first + last) / 2
+
+  // allow(deep-input): a line can only be halved 24 times.
+  @keeps_to_outline(first, middle) and @keeps_to_outline(middle + 1, last)
+}
+
+fn Walk.crossed_by(self, spot: Int) -> Int {
+  crossings_up_to(Fraction { along: spot, steps: @steps }, @crossings)
+}
+
+// As `Segment.distance_to` would say, but a spot needn't be at whole centimeters. Multiplying by
+// `steps` makes it exact.
+fn Walk.is_near(self, spot: Int, edge: Segment) -> Bool {
+  Segment { from, to } = @line
+  x: i128 = @steps * (from.x - edge.from.x) + spot * (to.x - from.x)
+  y: i128 = @steps * (from.y - edge.from.y) + spot * (to.y - from.y)
+  (edge_x, edge_y) = (edge.to.x - edge.from.x, edge.to.y - edge.from.y)
+  too_far: i128 = @steps * (@tolerance + 1)
+
+  forward = x * edge_x + y * edge_y
+  if forward <= 0 { return x * x + y * y < too_far * too_far }
+
+  squared_length = edge.from.squared_distance_to(edge.to)
+  if forward >= i128(@steps) * squared_length {
+    (past_x, past_y) = (x - @steps * edge_x, y - @steps * edge_y)
+    return past_x * past_x + past_y * past_y < too_far * too_far
+  }
+
+  // Between Coordinates, this is at most 1.2e19, so its square fits.
+  offset = y * edge_x - x * edge_y
+  offset * offset < too_far * too_far * squared_length
 }

@@ -9,7 +9,7 @@ const max_corners = 64
 const max_neighbors = 32
 const max_suns = 8
 
-// How far a shared side's ends may be from the neighbor's own outline, since both are rounded.
+// How far a shared side may stray from the neighbor's own outline, since both are rounded.
 const survey_tolerance = 5
 
 pub type Limit = Int where 0 <= it <= 1_000_000
@@ -127,9 +127,7 @@ pub fn Site.problem(self) -> Text? {
     name = side.neighbor else continue
     neighbor = @neighbors.first_where(it => it.name == name)
       else return "side {index} names {name}, who isn't a neighbor"
-    if not neighbor.reaches(side.line.from) or not neighbor.reaches(side.line.to) {
-      return "side {index} doesn't run along {name}'s plot"
-    }
+    if not neighbor.borders(side.line) { return "side {index} doesn't run along {name}'s plot" }
   }
 
   hidden = try @suns.first_where(sun => @ground.hides(sun))
@@ -141,6 +139,11 @@ fn repeated(all: [Name]) -> Name? { all.first_where(name => all.count(it => it =
 fn outline_problem(outline: [Point]) -> Text? {
   if not 3 <= outline.size <= max_corners { return "needs 3 to {max_corners} corners" }
   if geometry.is_simple(outline) { none } else { "crosses or touches itself" }
+}
+
+// Between the side's ends, a survey may draw their plot any way into ours.
+fn Neighbor.borders(self, side: Segment) -> Bool {
+  @reaches(side.from) and @reaches(side.to) and side.keeps_to(@outline(), survey_tolerance)
 }
 
 fn Neighbor.reaches(self, point: Point) -> Bool {

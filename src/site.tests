@@ -139,3 +139,33 @@ test "a side may name a neighbor exactly if a walk along it never strays from th
     }
   }
 }
+
+test "a short gap is found on the longest side" {
+  (depth, problem) = each((4, none), (5, some(strays)))  // That's 5.7 or 7.1 cm from the side.
+  far = 1_000_000
+  at = each(10 - far, 0, far - 99)
+  corners = [
+    (-far, -far),
+    (at, at),
+    (at - depth, at + depth),
+    (at - depth + 10, at + depth + 10),
+    (at + 10, at + 10),
+    (far, far),
+    (-far, far),
+  ]
+  plot = corners.map(((x, y)) => Point { x, y })
+  expect sharing(Segment { from: plot[0], to: plot[5] }, plot).problem() == problem
+}
+
+test "so is the widest, where the numbers are largest" {
+  far = 1_000_000
+  corners = [(-far, -far), (-far, far), (far, far), (1 - far, far - 1)]
+  plot = corners.map(((x, y)) => Point { x, y })
+  for outline in [plot, plot.reversed()] {
+    expect sharing(Segment { from: plot[0], to: plot[2] }, outline).problem() == strays
+  }
+
+  // This edge crosses the side at right angles, and is as long.
+  across = [(-far, -far), (far, -far), (-far, far)].map(((x, y)) => Point { x, y })
+  expect not Segment { from: plot[0], to: plot[2] }.keeps_to(across, 5)
+}

@@ -1,4 +1,4 @@
-import ./samples { block, hillside }
+import ./samples { block, hillside, with_rossi_around_keller }
 
 fn opened() -> State {
   var state = State {}
@@ -61,4 +61,19 @@ test "a meeting that was saved without a history has nothing to undo" {
   expect state.history.changes.size() == 0 and state.history.changed_at == 0
   expect undo(edit state, 1) fails :stale
   expect undo(edit state, 2) fails :nothing_to_undo
+}
+
+test "a meeting that was saved with the wrong neighbor on a side carries on once that's corrected" {
+  var state = State.new()
+  state.open(with_rossi_around_keller("rossi"))
+  _ = state.revise((review, _, _) => review.add("ada", block("house", 200, 500, 1000, 800, 2)))
+  _ = state.revise((review, _, _) => review.agree("rossi", 2))
+
+  state.open(with_rossi_around_keller("keller"))
+  corrected = state.report_after(3, "ada")
+  expect corrected.revision == 4 and corrected.agreements[0].lapsed_at == 4
+  expect corrected.distances[3].verdict is :breach
+
+  _ = state.revise((review, _, _) => review.agree("keller", 4))
+  expect state.report_after(4, "ada").distances[3].verdict is :agreed
 }
