@@ -2,7 +2,7 @@
 import json
 import tasks
 import server/scenarios {
-  close, kill, power_loss, run_command, start, wait, write_bytes, write_file,
+  close, kill, power_loss, run_command, send_sigterm, start, wait, write_bytes, write_file,
 }
 import ./protocol { Message }
 import ./report { AgreementStatus, DistanceFinding, Report }
@@ -746,6 +746,35 @@ test "a restart keeps a trial and its promises, unless the site file has changed
     again = trials_in(send("ada", third_floor.replace(`"seen":3`, `"seen":4`)))[0]
     expect again.trial == 3 and again.promised.is_empty() and again.breaches == 2
     expect again.heights[0].verdict is :breach and breached_sides(again.distances) == [3]
+  })
+}
+
+// Stops the server, and starts it on a port that's in use.
+fn fail_to_listen(site_file: [u8]) {
+  send_sigterm()
+  write_file("slip.json", site_file)
+  in_use = scenarios.peer_port(0)
+  ended = run_command("--listen 127.0.0.1:{in_use} --site slip.json --data data")
+  expect ended.exit_code == 1 and ended.stderr.contains("already in use")
+}
+
+test "a start that can't listen doesn't apply its site file, and one that can does" {
+  with_agreed_house(() => {
+    _ = ask("ada", third_floor)
+    expect ask("keller", on_trial("promise", 1)) == "trial 2"
+
+    slip = samples.site_file.replace(`"distance": 400`, `"distance": 40`)
+    fail_to_listen(slip)
+    start([])
+    kept = rejoin("ada")
+    expect news_in(kept) == ["report 3", "trial 2 on 3"]
+    expect reports_in(kept)[0].agreements == [kellers(3, none)]
+    expect trials_in(kept)[0].promised == ["keller"]
+
+    write_file("site.json", slip)
+    start([])
+    ended = rejoin("ada")
+    expect news_in(ended) == ["report 4"] and reports_in(ended)[0].agreements == [kellers(3, 4)]
   })
 }
 
