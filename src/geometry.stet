@@ -378,6 +378,9 @@ data Walk {
 
 // A line can have millions of spots, so this settles a whole stretch at once where it can.
 fn Walk.keeps_to_outline(self, first: Int, last: Int) -> Bool {
+  require 0 <= first <= last
+  decreases last - first
+
   // The ground near one edge is convex, so it has all that's between two of its spots.
   if @edges.any(edge => @is_near(first, edge) and @is_near(last, edge)) { return true }
 
