@@ -27,6 +27,9 @@ claim never uses network.io except [
   listener.serve,
 ]
 
+// **Starting.** Nothing is saved until the server listens, so a start that can't changes nothing.
+claim before saved_state.Database.change(_, _, _) { Net.listen returned :ok(_) }
+
 data Options is cli.Cli {
   listen: net.Address,  // where clients connect
   site: cli.File,       // the office's site file
