@@ -28,6 +28,7 @@ None.
 15. No restart forgets a change that could be undone, even after a crash or with a changed site
     file.
 16. Nobody can agree to a wall along a side that their plot doesn't run along.
+17. A start that can't listen changes nothing in the meeting.
 
 ## Other rules
 - On our own plot, "beside" a neighbor is the ground that's closer to the boundary they share than

@@ -15,6 +15,9 @@ meeting can carry on after a restart.
 `TOKENS` has a `name:token` pair for each person in the site file. Make real tokens from 16 random
 bytes. Connections aren't encrypted, so use a tunnel on a network that you don't trust.
 
+The site file takes effect once the server listens, before anyone is sent anything. A start that
+can't listen exits with 1, and leaves the meeting as it was.
+
 In another bash, Ada puts a house 2 m from Keller, which is a breach. Keller agrees to it. Then Ada
 raises the roof, so the agreement lapses and the breach is back.
 
@@ -239,6 +242,8 @@ The first of these that applies refuses an `undo`, and nothing changes:
 **Revisions and people**
 - Each saved change to the design takes the next revision number, which is also checked at every
   save. The only report that it publishes is the one on the design that it saves.
+- No change is saved until the server has begun to listen. That the site file is then applied before
+  anyone is let in is only tested.
 - Only the team can change the building. That a neighbor can't `try` or `drop` is only tested.
 - An `add`, `reshape` or `remove` touches just the block that it names. A `reshape` or `remove` is
   refused if somebody else has added or reshaped that block since its `seen`.

@@ -42,12 +42,23 @@ fn read_site(file: Path) -> Site {
   site
 }
 
-fn serve(address: net.Address, tokens: config.Tokens) {
+// Puts the site file to use. The listener accepts nobody until this returns.
+fn open_meeting(site: Site) {
+  database.change(rules.no_caller(), (state, _) => state.open(site)) catch e {
+    Log.line("error: {e}")
+    tasks.quit(e.exit_code())
+  }
+}
+
+fn serve(address: net.Address, site: Site, tokens: config.Tokens) {
   has_listened = listener.serve(
     address.host,
     address.port,
     talk.options,
-    port => Console.line("listening on {address.line_with_port(port)}"),
+    port => {
+      open_meeting(site)
+      Console.line("listening on {address.line_with_port(port)}")
+    },
     connection => talk.handle_connection(edit connection, tokens),
     talk.send_goodbye,
   )
@@ -62,7 +73,6 @@ fn main() {
   site = read_site(options.site.path())
   tokens = config.tokens_from_env("TOKENS")
   with saved_state.Store = database.open_in(options.data.path()), Seats = Seating.new() {
-    database.change(rules.no_caller(), (state, _) => state.open(site))
-    database.upkeep().run(() => serve(options.listen, tokens))
+    database.upkeep().run(() => serve(options.listen, site, tokens))
   }
 }

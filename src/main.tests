@@ -2,7 +2,8 @@
 import json
 import tasks
 import server/scenarios {
-  close, kill, power_loss, run_command, send_sigterm, start, wait, write_bytes, write_file,
+  checkpoint, close, kill, power_loss, run_command, send_sigterm, set_disk_fault, start, wait,
+  write_bytes, write_file,
 }
 import ./protocol { Message }
 import ./report { AgreementStatus, DistanceFinding, Report }
@@ -775,6 +776,36 @@ test "a start that can't listen doesn't apply its site file, and one that can do
     start([])
     ended = rejoin("ada")
     expect news_in(ended) == ["report 4"] and reports_in(ended)[0].agreements == [kellers(3, 4)]
+  })
+}
+
+test "someone who connects while a new site file is being saved is sent nothing from before" {
+  with_agreed_house(() => {
+    _ = ask("ada", third_floor)
+    send_sigterm()
+    write_file("site.json", samples.site_file.replace(`"distance": 400`, `"distance": 40`))
+    set_disk_fault(:slow(500ms))
+    since = checkpoint()
+    start([])
+    expect not since.output().contains("listening")
+
+    lines = rejoin("ada")
+    expect lines.contains(`"distance":40}`) and news_in(lines) == ["report 4"]
+  })
+}
+
+// This runs many times, with a crash, a power loss or a bad disk at each step in turn.
+test "whatever fails in a start, nobody is let in on the old site file" {
+  with_agreed_house(() => {
+    write_file("site.json", samples.site_file.replace(`"distance": 400`, `"distance": 40`))
+    heard = simulate(() => {
+      start([])
+      rejoin("ada")
+    })
+
+    expect not heard.contains(`"revision":3`) and not heard.contains(`"distance":400`)
+    start([])
+    expect news_in(rejoin("otto")) == ["report 4"]
   })
 }
 
