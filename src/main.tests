@@ -5,6 +5,7 @@ import server/scenarios {
   checkpoint, close, kill, power_loss, run_command, send_sigterm, set_disk_fault, start, wait,
   write_bytes, write_file,
 }
+import ./proposal { BlockEdit }
 import ./protocol { Message }
 import ./report { AgreementStatus, DistanceFinding, Report }
 import ./samples
@@ -624,6 +625,34 @@ test "someone who falls far behind on trials is never left showing one that's ov
     _ = send("ada", request)
     news = news_in(receive("keller"))
     expect news.size < 200 and news.last_items(2).join(", ") == last_news
+  })
+}
+
+// ## Long lines
+
+fn try_on_bare_site(adds: [Text]) -> Text { trying(adds).replace(`"seen":3`, `"seen":1`) }
+
+fn expect_too_long(connection: Str, bytes: [u8]) {
+  reply = write_bytes(connection, bytes, 10s)
+  expect reply.is_closed()
+  expect reply.bytes().utf8_lossy().lines()
+    == [`{"type":"refused","reason":"bad_request","detail":"A line may have up to 32,768 bytes."}`]
+}
+
+test "64 blocks can be tried at once, and a line that's too long is told so" {
+  with_server(() => {
+    _ = join("ada")
+    line = try_on_bare_site(List.filled_by(64, i => {
+      (x, y) = (500 + 100 * (i % 8), 500 + 100 * (i / 8))
+      json.encode(BlockEdit.add(samples.block("house-{i}", x, y, 100, 100, 2)))
+    }))
+
+    shown = trials_in(send("ada", line))
+    expect shown.map(it => (it.trial, it.floor_area.measured, it.breaches)) == [(1, 1_280_000, 0)]
+    expect ask("ada", line.pad_end(32_768)) == "trial 2"
+
+    expect_too_long("ada", "{line.pad_end(32_769)}\n")
+    expect news_in(rejoin("ada")) == ["report 1", "trial 2 on 1"]
   })
 }
 
