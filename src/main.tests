@@ -5,9 +5,11 @@ import server/scenarios {
   checkpoint, close, kill, power_loss, run_command, send_sigterm, set_disk_fault, start, wait,
   write_bytes, write_file,
 }
+import ./building { Block }
 import ./proposal { BlockEdit }
 import ./protocol { Message }
 import ./report { AgreementStatus, DistanceFinding, Report }
+import ./review
 import ./samples
 import ./trial_report { TrialReport }
 
@@ -632,8 +634,7 @@ test "someone who falls far behind on trials is never left showing one that's ov
 
 fn try_on_bare_site(adds: [Text]) -> Text { trying(adds).replace(`"seen":3`, `"seen":1`) }
 
-fn expect_too_long(connection: Str, bytes: [u8]) {
-  reply = write_bytes(connection, bytes, 10s)
+fn expect_too_long(reply: scenarios.Reply) {
   expect reply.is_closed()
   expect reply.bytes().utf8_lossy().lines()
     == [`{"type":"refused","reason":"bad_request","detail":"A line may have up to 32,768 bytes."}`]
@@ -651,8 +652,56 @@ test "64 blocks can be tried at once, and a line that's too long is told so" {
     expect shown.map(it => (it.trial, it.floor_area.measured, it.breaches)) == [(1, 1_280_000, 0)]
     expect ask("ada", line.pad_end(32_768)) == "trial 2"
 
-    expect_too_long("ada", "{line.pad_end(32_769)}\n")
+    expect_too_long(write_bytes("ada", "{line.pad_end(32_769)}\n", 10s))
     expect news_in(rejoin("ada")) == ["report 1", "trial 2 on 1"]
+  })
+}
+
+test "so can the building that takes the most bytes to write" {
+  with_server(() => {
+    _ = join("ada")
+    adds = List.filled_by(review.max_blocks, i => {
+      name = "{i}".pad_start(32, 'n')
+      widest = samples.block(name, -1_000_000, -1_000_000, 1_000_000, 1_000_000, 100)
+      json.encode(BlockEdit.add(Block { ..widest, level: -100, roof: 1_000 }))
+    })
+
+    expect ask("ada", try_on_bare_site(adds).replace(":", ": ").replace(",", ", ")) == "trial 1"
+  })
+}
+
+type LineSize = Int where 100 <= it <= 70_000
+type Tail = Int where 0 <= it <= 3
+
+// The last `tail` bytes arrive later than the rest.
+test "each line is answered, whatever its size and ending, and however it arrives" (
+  drawn: LineSize,
+  is_first: Bool,
+  is_crlf: Bool,
+  tail: Tail,
+) {
+  with_server(() => {
+    for size in [drawn, 32_767, 32_768, 32_769] {
+      if not is_first { _ = join("ada") }
+      request = if is_first {
+        `{"type":"join","token":"a-long-token-for-ada"}`
+      } else {
+        withdraw_all
+      }
+
+      line = request.pad_end(size) + if is_crlf { "\r\n" } else { "\n" }
+
+      var reply = write_bytes("ada", line[..line.size - tail], 1s)
+      if reply.bytes().is_empty() { reply = write_bytes("ada", line[line.size - tail..], 1s) }
+      if size > 32_768 {
+        expect_too_long(reply)
+      } else {
+        expect not reply.is_closed()
+        expect reply.bytes().contains(if is_first { "welcome" } else { "no_agreement" })
+      }
+
+      close("ada")
+    }
   })
 }
 
