@@ -92,6 +92,6 @@ None.
   behind. It's only sent `dropped` for the trial that it was last sent.
 - Earlier revisions can't be fetched. A client that falls more than 64 behind skips to the latest,
   and one that leaves the server waiting a minute to send is disconnected.
-- A bad first line, or any line over 4,096 bytes, closes the connection.
+- A bad first line closes the connection. One that's too long is a `bad_request`, like a later one.
 - A neighbor may make 60 requests a minute, and have 16 connections at once. The team has no limits.
 - The contrived staircase of agreed blocks that README.md describes may be slow.

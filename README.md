@@ -84,6 +84,9 @@ Each message is one line of JSON, whose `type` says what it is. Begin with `join
 `welcome` with your `name`, your `role` and the `site`, then the latest `report`, and then one for
 each new revision. It also sends each [trial](#trials).
 
+A line that you send may have 32,768 bytes, not counting its ending. A longer one is refused as
+`bad_request`, and then the connection closes.
+
 | Request | Who | Fields |
 |-|-|-|
 | `join` | anyone | `token` |

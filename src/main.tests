@@ -345,25 +345,23 @@ test "someone who only watches stays connected through a long pause" {
   })
 }
 
-test "a request may be 4,096 bytes long, and a longer one closes the connection unanswered" {
+test "a request may be 32,768 bytes long, and a longer one is the last that's answered" {
   with_server(() => {
     _ = join("ada")
-    expect send("ada", add_house.pad_end(4_096)).starts_with(`{"type":"accepted","revision":2}`)
+    expect send("ada", add_house.pad_end(32_768)).starts_with(`{"type":"accepted","revision":2}`)
 
-    reply = write_bytes("ada", "{move_house.pad_end(4_097)}\n{move_house}\n", 10s)
-    expect reply.is_closed() and reply.bytes().is_empty()
+    expect_too_long(write_bytes("ada", "{move_house.pad_end(32_769)}\n{move_house}\n", 10s))
     expect reports_in(join("otto")).map(it => it.revision) == [2]
   })
 }
 
-test "so may a first line, and a longer one is cut off without waiting for its end" {
+test "so may a first line, and a longer one is refused without waiting for its end" {
   with_server(() => {
     greeting = `{"type":"join","token":"a-long-token-for-ada"}`
-    expect send("fits", greeting.pad_end(4_096)).starts_with(`{"type":"welcome"`)
+    expect send("fits", greeting.pad_end(32_768)).starts_with(`{"type":"welcome"`)
 
-    too_long = each("{greeting.pad_end(4_097)}\n", greeting.pad_end(5_000))
-    reply = write_bytes("too-long", too_long, 10s)
-    expect reply.is_closed() and reply.bytes().is_empty()
+    too_long = each("{greeting.pad_end(32_769)}\n", greeting.pad_end(40_000))
+    expect_too_long(write_bytes("too-long", too_long, 10s))
   })
 }
 
@@ -435,7 +433,7 @@ test "each neighbor has 16 connections of their own, and gets back each one that
       for name in held.split_off(max(held.size - visit.ended, 0)) {
         match visit.ending {
           :hangs_up => close(name)
-          :sends_too_much => expect write_bytes(name, "x".repeat(5_000), 10s).is_closed()
+          :sends_too_much => expect write_bytes(name, "x".repeat(40_000), 10s).is_closed()
         }
       }
 

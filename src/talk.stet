@@ -14,7 +14,8 @@ import ./seats { Seat, Seats }
 import ./shadows
 import ./state { Progress, State, database }
 
-const max_line_size = 4_096
+// Not counting the line's ending. There's room to try a whole building.
+const max_line_size = 32_768
 
 // Each agreement is a revision that's measured and sent to everyone, so one neighbor mustn't be
 // able to flood the meeting with them.
@@ -55,7 +56,10 @@ pub fn handle_connection(edit connection: listener.Connection, tokens: config.To
   claim never uses listener.Connection.send except [send]
 
   connection.mark_idle()
-  greeting = connection.read_line(max_line_size)
+  greeting = connection.read_line(max_line_size) catch :too_long {
+    return send(edit connection, too_long())
+  }
+
   welcome = admit(connection.socket, greeting, tokens) catch reason {
     return send(edit connection, protocol.refused(reason))
   }
@@ -83,9 +87,17 @@ fn take_part(edit connection: listener.Connection, person: Name) {
     }
 
     connection.mark_idle()
-    line = connection.read_line_or(max_line_size, news.key, () => news.is_due()) else continue
-    send(edit connection, respond(person, line))
+    line = connection.read_line_or(max_line_size, news.key, () => news.is_due()) catch :too_long {
+      return send(edit connection, too_long())
+    }
+
+    send(edit connection, respond(person, line else continue))
   }
+}
+
+fn too_long() -> Message {
+  detail = "A line may have up to {max_line_size.with_commas()} bytes."
+  :refused(Refused { reason: :bad_request, detail })
 }
 
 fn next_message(state: State, edit sent: Progress, person: Name) -> Message? {

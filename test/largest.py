@@ -127,7 +127,7 @@ def try_raising_all(seen):
     """The request nearly fills a line, and then every neighbor promises at once."""
     ada = Client("ada")
     neighbors = [Client(name) for name in NEIGHBORS]
-    edits = [{"type": "reshape", "name": f"wall-{i % 64}", "to": {"roof": 2}} for i in range(76)]
+    edits = [{"type": "reshape", "name": f"wall-{i % 64}", "to": {"roof": 2}} for i in range(630)]
 
     began = time.monotonic()
     number = ada.change(type="try", seen=seen, edits=edits)
