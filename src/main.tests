@@ -775,6 +775,36 @@ test "withdrawing takes back a promise, and only makes a revision if an agreemen
   })
 }
 
+test "a repeated promise or agreement is accepted, and doesn't keep the trial from being taken" {
+  with_agreed_house(() => {
+    _ = ask("ada", trying([house_to(`"roof":50`)]))
+    expect ask("keller", on_trial("promise", 1)) == "trial 2"
+    _ = receive("otto")
+
+    expect send("keller", on_trial("promise", 1)) == `{"type":"accepted","trial":2}`
+    expect send("keller", agree) == `{"type":"accepted","revision":3}`
+    expect receive("otto") == ""
+
+    expect ask("ada", on_trial("take", 2)) == "revision 4"
+    expect report_seen_by("otto").agreements == [kellers(4, none)]
+  })
+}
+
+test "agreeing to a wall that has moved back is no repeat, and holds the team to that" {
+  with_agreed_house(() => {
+    expect ask("ada", reshape_house(`"x":300`)) == "revision 4"
+    expect report_seen_by("otto").agreements == [kellers(3, none)]
+
+    expect ask("keller", agree) == "stale"
+    for _ in 0..2 {
+      expect ask("keller", agree.replace("3", "4")) == "revision 5"
+    }
+
+    expect ask("ada", reshape_house(`"x":200`)) == "revision 6"
+    expect report_seen_by("otto").agreements == [kellers(5, 6)]
+  })
+}
+
 test "a refused request leaves the trial open, and an ordinary edit ends it without a word" {
   with_agreed_house(() => {
     _ = ask("ada", third_floor)
