@@ -93,6 +93,14 @@ pub fn Request.apply(
     not trials.is_promised_by(by) and not review.is_agreed_by(by)
   }
 
+  // **Repeats.** Promising or agreeing again changes nothing.
+  claim if (self is :promise(_) and (old trials).is_promised_by(by))
+      or (self is :agree(_) and (old review).is_just_as_agreed(by)) {
+    identical(review, old review)
+      and identical(trials, old trials)
+      and identical(history, old history)
+  }
+
   // **Undo.** Each edit or take is remembered, even if it altered nothing, and nothing else is.
   claim if succeeds {
     match self {

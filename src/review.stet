@@ -438,6 +438,16 @@ spec fn Review.is_ready_for(self, neighbor: Name, seen: Int) -> Bool {
     }
 }
 
+// Their agreement stands, and is to just the footprints and tops that are beside them now.
+pub spec fn Review.is_just_as_agreed(self, neighbor: Name) -> Bool {
+  strip = strip_of(@site, neighbor)
+  any it in @agreements {
+    it.neighbor == neighbor and it.stands() and every solid: Solid {
+      it.envelope.solids.has(solid) == (@solids().has(solid) and strip.reaches(solid.footprint))
+    }
+  }
+}
+
 // Agrees to the blocks that are beside the neighbor, provided that they were so in revision `seen`.
 // The rest of the building may have changed meanwhile.
 pub fn Review.agree(edit self, neighbor: Name, seen: Int) {

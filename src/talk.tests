@@ -28,6 +28,14 @@ fn act(edit state: State, action: Action) {
   }
 }
 
+fn with_trial() -> State {
+  var state = State.new()
+  state.open(Site { ..hillside(), suns: [] })
+  _ = state.revise((review, _, _) => review.add("ada", block("house", 200, 500, 1000, 800, 2)))
+  act(edit state, :try_out)
+  state
+}
+
 // What a client shows, going only by the messages that it gets.
 data Screen { sent: Progress, revision: Int = 0, trial: Int? = none, last_trial: Int = 0 }
 
@@ -68,10 +76,7 @@ type Happening = once(Action) | flood(Action) | get_one | catch_up | rejoin
 test "however a client lags, it gets trials in their place, and ends up showing just the open one" (
   happenings: [Happening; 12],
 ) {
-  var state = State.new()
-  state.open(Site { ..hillside(), suns: [] })
-  _ = state.revise((review, _, _) => review.add("ada", block("house", 200, 500, 1000, 800, 2)))
-  act(edit state, :try_out)
+  var state = with_trial()
   var screen = Screen { sent: state.progress_at_joining() }
   screen.catch_up(state)
 
@@ -86,4 +91,27 @@ test "however a client lags, it gets trials in their place, and ends up showing 
   }
 
   screen.catch_up(state)
+}
+
+fn messages_after(state: State, progress: Progress) -> List<Message> {
+  var sent = progress, messages = List<Message>()
+  while next_message(state, edit sent, "rossi") is some(message) { messages.push(message) }
+  messages
+}
+
+test "whatever came before, a repeat changes nothing that anyone is sent, however far they lag" (
+  actions: [Action; 8],
+) {
+  var state = with_trial()
+  start = state.progress_at_joining()
+  for action in actions {
+    act(edit state, action)
+    for repeated in [Action.agree, Action.promise] {
+      var again = copy state
+      act(edit again, repeated)
+      due = messages_after(again, start)
+      act(edit again, repeated)
+      expect messages_after(again, start) == due
+    }
+  }
 }

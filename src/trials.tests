@@ -120,6 +120,13 @@ fn Model.stands(self, neighbor: Name) -> Bool {
   @agreements.any(it => it.neighbor == neighbor and it.lapsed_at is none)
 }
 
+fn Model.repeats(self, offered: Agreement) -> Bool {
+  @stands(offered.neighbor) and @agreements.any(it => {
+    it.neighbor == offered.neighbor
+      and Set.of(it.envelope.solids) == Set.of(offered.envelope.solids)
+  })
+}
+
 fn Model.record(edit self, agreement: Agreement) {
   @agreements.retain(it => it.neighbor != agreement.neighbor)
   @agreements.push(agreement)
@@ -201,7 +208,9 @@ fn Model.answer(edit self, request: Request, by: Name) -> Accepted {
     :reshape(it) => @work(:reshape(ReshapeBlock { name: it.name, to: it.to }), by, it.seen)
     :remove(it) => @work(:remove(RemoveBlock { name: it.name }), by, it.seen)
     :agree(_) => {
-      @record(@agreement_to(@design.blocks, by))
+      offered = @agreement_to(@design.blocks, by)
+      if @repeats(offered) { return Accepted { revision: @revision } }
+      @record(offered)
       _ = @next_number()
       @revise()
     }
@@ -224,7 +233,7 @@ fn Model.answer(edit self, request: Request, by: Name) -> Accepted {
       var trial = @trial else fail Refusal.stale
       if not trial.numbers.has(it.trial) { fail Refusal.stale }
       _ = @agreement_to(trial.blocks, by)
-      trial.promised.add(by)
+      if not trial.promised.add(by) { return Accepted { trial: @last_number } }
       @trial = trial
       @next_number()
     }
