@@ -29,6 +29,7 @@ None.
     file.
 16. Nobody can agree to a wall along a side that their plot doesn't run along.
 17. A start that can't listen changes nothing in the meeting.
+18. Repeating my promise or my agreement changes nothing for anyone.
 
 ## Other rules
 - On our own plot, "beside" a neighbor is the ground that's closer to the boundary they share than
@@ -77,8 +78,9 @@ None.
 - Taking a trial changes each block that its edits name, even one that ends up as it was. A block
   that it removes and adds again is still the same block, so earlier changes to it still make an old
   edit stale.
-- A neighbor may promise again, which only gives the trial its next number. Their `agree` leaves
-  their promise as it is.
+- A neighbor's `agree` leaves their promise as it is.
+- Whether an `agree` is a repeat doesn't depend on the blocks' names or floors, or on how many of
+  them share one footprint and top. A repeat counts toward a neighbor's requests a minute.
 - In a report, the agreements that promises became come last, in the site file's order.
 - An undo only puts back blocks, and agreements are judged on them as after any edit. So it can end
   one, and revives none. A promise that became an agreement stays one when its `take` is undone, and

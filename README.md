@@ -109,6 +109,13 @@ the new `revision`, or with `trial` if it made none, once that's on disk. Or it'
 `reason` and a `detail` (src/refusal.stet lists them). If the connection ends with no reply, join
 again and read the report and any trial.
 
+A neighbor's repeat is refused just as a first request would be. Otherwise it's accepted, but it
+changes nothing, and nobody is sent a report or a trial for it.
+- An `agree` is a repeat if your agreement stands, and the blocks beside you have just the
+  footprints and tops that you agreed to, in any order. Its reply has the latest `revision`.
+- A `promise` is a repeat if yours is on the open trial already. Its reply has that trial's latest
+  number.
+
 | In a `report` | |
 |-|-|
 | `revision`, `blocks` | Exactly what was measured |
@@ -143,8 +150,9 @@ would have if the trial were taken now, with these in place of `revision`:
 | `promised` | The neighbors who have promised, in the same order |
 
 A `promise` is refused as `nothing_close` or `outside_plot` just as `agree` would be on the trial's
-blocks. After each accepted `promise`, `agree` or `withdraw`, the open trial is measured again and
-sent under the next number. A `withdraw` makes no revision if there was only a promise to take back.
+blocks. After each accepted `promise`, `agree` or `withdraw` that isn't a repeat, the open trial is
+measured again and sent under the next number. A `withdraw` makes no revision if there was only a
+promise to take back.
 
 - `take` makes the trial one revision, in which its promises become agreements. The blocks that its
   edits name count as changed by whoever takes it.
@@ -215,6 +223,10 @@ The first of these that applies refuses an `undo`, and nothing changes:
   stand.
 - `agree` covers just the blocks that are beside that neighbor, as they were in revision `seen`. An
   `add`, `reshape` or `remove` that isn't beside them doesn't get it refused.
+- A repeated `agree` or `promise` leaves the design, the agreements, the trial, its number and what
+  can be undone just as they were. Any other `agree` that's accepted makes a revision, and being a
+  repeat makes no difference to whether one is accepted. A repeat's reply, that nobody else is sent
+  anything for it, and when a repeated `promise` is accepted are only tested.
 
 **Trials**
 - `try`, `promise` and `drop` change neither the design nor any agreement. Nor does `withdraw`, if

@@ -507,17 +507,18 @@ test "each kind of edit ends a trial, and one that's refused doesn't" {
   with_agreed_house(() => {
     _ = ask("ada", third_floor)
     expect ask("otto", add_house) == "name_taken"
-    expect ask("keller", agree) == "revision 4"
-    expect ask("ada", on_trial("take", 1)) == "stale"
+    expect ask("keller", withdraw_all) == "revision 4"
+    expect ask("keller", agree) == "revision 5"
+    expect ask("ada", on_trial("take", 2)) == "stale"
 
     (request, reply) = each(
-      (add_shed, "revision 5"),
-      (raise_house, "revision 5"),
-      (`{"type":"remove","seen":3,"name":"house"}`, "revision 5"),
-      (on_trial("drop", 2), "trial 2"),
+      (add_shed, "revision 6"),
+      (raise_house, "revision 6"),
+      (`{"type":"remove","seen":3,"name":"house"}`, "revision 6"),
+      (on_trial("drop", 3), "trial 3"),
     )
     expect ask("otto", request) == reply
-    expect ask("ada", on_trial("take", 2)) == "stale"
+    expect ask("ada", on_trial("take", 3)) == "stale"
   })
 }
 
@@ -790,6 +791,21 @@ test "a repeated promise or agreement is accepted, and doesn't keep the trial fr
   })
 }
 
+test "a repeat is refused just as a first one would be" {
+  with_agreed_house(() => {
+    _ = ask("ada", third_floor)
+    _ = ask("keller", on_trial("promise", 1))
+    for number in [0, 3] { expect ask("keller", on_trial("promise", number)) == "stale" }
+    expect ask("keller", agree.replace("3", "1")) == "stale"
+    expect ask("keller", agree.replace("3", "4")) == "no_such_revision"
+
+    expect ask("ada", on_trial("take", 2)) == "revision 4"
+    expect ask("keller", on_trial("promise", 2)) == "stale"
+    expect ask("keller", agree) == "stale"
+    expect ask("keller", agree.replace("3", "4")) == "revision 4"
+  })
+}
+
 test "agreeing to a wall that has moved back is no repeat, and holds the team to that" {
   with_agreed_house(() => {
     expect ask("ada", reshape_house(`"x":300`)) == "revision 4"
@@ -969,7 +985,36 @@ test "when a take, a drop and a withdrawal cross, only the first acts on the tri
   })
 }
 
+test "repeats that cross with a take never make it stale" {
+  with_agreed_house(() => {
+    simulate(only: [], () => {
+      _ = ask("ada", third_floor)
+      _ = ask("keller", on_trial("promise", 1))
+      replies = tasks.all(
+        () => ask("keller", "{on_trial("promise", 1)}\n{agree}"),
+        () => ask("ada", on_trial("take", 2)),
+      )
+      expect replies.1 == "revision 4"
+      expect news_in(receive("otto")) == ["trial 1 on 3", "trial 2 on 3", "report 4"]
+    })
+  })
+}
+
 // These run many times, with a crash, a power loss or a bad disk at each step in turn.
+test "whatever fails, a repeat is only accepted once what it repeats is on disk" {
+  with_server(() => {
+    propose_close_wall()
+    _ = join_at_once("keller", "again", 1)
+    heard = simulate(() => tasks.map(["keller", "again-0"], name => send(name, agree)).join("\n"))
+
+    power_loss()
+    start([])
+    kept = reports_in(join("otto"))[0]
+    expect kept.revision is 3 | 4
+    if heard.contains("accepted") { expect kept.agreements == [kellers(4, none)] }
+  })
+}
+
 test "whatever fails, a trial that anyone has heard of is kept, and its number isn't used again" {
   with_agreed_house(() => {
     heard = simulate(() => send("ada", third_floor) + receive("keller"))

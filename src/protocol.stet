@@ -50,7 +50,7 @@ pub fn Request.apply(
   edit trials: Trials,
   edit history: History,
   by: Name,
-) {
+) -> Accepted {
   // Only the team changes the building, and only a neighbor's own `agree`, or the taking of a trial
   // that they've promised on, makes an agreement of theirs stand.
   claim (old review).site.is_in_team(by) or review.placed == (old review).placed
@@ -141,7 +141,7 @@ pub fn Request.apply(
   claim before Review.agree(_, neighbor, seen) { neighbor == by and self == :agree(Agree { seen }) }
   claim before Review.withdraw(_, neighbor) { neighbor == by and self is :withdraw }
 
-  before = review.placed
+  (before, earlier) = (review.placed, review.revision)
   match self {
     :add(block) => review.add(by, block)
     :reshape(it) => review.reshape(by, it.seen, it.name, it.to)
@@ -160,7 +160,14 @@ pub fn Request.apply(
   }
 
   if self is :add(_) | :reshape(_) | :remove(_) | :undo(_) { trials.end() }
-  if self is :promise(_) | :agree(_) | :withdraw { trials.renumber() }
+
+  is_revised = review.revision != earlier
+  if self is :withdraw or (self is :agree(_) and is_revised) { trials.renumber() }
+  if is_revised or self is :agree(_) {
+    Accepted { revision: review.revision }
+  } else {
+    Accepted { trial: trials.number }
+  }
 }
 
 pub type Message =
@@ -175,7 +182,8 @@ pub Message is Json { tag = :member("type") }
 
 pub data Welcome { name: Name, role: Role, site: Site }
 
-// It has the new revision, or if the request made none, the trial's number.
+// It has the new revision, or if the request made none, the trial's number. A repeated `agree` gets
+// the latest revision.
 pub data Accepted { revision: Int? = none, trial: Int? = none }
 
 pub data Refused { reason: Refusal, detail: Text }

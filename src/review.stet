@@ -449,10 +449,13 @@ pub spec fn Review.is_just_as_agreed(self, neighbor: Name) -> Bool {
 }
 
 // Agrees to the blocks that are beside the neighbor, provided that they were so in revision `seen`.
-// The rest of the building may have changed meanwhile.
+// The rest of the building may have changed meanwhile. A repeat makes no revision.
 pub fn Review.agree(edit self, neighbor: Name, seen: Int) {
+  spec is_new = not (old self).is_just_as_agreed(neighbor)
+  claim if succeeds and is_new { @revision == old @revision + 1 } else { identical(self, old self) }
+
   // It's about that neighbor's own sides, and just the blocks that are beside those.
-  claim if succeeds {
+  claim if succeeds and is_new {
     every it in @agreements {
       if it.neighbor == neighbor {
         is_strip_of(it.envelope.strip, @site, neighbor)
@@ -484,7 +487,7 @@ pub fn Review.agree(edit self, neighbor: Name, seen: Int) {
     @site.role_of(neighbor) == :neighbor and @is_agreed_by(neighbor)
   }
 
-  claim if succeeds {
+  claim if succeeds and is_new {
     every it in @agreements {
       it.neighbor != neighbor or every solid in it.envelope.solids {
         any shown in @placed {
@@ -495,7 +498,7 @@ pub fn Review.agree(edit self, neighbor: Name, seen: Int) {
   }
 
   // So all that they agree to was there in the revision that they saw, and on the same site.
-  claim if succeeds {
+  claim if succeeds and is_new {
     every shown: Review {
       if shown.revision == seen and (old self).follows(shown) {
         identical(shown.site, @site) and every it in @agreements {
@@ -512,11 +515,16 @@ pub fn Review.agree(edit self, neighbor: Name, seen: Int) {
     fails Refusal.stale or fails Refusal.outside_plot
   }
 
-  // Changes elsewhere don't get in the way, and agreeing doesn't change the building.
-  claim if (old self).is_ready_for(neighbor, seen) { succeeds }
+  // Changes elsewhere don't get in the way, and a repeat is refused just as a first one would be.
+  // Agreeing doesn't change the building.
+  claim succeeds == (old self).is_ready_for(neighbor, seen)
   claim @placed == old @placed and identical(@site, old @site)
 
   offered = @envelope_for(neighbor, seen)
+  is_repeat =
+    @agreements.any(it => it.neighbor == neighbor and it.stands() and it.is_to_just(offered.solids))
+  if is_repeat { return }
+
   @start_revision()
   record(edit @agreements, Agreement { neighbor, envelope: offered, agreed_at: @revision })
 }
@@ -537,6 +545,13 @@ fn Review.envelope_for(self, neighbor: Name, seen: Int) -> Envelope {
 
   claim if succeeds {
     every it in @placed { result.covers(it.block.solid(@site.storey_height)) }
+  }
+
+  claim if succeeds {
+    every solid: Solid {
+      result.solids.has(solid)
+        == (@solids().has(solid) and strip_of(@site, neighbor).reaches(solid.footprint))
+    }
   }
 
   if @site.role_of(neighbor) != :neighbor { fail Refusal.not_allowed }

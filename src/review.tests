@@ -149,6 +149,33 @@ test "an agreement needs a neighbor with a close wall that's on the plot" {
   expect review.agree("keller", 6) fails :outside_plot
 }
 
+test "an agreement is a repeat if the footprints and tops beside the neighbor are the same" {
+  var review = with_house()
+  porch = block("porch", 300, 100, 200, 200, 1)
+  review.add("ada", porch)
+  review.reshape("ada", 3, "house", Reshaping { x: 200 })
+  review.agree("keller", 4)
+
+  // The house comes last now, with another name and other floors. The porch is there twice.
+  review.remove("ada", 5, "house")
+  review.add("ada", Block { ..porch, name: "twin" })
+  review.add("ada", Block { ..block("hall", 200, 500, 1000, 800, 1), roof: 300 })
+  review.add("ada", block("shed", 2000, 1700, 200, 200, 1))
+  before = review
+  review.agree("keller", 9)
+  expect review == before
+
+  match each(0..3) {
+    0 => review.remove("ada", 9, "hall")
+    1 => review.reshape("ada", 9, "hall", Reshaping { width: 999 })
+    else => review.add("ada", block("closet", 200, 500, 100, 100, 1))
+  }
+
+  expect review.is_agreed_by("keller")
+  review.agree("keller", 10)
+  expect review.revision == 11 and review.agreements[0].agreed_at == 11
+}
+
 fn survives(amend: fn(edit Site)) -> Bool {
   var review = with_agreement(), site = hillside()
   amend(edit site)
@@ -476,20 +503,21 @@ test "a block in the garden is beside a neighbor who has no close wall, or share
 
 test "an agreement that was saved standing over a shed opens so, and lapses with any change" {
   var review = agreed_on(hillside(), 200)
-  review.add("ada", block("barn", 2000, 1700, 200, 200, 1))
+  review.add("ada", block("barn", 3000, 1700, 200, 200, 1))  // It's close to Meier too.
   review.agree("rossi", 4)
   review.add_shed(-900)
   review.agreements[0].lapsed_at = none
 
   review.adopt(hillside())
   expect review.agree("keller", 6) fails :outside_plot
-  expect review.outcome() == (6, none, 1)
+  review.agree("rossi", 6)  // A repeat is no change.
+  expect review.outcome() == (6, none, 2)
 
   match each(0..10) {
     0 => review.add("ada", block("tower", 1500, 500, 200, 200, 1))
     1 => review.move("house", 300)
     2 => review.remove("ada", 6, "barn")
-    3 => review.agree("rossi", 6)
+    3 => review.agree("meier", 6)
     4 => review.withdraw("rossi")
     5 => review.remove("ada", 6, "shed")
     6 => review.move("shed", 1500)

@@ -3,7 +3,6 @@ import server/saved_state
 import server/store
 import ./history { History }
 import ./names { Name }
-import ./protocol { Accepted }
 import ./refusal { Refusal }
 import ./report { Report }
 import ./review { Review }
@@ -35,7 +34,7 @@ pub State is saved_state.Stored {
       proved require if before.honors_agreements() { after.honors_agreements() }
       proved require after.latest == before.latest or after.respects_gardens()
       proved require after.keeps_design(before) or after.publishes_latest(before)
-      proved require after.publishes_open_trial()
+      proved require identical(after, before) or after.publishes_open_trial()
       proved require after.keeps_trial_as_seen(before)
       proved require after.keeps_history(before)
     }
@@ -75,7 +74,7 @@ spec fn State.keeps_design(self, before: State) -> Bool {
 }
 
 // **Trials.** Under its latest number, the open trial is published as measured on the latest
-// design.
+// design. Each start makes that so, and only a save that changes nothing at all needn't.
 spec fn State.publishes_open_trial(self) -> Bool {
   trial = @trials.open else return true
   @latest is some(review)
@@ -124,6 +123,8 @@ pub fn State.new() -> State { State {} }
 
 // Begins the review, or carries on with the saved one. This runs at each start.
 pub fn State.open(edit self, site: Site) {
+  claim @publishes_open_trial()
+
   if @latest?.site != site { @trials.end() }
   var review = @latest else Review.new(site)
   review.adopt(site)
@@ -136,23 +137,24 @@ pub fn State.review(self) -> read Review {
   if @latest is some(review) { review } else { panic("the review is opened at the start") }
 }
 
-pub fn State.revise(
+pub fn State.revise<T>(
   edit self,
-  change: fn(edit Review, edit Trials, edit History) fails Refusal,
-) -> Accepted {
+  change: fn(edit Review, edit Trials, edit History) -> T fails Refusal,
+) -> T {
   edit review = @latest else panic("the review is opened at the start")
-  earlier = review.revision
-  change(edit review, edit @trials, edit @history)
-  revision = review.revision
-  if revision != earlier {
+  (earlier, earlier_trials) = (review.revision, @trials)
+  outcome = change(edit review, edit @trials, edit @history)
+  if review.revision != earlier {
     @publish(report.measure(review))
+  } else if @trials == earlier_trials {
+    return outcome  // It was a repeat, so there's no news.
   } else if @trials.open is none {
     // No report tells of this trial's end.
     _ = @trial_reports.update(@trials.number, it => it.is_dropped = true)
   }
 
   @publish_trial()
-  if revision != earlier { Accepted { revision } } else { Accepted { trial: @trials.number } }
+  outcome
 }
 
 // A report is published in the change that makes its revision, so nobody sees it before that's

@@ -4,7 +4,7 @@ import ./proposal { ReshapeBlock }
 import ./samples { block, hillside }
 import ./site { Site }
 
-type Action = reshape | agree | try_out | promise | take_it | drop_it | undo
+type Action = reshape | agree | withdraw | try_out | promise | take_it | drop_it | undo
 
 // Refusals don't matter here, since they change nothing.
 fn act(edit state: State, action: Action) {
@@ -13,6 +13,7 @@ fn act(edit state: State, action: Action) {
   asked: (Name, Request) = match action {
     :reshape => ("ada", :reshape(Reshape { seen, name: "house", to }))
     :agree => ("keller", :agree(Agree { seen }))
+    :withdraw => ("keller", :withdraw)
     :try_out =>
       ("ada", :try_edits(TryEdits { seen, edits: [:reshape(ReshapeBlock { name: "house", to })] }))
     :promise => ("keller", :promise(open))
@@ -62,15 +63,16 @@ fn Screen.get_one(edit self, state: State) -> Bool {
 fn Screen.catch_up(edit self, state: State) {
   while @get_one(state) {}
 
-  // Keller can promise exactly if a trial is open.
+  // Keller can promise afresh exactly if a trial is open.
   var probed = copy state
+  act(edit probed, :withdraw)
   act(edit probed, :promise)
   number = state.latest_progress().trial
   expect @trial == if probed.latest_progress().trial > number { some(number) } else { none }
   expect @revision == state.review().revision
 }
 
-// A flood is more than the server keeps.
+// A flood is more than the server keeps. Keller has to withdraw in between to make one.
 type Happening = once(Action) | flood(Action) | get_one | catch_up | rejoin
 
 test "however a client lags, it gets trials in their place, and ends up showing just the open one" (
@@ -83,7 +85,10 @@ test "however a client lags, it gets trials in their place, and ends up showing 
   for it in happenings {
     match it {
       :once(action) => act(edit state, action)
-      :flood(action) => for _ in 0..66 { act(edit state, action) }
+      :flood(action) => for _ in 0..66 {
+        if action is :agree | :promise { act(edit state, :withdraw) }
+        act(edit state, action)
+      }
       :get_one => _ = screen.get_one(state)
       :catch_up => screen.catch_up(state)
       :rejoin => screen = Screen { sent: state.progress_at_joining() }

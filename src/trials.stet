@@ -35,8 +35,10 @@ pub fn Trials.promise(edit self, review: Review, neighbor: Name, number: Int) {
   edit trial = @open else fail Refusal.stale
   if not trial.first_number <= number <= @number { fail Refusal.stale }
   review.check_promise(neighbor, trial.proposal)
+  if trial.promised.has(neighbor) { return }
   trial.promised =
     review.site.neighbor_names().filter(it => it == neighbor or trial.promised.has(it))
+  @renumber()
 }
 
 // Takes back both the neighbor's promise and their agreement. They need to have only one of those.
