@@ -17,20 +17,15 @@ with scenarios
 
 fn token_of(person: Str) -> Text { "a-long-token-for-{person}" }
 
+fn tokens_for(holders: [Str]) -> Text {
+  "TOKENS={holders.map(name => "{name}:{token_of(name)}").join(",")}"
+}
+
 fn with_server(scenario: fn()) {
-  holders = ["ada", "otto", "keller", "meier", "rossi", "stranger"]
-  tokens = holders.map(name => "{name}:{token_of(name)}").join(",")
+  tokens = tokens_for(["ada", "otto", "keller", "meier", "rossi", "stranger"])
   scenarios.run(
     main,
-    settings: [
-      "--listen",
-      "127.0.0.1:8090",
-      "--site",
-      "site.json",
-      "--data",
-      "data",
-      "TOKENS={tokens}",
-    ],
+    settings: ["--listen", "127.0.0.1:8090", "--site", "site.json", "--data", "data", tokens],
     files: [("site.json", samples.site_file)],
     scenario,
   )
@@ -118,6 +113,24 @@ test "a token gives its holder the role that the site file says" {
 
     expect send("keller", add_house).contains(`"reason":"not_allowed"`)
     expect send("otto", add_house).contains(`"type":"accepted"`)
+  })
+}
+
+// Restarts the server, and returns whom it says has no token.
+fn warned_of(holders: [Str]) -> List<Text> {
+  since = checkpoint()
+  start([tokens_for(holders)])
+  lines = since.log_lines()
+  expect not (lines.join("\n") + since.output()).contains(token_of(""))
+  lines.filter_map(line => line.strip_suffix(" has no token")?.words().last())
+}
+
+test "a start names each person who has no token, and goes on" {
+  with_server(() => {
+    expect warned_of(["ada", "otto", "kellr", "meier", "rossi"]) == ["keller"]
+    expect join("ada").contains("welcome")
+    expect warned_of(["ada", "keller"]) == ["otto", "meier", "rossi"]
+    expect warned_of(["ada", "otto", "keller", "meier", "rossi"]) == []
   })
 }
 
