@@ -134,6 +134,18 @@ test "a start names each person who has no token, and goes on" {
   })
 }
 
+type Holder = rossi | ada | meier | kellr | keller | otto | stranger
+
+test "whoever has the tokens, a start names just those who can't join, in the site file's order" (
+  holders: List<Holder>,
+) {
+  with_server(() => {
+    named = warned_of(Set.of([Holder.stranger] + holders).map(it => it.name))
+    everyone: List<Text> = ["ada", "otto", "keller", "meier", "rossi"]
+    expect named == everyone.filter(person => not join(person).contains("welcome"))
+  })
+}
+
 test "anyone else is told nothing, and is disconnected" {
   with_server(() => {
     greeting = each(
