@@ -94,6 +94,8 @@ None.
   behind. It's only sent `dropped` for the trial that it was last sent.
 - Earlier revisions can't be fetched. A client that falls more than 64 behind skips to the latest,
   and one that leaves the server waiting a minute to send is disconnected.
+- Those who have no token are named in the order architects, officers, neighbors. A name that's only
+  in `TOKENS` isn't mentioned, since it might be a token, and no token is ever printed.
 - A bad first line closes the connection. One that's too long is a `bad_request`, like a later one.
 - A neighbor may make 60 requests a minute, and have 16 connections at once. The team has no limits.
 - The contrived staircase of agreed blocks that README.md describes may be slow.

@@ -13,7 +13,9 @@ meeting can carry on after a restart.
       tmp/main --listen 127.0.0.1:7400 --site example/site.json --data data
 
 `TOKENS` has a `name:token` pair for each person in the site file. Make real tokens from 16 random
-bytes. Connections aren't encrypted, so use a tunnel on a network that you don't trust.
+bytes. The server starts even if some are missing, but first writes a line such as "otto has no
+token" to standard error for each. Connections aren't encrypted, so use a tunnel on a network that
+you don't trust.
 
 The site file takes effect once the server listens, before anyone is sent anything. A start that
 can't listen exits with 1, and leaves the meeting as it was.

@@ -42,6 +42,13 @@ fn read_site(file: Path) -> Site {
   site
 }
 
+// It doesn't list the names in TOKENS, since a pair that's the wrong way round has a token there.
+fn warn_of_missing_tokens(site: Site, tokens: config.Tokens) {
+  for person in site.people() {
+    if not tokens.has(person) { Log.line("warning: {person} has no token") }
+  }
+}
+
 // Puts the site file to use. The listener accepts nobody until this returns.
 fn open_meeting(site: Site) {
   database.change(rules.no_caller(), (state, _) => state.open(site)) catch e {
@@ -72,6 +79,7 @@ fn main() {
   options = cli.read<Options>("envelope")
   site = read_site(options.site.path())
   tokens = config.tokens_from_env("TOKENS")
+  warn_of_missing_tokens(site, tokens)
   with saved_state.Store = database.open_in(options.data.path()), Seats = Seating.new() {
     database.upkeep().run(() => serve(options.listen, site, tokens))
   }
