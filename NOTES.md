@@ -62,7 +62,8 @@ None.
 - A building has up to 64 blocks, each with up to 100 floors, a level from -100 to 100, and up to
   10 m of roof. All of them share the site's storeys, so there are no split levels.
 - Only the proposed building casts shadows, and they fall on the bare ground. A shadow is measured,
-  and is never a breach.
+  and is never a breach. It's on a neighbor's plot as that's drawn, even on a sliver that's ours.
+  A patch's corners are whole centimeters, which can dent it slightly.
 - Shadows aren't secret. A neighbor is sent only their own, but gets the whole site and every block.
 - A site file is refused if a sun is behind the slope, an outline crosses itself, or a shared side's
   ends are more than 5 cm from that neighbor's outline, in whole centimeters rounded down. So it is

@@ -280,10 +280,11 @@ The first of these that applies refuses an `undo`, and nothing changes:
 - The proofs are about calls that return, so they don't rule out a panic. They trust the store, the
   listener and the JSON library.
 
-The rest is only tested. Shadows, gardens, blocks outside the plot, "behind" and whole meetings with
-trials and undos are compared with slow models. Delivery, including where a trial comes among the
-reports, races, crashes, disk faults and the limits on clients run in simulation, and the checks on
-a site file have examples.
+The rest is only tested. Shadows, gardens, blocks outside the plot, "behind", whether a side runs
+along a neighbor's plot, and whole meetings with trials and undos are compared with slow models.
+Delivery, including where a trial comes among the reports, races, crashes, disk faults, the limits
+on clients and the warnings about tokens run in simulation. The other checks on a site file have
+examples.
 
 test/largest.py runs the largest site, on which a change, an undo, a trial or a promise takes up to
 about half a second. So does a change in test/gardens.py, where 63 blocks each cross 32 jagged

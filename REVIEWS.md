@@ -1,4 +1,6 @@
 # Reviews
+The owner has answered questions 1 to 10 below. 1, 3, 4, 8 and 9 were faults, and are fixed. For the
+rest, the behavior stays.
 
 ## 2027-01-07, of d00d82e
 **I found no bug.** All of this was run on the built server.
