@@ -105,6 +105,7 @@ def build_and_agree():
         neighbor.send(type="agree", seen=seen)
     agreed = ada.report_on(seen + 32)
     assert all(side["verdict"] == "agreed" for side in agreed["distances"])
+    assert Client(NEIGHBORS[0]).change(type="agree", seen=seen) == seen + 32
 
 
 def raise_a_wall():
@@ -148,6 +149,11 @@ def try_raising_all(seen):
     for name, got in zip(NEIGHBORS, to_neighbors):
         own = [it for it in shown["shadows"] if it["neighbor"] == name]
         assert got == shown | {"shadows": own}
+
+    began = time.monotonic()
+    for neighbor in neighbors:
+        assert neighbor.change(type="promise", trial=number) == number + 32
+    print(f"32 repeats took {time.monotonic() - began:.2f} s")
     return shown
 
 
