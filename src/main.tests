@@ -1264,3 +1264,87 @@ test "whatever fails, an undo that's sent again afterward has undone just one ch
     expect ask("otto", "{undo(4)}\n{undo(5)}") == "revision 5, nothing_to_undo"
   })
 }
+
+// ## Where several rules meet
+
+test "a first start that can't listen begins no meeting, and two servers can't share one" {
+  with_server(() => {
+    send_sigterm()
+    write_file("slip.json", samples.site_file.replace(`"distance": 400`, `"distance": 40`))
+    in_use = scenarios.peer_port(0)
+    expect run_command("--listen 127.0.0.1:{in_use} --site slip.json --data new").exit_code == 1
+
+    start(["--listen", "127.0.0.1:8090", "--site", "site.json", "--data", "new"])
+    lines = join("ada")
+    expect news_in(lines) == ["report 1"]
+    expect lines.contains(`{"side":0,"limit":400,"verdict":"ok","too_close":[]}`)
+    expect run_command("--listen 127.0.0.1:8091 --site site.json --data new").exit_code == 3
+  })
+}
+
+test "a reshape that alters nothing is a change all the same" {
+  with_agreed_house(() => {
+    third = reports_in(rejoin("otto"))[0]
+    _ = ask("ada", third_floor)
+    expect ask("otto", reshape_house("")) == "revision 4"
+    expect report_seen_by("ada") == Report { ..third, revision: 4 }
+
+    expect ask("ada", on_trial("take", 1)) == "stale"
+    expect ask("ada", raise_house) == "stale"
+    expect ask("keller", agree) == "stale"
+    expect ask("keller", `{"type":"agree","seen":4}`) == "revision 4"
+
+    expect ask("ada", undo(4)) == "revision 5"
+    expect report_seen_by("otto") == Report { ..third, revision: 5 }
+  })
+}
+
+test "a new agreement leaves a promise on the trial, under the next number" {
+  with_agreed_house(() => {
+    _ = ask("ada", reshape_house(`"x":300`))
+    _ = ask("ada", third_floor)
+    expect ask("keller", on_trial("promise", 1)) == "trial 2"
+    _ = receive("otto")
+
+    expect ask("keller", `{"type":"agree","seen":4}`) == "revision 5"
+    lines = receive("otto")
+    expect news_in(lines) == ["report 5", "trial 3 on 5"]
+    expect trials_in(lines)[0].promised == ["keller"]
+
+    expect ask("keller", on_trial("promise", 1)) == "trial 3"
+    expect ask("ada", on_trial("take", 2)) == "stale"
+    expect ask("ada", on_trial("take", 3)) == "revision 6"
+    expect receive("otto")
+      .contains(`"agreements":[{"neighbor":"keller","stands":true,"agreed_at":6}]`)
+  })
+}
+
+test "an undo ends an agreement if a new storey height makes the old blocks taller" {
+  with_agreed_house(() => {
+    _ = ask("ada", reshape_house(`"floors":1`))
+    write_file("site.json", samples.site_file.replace(`height": 300`, `height": 320`))
+    start([])
+    fifth = reports_in(rejoin("ada"))[0]
+    expect fifth.revision == 5 and fifth.agreements == [kellers(3, none)]
+
+    sixth = reports_in(send("ada", undo(4)))[0]
+    expect sixth.revision == 6 and sixth.heights[0].measured == 690
+    expect sixth.agreements == [kellers(3, 6)] and breached_sides(sixth.distances) == [3]
+  })
+}
+
+test "an agreement lapses when the plot changes hands, and the new neighbor makes their own" {
+  with_agreed_house(() => {
+    write_file("site.json", samples.site_file.replace("keller", "huber"))
+    start([tokens_for(["ada", "otto", "huber", "meier", "rossi"])])
+    fourth = reports_in(join("huber"))[0]
+    expect fourth.revision == 4 and fourth.agreements == [kellers(3, 4)]
+    expect breached_sides(fourth.distances) == [3]
+
+    expect ask("huber", agree) == "stale"
+    fifth = reports_in(send("huber", `{"type":"agree","seen":4}`))[0]
+    hubers = AgreementStatus { neighbor: "huber", stands: true, agreed_at: 5, lapsed_at: none }
+    expect fifth.revision == 5 and fifth.breaches == 0
+    expect fifth.agreements == [kellers(3, 4), hubers]
+  })
+}

@@ -473,6 +473,31 @@ test "a sliver of the neighbor's plot that's drawn inside ours counts as ours" {
   expect review.outcome() == (5, 5, 2)
 }
 
+test "two neighbors' plots may overlap, and a shed on both ends both agreements" {
+  var site = hillside()
+  site.neighbors[2].plot = samples.plot_of([
+    (-2000, 1000),
+    (0, 1000),
+    (0, 2000),
+    (5500, 2000),
+    (5500, 4500),
+    (-2000, 4500),
+  ])
+  expect site.problem() is none
+
+  var review = Review.new(site)
+  review.add("ada", block("house", 200, 1000, 1000, 800, 2))
+  review.agree("keller", 2)
+  review.agree("rossi", 2)
+  expect review.outcome() == (4, none, 0)
+
+  review.add("ada", block("shed", -900, 1200, 200, 200, 1))
+  found = report.measure(review)
+  expect review.outcome() == (5, 5, 3) and found.agreements[1].lapsed_at == 5
+  expect found.distances.map(it => it.verdict) == [:ok, :ok, :breach, :breach]
+  expect found.outside_plot == ["shed"]
+}
+
 test "an agreement lapses if a new site file puts the garden under a block" {
   var review = agreed_on(hillside(), 200), site = hillside()
   review.add_shed(-2500)
