@@ -401,6 +401,11 @@ fn Review.placed_after(self, by: Name, proposed: Proposal) -> List<Placed> {
 
 // ## Taking a change back
 
+// The change that the person is about to make.
+pub fn Review.next_change(self, by: Name) -> Change {
+  Change { by, revision: @revision + 1, before: @placed }
+}
+
 // Puts the blocks back as they were before the change. Like any edit, that's a new revision, which
 // can end an agreement and revives none.
 pub fn Review.revert(edit self, by: Name, change: Change) {
@@ -449,8 +454,9 @@ pub spec fn Review.is_just_as_agreed(self, neighbor: Name) -> Bool {
 }
 
 // Agrees to the blocks that are beside the neighbor, provided that they were so in revision `seen`.
-// The rest of the building may have changed meanwhile. A repeat makes no revision.
-pub fn Review.agree(edit self, neighbor: Name, seen: Int) {
+// The rest of the building may have changed meanwhile. Returns false for a repeat, which makes no
+// revision.
+pub fn Review.agree(edit self, neighbor: Name, seen: Int) -> ignorable Bool {
   spec is_new = not (old self).is_just_as_agreed(neighbor)
   claim if succeeds and is_new { @revision == old @revision + 1 } else { identical(self, old self) }
 
@@ -523,10 +529,11 @@ pub fn Review.agree(edit self, neighbor: Name, seen: Int) {
   offered = @envelope_for(neighbor, seen)
   is_repeat =
     @agreements.any(it => it.neighbor == neighbor and it.stands() and it.is_to_just(offered.solids))
-  if is_repeat { return }
+  if is_repeat { return false }
 
   @start_revision()
   record(edit @agreements, Agreement { neighbor, envelope: offered, agreed_at: @revision })
+  true
 }
 
 // It's about that neighbor's own sides, and just the blocks that are beside those.

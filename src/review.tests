@@ -342,11 +342,6 @@ test "the blocks that the edits name count as changed by whoever takes them, and
 
 // ## Taking a change back
 
-// The change that the person is about to make.
-fn Review.next_change(self, by: Name) -> Change {
-  Change { by, revision: @revision + 1, before: @placed }
-}
-
 test "reverting puts the blocks back in their order, and only those that differ count as changed" {
   var review = with_house()
   review.add("ada", block("barn", 2000, 500, 200, 200, 1))

@@ -2,8 +2,9 @@
 import server/saved_state
 import server/store
 import ./history { History }
+import ./meeting
 import ./names { Name }
-import ./refusal { Refusal }
+import ./protocol { Accepted, Request }
 import ./report { Report }
 import ./review { Review }
 import ./site { Site }
@@ -137,24 +138,28 @@ pub fn State.review(self) -> read Review {
   if @latest is some(review) { review } else { panic("the review is opened at the start") }
 }
 
-pub fn State.revise<T>(
-  edit self,
-  change: fn(edit Review, edit Trials, edit History) -> T fails Refusal,
-) -> T {
-  edit review = @latest else panic("the review is opened at the start")
-  (earlier, earlier_trials) = (review.revision, @trials)
-  outcome = change(edit review, edit @trials, edit @history)
-  if review.revision != earlier {
-    @publish(report.measure(review))
-  } else if @trials == earlier_trials {
-    return outcome  // It was a repeat, so there's no news.
-  } else if @trials.open is none {
-    // No report tells of this trial's end.
-    _ = @trial_reports.update(@trials.number, it => it.is_dropped = true)
+// Carries out the request, and publishes what came of it.
+pub fn State.answer(edit self, request: Request, by: Name) -> Accepted {
+  // The reply is just one of the latest numbers, so it can't quote anyone's shadow.
+  claim if succeeds {
+    result == Accepted { revision: @latest?.revision }
+      or result == Accepted { trial: @trials.number }
   }
 
-  @publish_trial()
-  outcome
+  edit review = @latest else panic("the review is opened at the start")
+  outcome = meeting.apply(request, edit review, edit @trials, edit @history, by)
+  reply = outcome.reply(review.revision, @trials.number)
+  match outcome {
+    :new_revision => {
+      @publish(report.measure(review))
+      @publish_trial()
+    }
+    :new_trial_number => @publish_trial()
+    :dropped => _ = @trial_reports.update(@trials.number, it => it.is_dropped = true)
+    :repeated_agreement | :repeated_promise => {}
+  }
+
+  reply
 }
 
 // A report is published in the change that makes its revision, so nobody sees it before that's

@@ -1,3 +1,4 @@
+import ./protocol { Agree, TryEdits, Undo }
 import ./samples { block, hillside, with_rossi_around_keller }
 
 fn opened() -> State {
@@ -7,7 +8,7 @@ fn opened() -> State {
 }
 
 fn add_shed(edit state: State, name: Name) {
-  _ = state.revise((review, _, _) => review.add("ada", block(name, 500, 500, 100, 100, 1)))
+  _ = state.answer(:add(block(name, 500, 500, 100, 100, 1)), "ada")
 }
 
 fn is_allowed(before: State, after: State) -> Bool {
@@ -27,7 +28,7 @@ test "a revision's number can't be given to another design, or go back" {
 
 fn try_shed(edit state: State, name: Name) {
   shed = block(name, 500, 500, 100, 100, 1)
-  _ = state.revise((review, trials, _) => trials.begin(review, "ada", 1, [:add(shed)]))
+  _ = state.answer(:try_edits(TryEdits { seen: 1, edits: [:add(shed)] }), "ada")
 }
 
 test "a trial's number can't be given to another trial, outlast its revision, or go back" {
@@ -51,13 +52,12 @@ test "a client skips to the latest report only once it's more than 64 behind" {
   expect state.report_after(0, "ada").revision == 65
 }
 
-fn undo(edit state: State, seen: Int) {
-  _ = state.revise((review, _, history) => history.undo(edit review, "ada", seen))
-}
+fn undo(edit state: State, seen: Int) { _ = state.answer(:undo(Undo { seen }), "ada") }
 
 test "a meeting that was saved without a history has nothing to undo" {
   var state = opened()
   add_shed(edit state, "shed")
+  state.history = State.new().history
   expect state.history.changes.size() == 0 and state.history.changed_at == 0
   expect undo(edit state, 1) fails :stale
   expect undo(edit state, 2) fails :nothing_to_undo
@@ -66,14 +66,14 @@ test "a meeting that was saved without a history has nothing to undo" {
 test "a meeting that was saved with the wrong neighbor on a side carries on once that's corrected" {
   var state = State.new()
   state.open(with_rossi_around_keller("rossi"))
-  _ = state.revise((review, _, _) => review.add("ada", block("house", 200, 500, 1000, 800, 2)))
-  _ = state.revise((review, _, _) => review.agree("rossi", 2))
+  _ = state.answer(:add(block("house", 200, 500, 1000, 800, 2)), "ada")
+  _ = state.answer(:agree(Agree { seen: 2 }), "rossi")
 
   state.open(with_rossi_around_keller("keller"))
   corrected = state.report_after(3, "ada")
   expect corrected.revision == 4 and corrected.agreements[0].lapsed_at == 4
   expect corrected.distances[3].verdict is :breach
 
-  _ = state.revise((review, _, _) => review.agree("keller", 4))
+  _ = state.answer(:agree(Agree { seen: 4 }), "keller")
   expect state.report_after(4, "ada").distances[3].verdict is :agreed
 }

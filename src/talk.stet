@@ -7,6 +7,7 @@ import server/config
 import server/listener
 import server/rate
 import server/rules
+import ./meeting
 import ./names { Name }
 import ./protocol { Greeting, Message, OnTrial, Refused, Request, Welcome }
 import ./refusal { Refusal }
@@ -144,12 +145,12 @@ fn send(edit connection: listener.Connection, message: Message) {
 }
 
 fn respond(person: Name, line: [u8]) -> Message fails listener.EndReason {
-  claim before Request.apply(_, _, _, _, by) { by == person }
+  claim before meeting.apply(_, _, _, _, by) { by == person }
 
   // A reply isn't made from a report, so it can't quote anyone's shadow.
   claim never uses State.report_after
   claim never uses State.trial_report_for
-  claim never uses shadows.cast except [State.revise]
+  claim never uses shadows.cast except [State.answer]
 
   request = json.decode_strict<Request>(line) catch e {
     return :refused(Refused { reason: :bad_request, detail: "{e}" })
@@ -161,9 +162,7 @@ fn respond(person: Name, line: [u8]) -> Message fails listener.EndReason {
   }
 
   accepted = database.change(rules.no_caller(), (state, _) => {
-    state.revise((review, trials, history) => {
-      request.apply(edit review, edit trials, edit history, person)
-    })
+    state.answer(request, person)
   }) catch e {
     match e {
       Refusal(reason) => return protocol.refused(reason)

@@ -22,17 +22,14 @@ fn act(edit state: State, action: Action) {
     :undo => ("ada", :undo(Undo { seen }))
   }
 
-  _ = state.revise((review, trials, history) => {
-    asked.1.apply(edit review, edit trials, edit history, asked.0)
-  }) catch _ {
-    return
-  }
+  (by, request) = asked
+  _ = state.answer(request, by) catch _ { return }
 }
 
 fn with_trial() -> State {
   var state = State.new()
   state.open(Site { ..hillside(), suns: [] })
-  _ = state.revise((review, _, _) => review.add("ada", block("house", 200, 500, 1000, 800, 2)))
+  _ = state.answer(:add(block("house", 200, 500, 1000, 800, 2)), "ada")
   act(edit state, :try_out)
   state
 }

@@ -1,7 +1,7 @@
 // Changes that everyone can see before they're made. One trial is open at a time.
 import server/store
 import ./names { Name }
-import ./proposal { BlockEdit, Proposal }
+import ./proposal { Proposal }
 import ./refusal { Refusal }
 import ./report
 import ./review { Review }
@@ -23,27 +23,25 @@ pub Trials is store.Row
 pub fn Trials.new() -> Trials { Trials {} }
 
 // It replaces any that's open.
-pub fn Trials.begin(edit self, review: Review, by: Name, seen: Int, edits: [BlockEdit]) {
-  proposal = review.propose(by, seen, edits)
+pub fn Trials.begin(edit self, take proposal: Proposal) {
   @number += 1
   @open = Trial { first_number: @number, proposal }
 }
 
 // A trial's blocks and site never change, so any of its numbers showed what's being promised.
-pub fn Trials.promise(edit self, review: Review, neighbor: Name, number: Int) {
+// Returns false for a repeat, which changes nothing.
+pub fn Trials.promise(edit self, review: Review, neighbor: Name, number: Int) -> Bool {
   if review.site.role_of(neighbor) != :neighbor { fail Refusal.not_allowed }
   edit trial = @open else fail Refusal.stale
   if not trial.first_number <= number <= @number { fail Refusal.stale }
   review.check_promise(neighbor, trial.proposal)
-  if trial.promised.has(neighbor) { return }
+  if trial.promised.has(neighbor) { return false }
   trial.promised =
     review.site.neighbor_names().filter(it => it == neighbor or trial.promised.has(it))
-  @renumber()
+  true
 }
 
-// Takes back both the neighbor's promise and their agreement. They need to have only one of those.
-pub fn Trials.withdraw(edit self, edit review: Review, neighbor: Name) {
-  if review.is_agreed_by(neighbor) or not @is_promised_by(neighbor) { review.withdraw(neighbor) }
+pub fn Trials.withdraw_promise(edit self, neighbor: Name) {
   if edit @open is some(trial) { trial.promised.retain(it => it != neighbor) }
 }
 

@@ -2,7 +2,7 @@
 // knows nothing of proposals: it edits a plain list of blocks, and keeps the whole history of each.
 import ./agreement { Agreement }
 import ./building { Block, Reshaping }
-import ./proposal { RemoveBlock, ReshapeBlock }
+import ./proposal { BlockEdit, RemoveBlock, ReshapeBlock }
 import ./protocol { Accepted, Agree, OnTrial, Remove, Request, Reshape, TryEdits, Undo }
 import ./samples { block, hillside }
 import ./site { Site }
@@ -259,7 +259,7 @@ fn expect_shown(state: State, model: Model) {
   trial = model.trial else return
   var after = copy model, taken = copy state
   _ = after.take_trial("otto", model.last_number)
-  _ = taken.revise((review, trials, _) => trials.take_open(edit review, "otto", model.last_number))
+  _ = taken.answer(:take_trial(OnTrial { trial: model.last_number }), "otto")
   expect taken.review().agreements == after.agreements
 
   shown = state.trial_report_for(model.last_number, "ada")
@@ -296,10 +296,7 @@ fn take_step(edit state: State, edit model: Model, step: Step) {
   }
 
   (by, request) = asked
-  reply = reply_of(() => state.revise((review, trials, history) => {
-    request.apply(edit review, edit trials, edit history, by)
-  }))
-
+  reply = reply_of(() => state.answer(request, by))
   expect reply == reply_of(() => model.answer(request, by))
 }
 
