@@ -6,7 +6,8 @@ import ./envelope
 import ./floors { Storey }
 import ./geometry { Point, spot_on, squared, squared_gap }
 import ./names { Name }
-import ./review { Placed, Review }
+import ./placed { Placed }
+import ./review { Review }
 import ./shadows
 import ./site { Neighbor, Side, Site, Sun }
 

@@ -5,19 +5,12 @@ import ./building { Block, Reshaping, Solid }
 import ./envelope { Envelope, Strip }
 import ./geometry
 import ./names { Name }
+import ./placed { Placed }
 import ./proposal { BlockEdit, Proposal }
 import ./refusal { Refusal }
 import ./site { Site }
 
 pub const max_blocks = 64
-
-// A block, with the revision that last changed it and the person who did.
-pub data Placed {
-  block: Block,
-  changed_at: Int,
-  changed_by: Name,
-  others_changed_at: Int = 0,  // The last revision in which anyone else changed it, or 0.
-}
 
 // An edit or a taken trial, with the whole building as it was just before.
 pub data Change { by: Name, revision: Int, before: List<Placed> }
@@ -187,37 +180,6 @@ pub fn Review.adopt(edit self, site: Site) {
 
 // ## Editing the building
 
-// The last revision in which anyone but that person changed the block, or 0.
-fn Placed.changed_by_others_at(self, person: Name) -> Int {
-  if person == @changed_by { @others_changed_at } else { @changed_at }
-}
-
-fn Placed.reshaped(self, to: Reshaping, by: Name, revision: Int) -> Placed {
-  claim result.block == @block.reshaped(to)
-
-  // It's news to everyone else, and doesn't hide their changes from the editor.
-  claim every person: Name {
-    result.changed_by_others_at(person)
-      == if person == by { @changed_by_others_at(by) } else { revision }
-  }
-
-  @changed_to(@block.reshaped(to), by, revision)
-}
-
-fn Placed.changed_to(self, block: Block, by: Name, revision: Int) -> Placed {
-  Placed {
-    block,
-    changed_at: revision,
-    changed_by: by,
-    others_changed_at: @changed_by_others_at(by),
-  }
-}
-
-// It's the block that the editor named, and nobody else has changed it since they looked.
-spec fn Placed.is_editable(self, by: Name, seen: Int, name: Name) -> Bool {
-  @block.name == name and @changed_by_others_at(by) <= seen
-}
-
 pub fn Review.add(edit self, by: Name, block: Block) {
   claim if succeeds { @site.is_in_team(by) and agreements_follow(old self, self) }
   claim if succeeds {
@@ -228,7 +190,7 @@ pub fn Review.add(edit self, by: Name, block: Block) {
   if @placed.any(it => it.block.name == block.name) { fail Refusal.name_taken }
   if @placed.size >= max_blocks { fail Refusal.too_many_blocks }
   @start_revision()
-  @placed.push(Placed { block, changed_at: @revision, changed_by: by })
+  @placed.push(Placed.new(block, by, @revision))
   @check_agreements()
 }
 
@@ -280,6 +242,13 @@ fn Review.find_to_edit(self, by: Name, seen: Int, name: Name) -> Size {
 
 pub fn Review.check_exists(self, revision: Int) {
   if not 1 <= revision <= @revision { fail Refusal.no_such_revision }
+}
+
+// What the block of that name becomes if the next revision has `block` in its place, or none if
+// there's no such block. It counts as changed if it differs, or if an edit named it.
+fn Review.replacement(self, block: Block, by: Name, is_named: Bool = false) -> Placed? {
+  now = try @placed.first_where(it => it.block.name == block.name)
+  if now.block == block and not is_named { now } else { now.changed_to(block, by, @revision + 1) }
 }
 
 // ## Several edits at once
@@ -385,17 +354,8 @@ fn Review.placed_after(self, by: Name, proposed: Proposal) -> List<Placed> {
   }
 
   proposed.blocks.map(block => {
-    was = @placed.first_where(it => it.block.name == block.name)
-    if was is some(kept) and kept.block == block and not proposed.named.has(block.name) {
-      return kept
-    }
-
-    Placed {
-      block,
-      changed_at: @revision + 1,
-      changed_by: by,
-      others_changed_at: was?.changed_by_others_at(by) else 0,
-    }
+    @replacement(block, by, is_named: proposed.named.has(block.name))
+      else Placed.new(block, by, @revision + 1)
   })
 }
 
@@ -415,16 +375,16 @@ pub fn Review.revert(edit self, by: Name, change: Change) {
     (it.changed_at == @revision and it.changed_by == by) or (old @placed).has(it)
   }
 
-  @start_revision()
-  @placed = change.before.map(was => {
-    now = @placed.first_where(it => it.block.name == was.block.name)
-    if now is some(kept) and kept.block == was.block { return kept }
+  restored = change.before.map(was => {
+    if @replacement(was.block, by) is some(replaced) { return replaced }
 
-    // If the block is gone, then this change removed it, and that's part of its history.
-    latest = now else was.changed_to(was.block, change.by, change.revision)
-    latest.changed_to(was.block, by, @revision)
+    // The block is gone, so this change removed it, and that's part of its history.
+    removed = was.changed_to(was.block, change.by, change.revision)
+    removed.changed_to(was.block, by, @revision + 1)
   })
 
+  @start_revision()
+  @placed = restored
   @check_agreements()
 }
 
