@@ -403,6 +403,14 @@ spec fn Review.is_ready_for(self, neighbor: Name, seen: Int) -> Bool {
     }
 }
 
+// It's about that neighbor's own sides, and just the blocks that are beside those.
+spec fn Review.is_offered(self, offered: Envelope, neighbor: Name) -> Bool {
+  is_strip_of(offered.strip, @site, neighbor) and every placed in @placed {
+    offered.solids.has(placed.block.solid(@site.storey_height))
+      == offered.strip.reaches(placed.block.footprint())
+  }
+}
+
 // Their agreement stands, and is to just the footprints and tops that are beside them now.
 pub spec fn Review.is_just_as_agreed(self, neighbor: Name) -> Bool {
   strip = strip_of(@site, neighbor)
@@ -413,57 +421,44 @@ pub spec fn Review.is_just_as_agreed(self, neighbor: Name) -> Bool {
   }
 }
 
+// It's the next revision, with a new agreement in place of any that the neighbor had.
+spec fn Review.adds_agreement_to(self, earlier: Review, neighbor: Name) -> Bool {
+  made = @agreements.last() else return false
+  @revision == earlier.revision + 1
+    and @placed == earlier.placed
+    and identical(@site, earlier.site)
+    and @agreements
+      == earlier.agreements_after_gardens(@revision).filter(it => it.neighbor != neighbor) + [made]
+    and made == Agreement { neighbor, envelope: made.envelope, agreed_at: @revision }
+    and @is_offered(made.envelope, neighbor)
+}
+
 // Agrees to the blocks that are beside the neighbor, provided that they were so in revision `seen`.
 // The rest of the building may have changed meanwhile. Returns false for a repeat, which makes no
 // revision.
 pub fn Review.agree(edit self, neighbor: Name, seen: Int) -> ignorable Bool {
+  // Changes elsewhere don't get in the way, and a repeat is refused just as a first one would be.
+  claim succeeds == (old self).is_ready_for(neighbor, seen)
+
+  // It's refused while a block is in their garden, and not for having nothing to agree to.
+  claim if @builds_in_garden_of(neighbor)
+      and @site.role_of(neighbor) == :neighbor
+      and 1 <= seen <= old @revision {
+    fails Refusal.stale or fails Refusal.outside_plot
+  }
+
+  // They end up agreeing to just what's beside them, and it's a repeat if they already did.
   spec is_new = not (old self).is_just_as_agreed(neighbor)
-  claim if succeeds and is_new { @revision == old @revision + 1 } else { identical(self, old self) }
+  claim if succeeds { @is_just_as_agreed(neighbor) and result == is_new }
 
-  // It's about that neighbor's own sides, and just the blocks that are beside those.
+  // It speaks for that neighbor alone, and leaves the building and the site as they are.
   claim if succeeds and is_new {
-    every it in @agreements {
-      if it.neighbor == neighbor {
-        is_strip_of(it.envelope.strip, @site, neighbor)
-          and (every placed in @placed {
-            it.envelope.solids.has(placed.block.solid(@site.storey_height))
-              == it.envelope.strip.reaches(placed.block.footprint())
-          })
-          and it.agreed_at == @revision
-      }
-    }
+    @adds_agreement_to(old self, neighbor)
+  } else {
+    identical(self, old self)
   }
 
-  // It speaks for that neighbor alone, and covers no block that has changed since they looked.
-  claim every it in @agreements {
-    it.neighbor == neighbor
-      or (old @agreements).has(it)
-      or (not it.stands()
-        and not (old self).respects_gardens()
-        and @builds_in_garden_of(it.neighbor))
-  }
-
-  claim every it in old @agreements {
-    it.neighbor == neighbor
-      or @agreements.has(it)
-      or (it.stands() and @builds_in_garden_of(it.neighbor))
-  }
-
-  claim if succeeds {
-    @site.role_of(neighbor) == :neighbor and @is_agreed_by(neighbor)
-  }
-
-  claim if succeeds and is_new {
-    every it in @agreements {
-      it.neighbor != neighbor or every solid in it.envelope.solids {
-        any shown in @placed {
-          shown.changed_at <= seen and shown.block.solid(@site.storey_height) == solid
-        }
-      }
-    }
-  }
-
-  // So all that they agree to was there in the revision that they saw, and on the same site.
+  // All that they agree to was there in the revision that they saw, and on the same site.
   claim if succeeds and is_new {
     every shown: Review {
       if shown.revision == seen and (old self).follows(shown) {
@@ -474,18 +469,6 @@ pub fn Review.agree(edit self, neighbor: Name, seen: Int) -> ignorable Bool {
     }
   }
 
-  // It's refused while a block is in their garden, and not for having nothing to agree to.
-  claim if @builds_in_garden_of(neighbor)
-      and @site.role_of(neighbor) == :neighbor
-      and 1 <= seen <= old @revision {
-    fails Refusal.stale or fails Refusal.outside_plot
-  }
-
-  // Changes elsewhere don't get in the way, and a repeat is refused just as a first one would be.
-  // Agreeing doesn't change the building.
-  claim succeeds == (old self).is_ready_for(neighbor, seen)
-  claim @placed == old @placed and identical(@site, old @site)
-
   offered = @envelope_for(neighbor, seen)
   is_repeat =
     @agreements.any(it => it.neighbor == neighbor and it.stands() and it.is_to_just(offered.solids))
@@ -493,15 +476,14 @@ pub fn Review.agree(edit self, neighbor: Name, seen: Int) -> ignorable Bool {
 
   @start_revision()
   record(edit @agreements, Agreement { neighbor, envelope: offered, agreed_at: @revision })
-  true
-}
 
-// It's about that neighbor's own sides, and just the blocks that are beside those.
-spec fn Review.is_offered(self, offered: Envelope, neighbor: Name) -> Bool {
-  is_strip_of(offered.strip, @site, neighbor) and every placed in @placed {
-    offered.solids.has(placed.block.solid(@site.storey_height))
-      == offered.strip.reaches(placed.block.footprint())
+  // This makes the proof quicker.
+  prove @agreements.last() is some(made) and every solid: Solid {
+    made.envelope.solids.has(solid)
+      == (@solids().has(solid) and strip_of(@site, neighbor).reaches(solid.footprint))
   }
+
+  true
 }
 
 // What the neighbor would be agreeing to, if they may.
