@@ -83,11 +83,11 @@ test "an edit needs a member of the team, and a block to work on" {
   expect review.add("ada", block("barn", 500, 500, 1, 1, 1)) fails :too_many_blocks
 }
 
-// Revision 4, in which Keller has agreed to the house's west wall, at 2 m.
-fn with_agreement() -> Review {
-  var review = with_house()
-  review.reshape("ada", 2, "house", Reshaping { x: 200 })
-  review.agree("keller", 3)
+// Revision 3, in which Keller has agreed to a house whose west wall is at `x`.
+fn with_agreement(site: Site = hillside(), x: Int = 200) -> Review {
+  var review = Review.new(site)
+  review.add("ada", block("house", x, 500, 1000, 800, 2))
+  review.agree("keller", 2)
   review
 }
 
@@ -99,12 +99,12 @@ test "an agreement lapses when the building comes closer or grows taller, and st
     Reshaping { level: 1 },
     Reshaping { y: 501 },
   )
-  review.reshape("ada", 4, "house", to)
-  expect review.agreements[0].lapsed_at == 5
+  review.reshape("ada", 3, "house", to)
+  expect review.agreements[0].lapsed_at == 4
 
-  review.reshape("ada", 5, "house", Reshaping { x: 200, y: 500, level: 0, roof: 0 })
-  expect review.agreements[0].lapsed_at == 5 and not review.is_agreed_by("keller")
-  review.agree("keller", 6)
+  review.reshape("ada", 4, "house", Reshaping { x: 200, y: 500, level: 0, roof: 0 })
+  expect review.agreements[0].lapsed_at == 4 and not review.is_agreed_by("keller")
+  review.agree("keller", 5)
   expect review.agreements.size == 1 and review.is_agreed_by("keller")
 }
 
@@ -118,12 +118,12 @@ test "an agreement survives changes elsewhere, and a retreat and return" {
   var review = with_agreement()
   review.add("ada", block("tower", 400, 600, 300, 300, 9))
   review.add("ada", block("shed", 2000, 1700, 200, 200, 1))
-  review.agree("rossi", 6)
-  review.reshape("ada", 7, "shed", Reshaping { floors: 2 })
-  review.reshape("ada", 7, "house", Reshaping { width: 1500 })
-  review.reshape("ada", 7, "house", Reshaping { x: 900, floors: 1 })
-  review.reshape("ada", 7, "house", Reshaping { x: 200, floors: 2 })
-  review.remove("ada", 7, "tower")
+  review.agree("rossi", 5)
+  review.reshape("ada", 6, "shed", Reshaping { floors: 2 })
+  review.reshape("ada", 6, "house", Reshaping { width: 1500 })
+  review.reshape("ada", 6, "house", Reshaping { x: 900, floors: 1 })
+  review.reshape("ada", 6, "house", Reshaping { x: 200, floors: 2 })
+  review.remove("ada", 6, "tower")
   expect review.is_agreed_by("keller") and not review.is_agreed_by("rossi")
 }
 
@@ -139,14 +139,14 @@ test "a neighbor can only agree to what they've seen, and changes elsewhere don'
 
 test "an agreement needs a neighbor with a close wall that's on the plot" {
   var review = with_agreement()
-  expect review.agree(each("ada", "otto"), 4) fails :not_allowed
-  expect review.agree("meier", 4) fails :nothing_close
+  expect review.agree(each("ada", "otto"), 3) fails :not_allowed
+  expect review.agree("meier", 3) fails :nothing_close
   expect review.withdraw("meier") fails :no_agreement
   review.withdraw("keller")
   expect review.agreements.is_empty()
 
-  review.reshape("ada", 5, "house", Reshaping { x: -1 })
-  expect review.agree("keller", 6) fails :outside_plot
+  review.reshape("ada", 4, "house", Reshaping { x: -1 })
+  expect review.agree("keller", 5) fails :outside_plot
 }
 
 test "an agreement is a repeat if the footprints and tops beside the neighbor are the same" {
@@ -180,8 +180,8 @@ fn survives(amend: fn(edit Site)) -> Bool {
   var review = with_agreement(), site = hillside()
   amend(edit site)
   review.adopt(site)
-  expect review.revision == 5
-  expect review.agree("keller", 4) fails :stale
+  expect review.revision == 4
+  expect review.agree("keller", 3) fails :stale
   review.is_agreed_by("keller")
 }
 
@@ -254,7 +254,7 @@ test "a new site file doesn't revive an agreement that has lapsed, or move the t
   review.adopt(wider)
   review.adopt(hillside())
   review.adopt(wider)
-  expect review.revision == 7 and review.agreements[0].lapsed_at == 5
+  expect review.revision == 6 and review.agreements[0].lapsed_at == 4
 }
 
 test "one agreement is for all of a neighbor's sides, and lapses beside any of them" {
@@ -299,10 +299,10 @@ test "edits apply in order, in one revision, and only the finished building can 
   ])
   expect next.blocks()
     == [block("house", 300, 500, 1000, 800, 2), block("shed", 1500, 600, 200, 200, 1)]
-  expect next.revision == 5 and next.agreements == review.agreements
+  expect next.revision == 4 and next.agreements == review.agreements
 
   last = each(shed_at(-900), reshaping("house", Reshaping { x: 199 }))
-  expect review.after([last]).agreements[0].lapsed_at == 5
+  expect review.after([last]).agreements[0].lapsed_at == 4
 }
 
 test "the first edit that would be refused gives the reason" {
@@ -372,11 +372,11 @@ test "a block that's brought back keeps its history, including its removal" {
 test "reverting doesn't revive the agreement that the change ended" {
   var review = with_agreement()
   change = review.next_change("ada")
-  review.reshape("ada", 4, "house", Reshaping { roof: 1 })
+  review.reshape("ada", 3, "house", Reshaping { roof: 1 })
   review.revert("ada", change)
-  expect review.agreements[0].lapsed_at == 5
-  expect review.agree("keller", each(4, 5)) fails :stale
-  review.agree("keller", 6)
+  expect review.agreements[0].lapsed_at == 4
+  expect review.agree("keller", each(3, 4)) fails :stale
+  review.agree("keller", 5)
 }
 
 test "reverting ends an agreement just if it brings back something closer, or in the garden" {
@@ -395,14 +395,6 @@ test "reverting ends an agreement just if it brings back something closer, or in
 // ## Gardens
 // Keller's plot runs from x -2000 to 0, and his side is side 3.
 
-// Revision 3, in which Keller has agreed to a house whose west wall is at `x`.
-fn agreed_on(site: Site, x: Int) -> Review {
-  var review = Review.new(site)
-  review.add("ada", block("house", x, 500, 1000, 800, 2))
-  review.agree("keller", 2)
-  review
-}
-
 fn Review.add_shed(edit self, x: Int) { @add("ada", block("shed", x, 600, 200, 200, 1)) }
 
 fn Review.move(edit self, name: Name, x: Int) { @reshape("ada", @revision, name, Reshaping { x }) }
@@ -419,7 +411,7 @@ fn Review.kellers_side(self) -> (Int?, report.Verdict) {
 }
 
 test "an agreement lapses when the house moves deep into the garden, and stays lapsed" {
-  var review = agreed_on(hillside(), 200)
+  var review = with_agreement()
   review.move("house", -1400)
   expect review.outcome() == (4, 4, 1) and review.kellers_side() == (400, :ok)
   expect report.measure(review).outside_plot == ["house"]
@@ -430,7 +422,7 @@ test "an agreement lapses when the house moves deep into the garden, and stays l
 }
 
 test "a shed in the garden ends the agreement, and there's no new one until it's gone" {
-  var review = agreed_on(hillside(), 200)
+  var review = with_agreement()
   review.add_shed(-900)
   expect review.outcome() == (4, 4, 2) and review.kellers_side() == (200, :breach)
   expect review.agree("keller", 3) fails :stale
@@ -443,7 +435,7 @@ test "a shed in the garden ends the agreement, and there's no new one until it's
 }
 
 test "a shed may be in another's garden or touch this one, but not cover a centimeter of it" {
-  var review = agreed_on(hillside(), 200)
+  var review = with_agreement()
   review.add_shed(4500)
   expect review.outcome() == (4, none, 1)
   review.move("shed", -2200)
@@ -455,7 +447,7 @@ test "a shed may be in another's garden or touch this one, but not cover a centi
 test "a sliver of the neighbor's plot that's drawn inside ours counts as ours" {
   var site = hillside()
   for i in [1, 2] { site.neighbors[0].plot[i].x = 3 }
-  var review = agreed_on(site, 0)
+  var review = with_agreement(site, x: 0)
   review.reshape("ada", 3, "house", Reshaping { width: 1200 })
   expect review.outcome() == (4, none, 0)
 
@@ -494,7 +486,7 @@ test "two neighbors' plots may overlap, and a shed on both ends both agreements"
 }
 
 test "an agreement lapses if a new site file puts the garden under a block" {
-  var review = agreed_on(hillside(), 200), site = hillside()
+  var review = with_agreement(), site = hillside()
   review.add_shed(-2500)
   expect review.outcome() == (4, none, 1)
 
@@ -504,7 +496,7 @@ test "an agreement lapses if a new site file puts the garden under a block" {
 }
 
 test "on our own plot, an attic may rise on the agreed house from the minimum distance on" {
-  var review = agreed_on(hillside(), 200)
+  var review = with_agreement()
   review.add("ada", Block { ..block("attic", 400, 500, 800, 800, 1), level: 2 })
   expect review.outcome() == (4, none, 0)
   review.move("attic", 399)
@@ -522,7 +514,7 @@ test "a block in the garden is beside a neighbor who has no close wall, or share
 }
 
 test "an agreement that was saved standing over a shed opens so, and lapses with any change" {
-  var review = agreed_on(hillside(), 200)
+  var review = with_agreement()
   review.add("ada", block("barn", 3000, 1700, 200, 200, 1))  // It's close to Meier too.
   review.agree("rossi", 4)
   review.add_shed(-900)
