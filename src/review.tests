@@ -1,3 +1,4 @@
+// When an agreement lapses. Each part's own tests are beside it, and use the helpers here.
 import ./proposal { RemoveBlock, ReshapeBlock }
 import ./report
 import ./samples { block, hillside }
@@ -10,79 +11,6 @@ fn with_house() -> Review {
   review
 }
 
-test "a reshaping changes only the fields that it names" {
-  var review = with_house()
-  review.reshape("otto", 2, "house", Reshaping { x: 600, width: 900 })
-  expect review.blocks() == [block("house", 600, 500, 900, 800, 2)]
-  review.reshape("otto", 3, "house", Reshaping { y: 1, depth: 2, level: 3, floors: 4, roof: 5 })
-  expect review.blocks() == [Block { ..block("house", 600, 1, 900, 2, 4), level: 3, roof: 5 }]
-  review.remove("ada", 4, "house")
-  expect review.blocks().is_empty() and review.revision == 5
-}
-
-test "an edit can't overwrite somebody else's that it hasn't seen" {
-  var review = with_house()
-  review.add("otto", block("shed", 2000, 500, 200, 200, 1))
-  review.reshape("ada", 2, "house", Reshaping { x: 510 })
-  review.reshape("ada", 2, "house", Reshaping { x: 520 })
-  expect review.reshape("otto", 4, "house", Reshaping { x: 900 }) fails :stale
-  expect review.remove("otto", 4, "house") fails :stale
-  expect review.remove("otto", each(0, 6), "house") fails :no_such_revision
-  review.remove("otto", 5, "house")
-}
-
-test "nor can it once the editor has changed the block again, from another screen" {
-  var review = with_house()
-  review.reshape("otto", 2, "house", Reshaping { x: 900 })
-  review.reshape("ada", 3, "house", Reshaping { roof: 50 })
-  expect review.reshape("ada", 2, "house", Reshaping { x: 510 }) fails :stale
-  expect review.remove("ada", 2, "house") fails :stale
-  review.reshape("ada", 3, "house", Reshaping { x: 910 })
-}
-
-type Editor = Int where 0 <= it <= 2
-type Lag = Int where 0 <= it <= 4
-
-// The editor is looking at a revision that's `lag` behind the latest.
-data Edit { editor: Editor, is_of_shed: Bool, lag: Lag }
-
-test "an edit is stale exactly if anyone else changed that block after the revision that it names" (
-  edits: List<Edit>,
-) {
-  team: List<Name> = ["ada", "otto", "olga"]
-  var review = Review.new(Site { ..hillside(), officers: team[1..] })
-  var history = List<(Name, Name, Int)>()
-  for name in ["house", "shed"] {
-    review.add("ada", block(name, 500, 500, 100, 100, 1))
-    history.push((name, "ada", review.revision))
-  }
-
-  for it in edits {
-    by = team[it.editor]
-    name: Name = if it.is_of_shed { "shed" } else { "house" }
-    seen = max(1, review.revision - it.lag)
-    var removed = copy review
-    if history.any(((changed, editor, at)) => changed == name and editor != by and at > seen) {
-      expect removed.remove(by, seen, name) fails :stale
-      expect review.reshape(by, seen, name, Reshaping { x: 600 }) fails :stale
-    } else {
-      removed.remove(by, seen, name)
-      review.reshape(by, seen, name, Reshaping { x: 600 })
-      history.push((name, by, review.revision))
-    }
-  }
-}
-
-test "an edit needs a member of the team, and a block to work on" {
-  var review = with_house()
-  expect review.reshape("keller", 2, "house", Reshaping { x: 900 }) fails :not_allowed
-  expect review.remove("keller", 2, "house") fails :not_allowed
-  expect review.remove("ada", 2, "barn") fails :no_such_block
-
-  for i in 1..64 { review.add("ada", block("shed-{i}", 500, 500, 1, 1, 1)) }
-  expect review.add("ada", block("barn", 500, 500, 1, 1, 1)) fails :too_many_blocks
-}
-
 // Revision 3, in which Keller has agreed to a house whose west wall is at `x`.
 fn with_agreement(site: Site = hillside(), x: Int = 200) -> Review {
   var review = Review.new(site)
@@ -90,6 +18,26 @@ fn with_agreement(site: Site = hillside(), x: Int = 200) -> Review {
   review.agree("keller", 2)
   review
 }
+
+fn Review.add_shed(edit self, x: Int) { @add("ada", block("shed", x, 600, 200, 200, 1)) }
+
+fn reshaping(name: Name, to: Reshaping) -> BlockEdit { :reshape(ReshapeBlock { name, to }) }
+
+fn removal(name: Name) -> BlockEdit { :remove(RemoveBlock { name }) }
+
+fn shed_at(x: Int) -> BlockEdit { :add(block("shed", x, 600, 200, 200, 1)) }
+
+// Ada proposes the edits, and Otto takes them.
+fn Review.after(self, edits: [BlockEdit]) -> Review {
+  var next = copy self
+  next.take_proposal("otto", @propose("ada", @revision, edits), [])
+  next
+}
+
+// How far somebody is behind the latest revision.
+type Lag = Int where 0 <= it <= 4
+
+// ## Lapsing
 
 test "an agreement lapses when the building comes closer or grows taller, and stays lapsed" {
   var review = with_agreement()
@@ -127,136 +75,6 @@ test "an agreement survives changes elsewhere, and a retreat and return" {
   expect review.is_agreed_by("keller") and not review.is_agreed_by("rossi")
 }
 
-test "a neighbor can only agree to what they've seen, and changes elsewhere don't get in the way" {
-  var review = with_house()
-  review.reshape("ada", 2, "house", Reshaping { x: 300 })
-  review.reshape("ada", 3, "house", Reshaping { x: 100 })
-  review.add("ada", block("shed", 2000, 1700, 200, 200, 1))
-  expect review.agree("keller", 3) fails :stale
-  expect review.agree("keller", 6) fails :no_such_revision
-  review.agree("keller", 4)
-}
-
-test "an agreement needs a neighbor with a close wall that's on the plot" {
-  var review = with_agreement()
-  expect review.agree(each("ada", "otto"), 3) fails :not_allowed
-  expect review.agree("meier", 3) fails :nothing_close
-  expect review.withdraw("meier") fails :no_agreement
-  review.withdraw("keller")
-  expect review.agreements.is_empty()
-
-  review.reshape("ada", 4, "house", Reshaping { x: -1 })
-  expect review.agree("keller", 5) fails :outside_plot
-}
-
-test "an agreement is a repeat if the footprints and tops beside the neighbor are the same" {
-  var review = with_house()
-  porch = block("porch", 300, 100, 200, 200, 1)
-  review.add("ada", porch)
-  review.reshape("ada", 3, "house", Reshaping { x: 200 })
-  review.agree("keller", 4)
-
-  // The house comes last now, with another name and other floors. The porch is there twice.
-  review.remove("ada", 5, "house")
-  review.add("ada", Block { ..porch, name: "twin" })
-  review.add("ada", Block { ..block("hall", 200, 500, 1000, 800, 1), roof: 300 })
-  review.add("ada", block("shed", 2000, 1700, 200, 200, 1))
-  before = review
-  review.agree("keller", 9)
-  expect review == before
-
-  match each(0..3) {
-    0 => review.remove("ada", 9, "hall")
-    1 => review.reshape("ada", 9, "hall", Reshaping { width: 999 })
-    else => review.add("ada", block("closet", 200, 500, 100, 100, 1))
-  }
-
-  expect review.is_agreed_by("keller")
-  review.agree("keller", 10)
-  expect review.revision == 11 and review.agreements[0].agreed_at == 11
-}
-
-fn survives(amend: fn(edit Site)) -> Bool {
-  var review = with_agreement(), site = hillside()
-  amend(edit site)
-  review.adopt(site)
-  expect review.revision == 4
-  expect review.agree("keller", 3) fails :stale
-  review.is_agreed_by("keller")
-}
-
-test "an agreement survives a new site file, unless that changes what was agreed" {
-  expect survives(site => site.limits.height = 500)
-  expect survives(site => site.suns.clear())
-  expect survives(site => site.boundary[1].x = 3001)
-  expect survives(site => site.storey_height = 299)
-  expect not survives(site => site.storey_height = 301)
-  expect not survives(site => site.limits.distance = 500)
-  expect not survives(site => site.ground.height = -150)
-  expect not survives(site => site.boundary[0].x = 1)
-  expect not survives(site => site.boundary[3].neighbor = none)
-}
-
-test "an agreement survives a site file that lists the same boundary the other way round" {
-  expect survives(site => site.boundary = [
-    BoundaryCorner { x: 0, y: 0, neighbor: "keller" },
-    BoundaryCorner { x: 0, y: 2000, neighbor: "rossi" },
-    BoundaryCorner { x: 3400, y: 2000, neighbor: "meier" },
-    BoundaryCorner { x: 3000, y: 0, neighbor: none },
-  ])
-}
-
-type CornerIndex = Int where 0 <= it <= 3
-type Shift = Int where -2 <= it <= 2
-
-// The same sides with the same neighbors, from another first corner, and perhaps backward.
-fn relisted(site: Site, first: CornerIndex, is_backward: Bool) -> Site {
-  sides = site.sides()
-  var boundary = List<BoundaryCorner>()
-  for side in sides[first..] + sides[..first] {
-    start = if is_backward { side.line.to } else { side.line.from }
-    boundary.push(BoundaryCorner { x: start.x, y: start.y, neighbor: side.neighbor })
-  }
-
-  if is_backward { boundary.reverse() }
-  Site { ..site, boundary }
-}
-
-test "how a boundary is listed makes no difference to an agreement, then or after a move" (
-  is_kellers: [Bool; 4],
-  first: CornerIndex,
-  is_backward: Bool,
-  shift: (Shift, Shift),
-) {
-  var site = hillside()
-  for i, edit corner in site.boundary {
-    corner.neighbor = if is_kellers[i] { "keller" } else { none }
-  }
-
-  if not is_kellers.has(true) { return }
-  var review = Review.new(site)
-  review.add("ada", block("hall", 200, 200, 2600, 1600, 2))
-  review.agree("keller", 2)
-
-  var restarted = copy review
-  restarted.adopt(relisted(site, first, is_backward))
-  expect restarted.is_agreed_by("keller")
-
-  moved = Reshaping { x: 200 + shift.0, y: 200 + shift.1 }
-  review.reshape("ada", 3, "hall", moved)
-  restarted.reshape("ada", 3, "hall", moved)
-  expect restarted.is_agreed_by("keller") == review.is_agreed_by("keller")
-}
-
-test "a new site file doesn't revive an agreement that has lapsed, or move the time that it did" {
-  var review = with_agreement(), wider = hillside()
-  wider.limits.distance = 500
-  review.adopt(wider)
-  review.adopt(hillside())
-  review.adopt(wider)
-  expect review.revision == 6 and review.agreements[0].lapsed_at == 4
-}
-
 test "one agreement is for all of a neighbor's sides, and lapses beside any of them" {
   var site = hillside()
   site.boundary[0].neighbor = "keller"
@@ -274,128 +92,8 @@ test "one agreement is for all of a neighbor's sides, and lapses beside any of t
   expect not review.is_agreed_by("keller")
 }
 
-// ## Several edits at once
-
-fn reshaping(name: Name, to: Reshaping) -> BlockEdit { :reshape(ReshapeBlock { name, to }) }
-
-fn removal(name: Name) -> BlockEdit { :remove(RemoveBlock { name }) }
-
-fn shed_at(x: Int) -> BlockEdit { :add(block("shed", x, 600, 200, 200, 1)) }
-
-// Ada proposes the edits, and Otto takes them.
-fn Review.after(self, edits: [BlockEdit]) -> Review {
-  var next = copy self
-  next.take_proposal("otto", @propose("ada", @revision, edits), [])
-  next
-}
-
-test "edits apply in order, in one revision, and only the finished building can end an agreement" {
-  review = with_agreement()
-  next = review.after([
-    reshaping("house", Reshaping { x: 100 }),
-    shed_at(-900),
-    reshaping("shed", Reshaping { x: 1500 }),
-    reshaping("house", Reshaping { x: 300 }),
-  ])
-  expect next.blocks()
-    == [block("house", 300, 500, 1000, 800, 2), block("shed", 1500, 600, 200, 200, 1)]
-  expect next.revision == 4 and next.agreements == review.agreements
-
-  last = each(shed_at(-900), reshaping("house", Reshaping { x: 199 }))
-  expect review.after([last]).agreements[0].lapsed_at == 4
-}
-
-test "the first edit that would be refused gives the reason" {
-  var review = with_house()
-  review.reshape("otto", 2, "house", Reshaping { x: 600 })
-  shed = shed_at(1500)
-  expect review.propose("keller", 3, []) fails :not_allowed
-  expect review.propose("ada", 3, []) fails :bad_request
-  expect review.propose("ada", 2, [shed, shed, removal("house")]) fails :name_taken
-  expect review.propose("ada", 2, [shed, removal("house"), shed]) fails :stale
-  expect review.propose("ada", 3, [removal("house"), removal("house")]) fails :no_such_block
-  expect review.propose("ada", each(0, 4), [shed, removal("shed")]) fails :no_such_revision
-  expect review.propose("ada", 2, [shed, removal("shed")]).blocks == review.blocks()
-}
-
-test "the building can't have too many blocks, even between two edits" {
-  var review = with_house()
-  for i in 1..64 { review.add("ada", block("shed-{i}", 500, 500, 1, 1, 1)) }
-  expect review.after([shed_at(1500), removal("house")]) fails :too_many_blocks
-  expect review.after([removal("house"), shed_at(1500)]).placed.size == 64
-}
-
-test "the blocks that the edits name count as changed by whoever takes them, and no others do" {
-  var review = with_house()
-  review.add("ada", block("barn", 2000, 500, 200, 200, 1))
-  as_it_was: List<BlockEdit> =
-    each([reshaping("house", Reshaping {})], [removal("house"), :add(review.blocks()[0])])
-  var next = review.after(as_it_was + [shed_at(1500)])
-  expect next.remove("ada", 3, each("house", "shed")) fails :stale
-  next.remove("ada", 3, "barn")
-
-  // Otto has to have seen Ada's change, but not his own.
-  expect next.remove("otto", 1, "house") fails :stale
-  next.remove("otto", 2, "house")
-  next.remove("otto", 1, "shed")
-}
-
-// ## Taking a change back
-
-test "reverting puts the blocks back in their order, and only those that differ count as changed" {
-  var review = with_house()
-  review.add("ada", block("barn", 2000, 500, 200, 200, 1))
-  (blocks, change) = (review.blocks(), review.next_change("otto"))
-  edits: List<BlockEdit> =
-    each([removal("house"), shed_at(1500)], [reshaping("house", Reshaping { roof: 1 })])
-  review = review.after(edits)
-
-  review.revert("otto", change)
-  expect review.revision == 5 and review.blocks() == blocks
-  expect review.remove("ada", 4, "house") fails :stale
-  review.remove("ada", 3, "barn")
-  review.remove("otto", 2, "house")
-}
-
-test "a block that's brought back keeps its history, including its removal" {
-  var review = with_house()
-  review.reshape("otto", 2, "house", Reshaping { x: 600 })
-  (remover, must_have_seen): (Name, Int) = each(("ada", 3), ("otto", 4))
-  change = review.next_change(remover)
-  review.remove(remover, 3, "house")
-
-  review.revert("ada", change)
-  expect review.remove("ada", must_have_seen - 1, "house") fails :stale
-  review.remove("ada", must_have_seen, "house")
-}
-
-test "reverting doesn't revive the agreement that the change ended" {
-  var review = with_agreement()
-  change = review.next_change("ada")
-  review.reshape("ada", 3, "house", Reshaping { roof: 1 })
-  review.revert("ada", change)
-  expect review.agreements[0].lapsed_at == 4
-  expect review.agree("keller", each(3, 4)) fails :stale
-  review.agree("keller", 5)
-}
-
-test "reverting ends an agreement just if it brings back something closer, or in the garden" {
-  (x, lapsed_at): (Int, Int?) = each((199, some(7)), (-900, some(7)), (200, none), (4500, none))
-  var review = with_house()
-  review.reshape("ada", 2, "house", Reshaping { x: 200 })
-  review.add_shed(x)
-  change = review.next_change("ada")
-  review.remove("ada", 4, "shed")
-  review.agree("keller", 5)
-
-  review.revert("ada", change)
-  expect review.agreements[0].lapsed_at == lapsed_at
-}
-
 // ## Gardens
 // Keller's plot runs from x -2000 to 0, and his side is side 3.
-
-fn Review.add_shed(edit self, x: Int) { @add("ada", block("shed", x, 600, 200, 200, 1)) }
 
 fn Review.move(edit self, name: Name, x: Int) { @reshape("ada", @revision, name, Reshaping { x }) }
 
