@@ -11,11 +11,13 @@ import ./protocol { Message }
 import ./report { AgreementStatus, DistanceFinding, Report }
 import ./review
 import ./samples
+import ./scenes/requests {
+  add, add_house, add_shed, agree, drop_trial, greeting, move_house, promise, raise_house, remove,
+  reshape_house, take_trial, token_of, try_edits, try_third_floor, undo, withdraw,
+}
 import ./trial_report { TrialReport }
 
 with scenarios
-
-fn token_of(person: Str) -> Text { "a-long-token-for-{person}" }
 
 fn tokens_for(holders: [Str]) -> Text {
   "TOKENS={holders.map(name => "{name}:{token_of(name)}").join(",")}"
@@ -49,12 +51,11 @@ fn reports_in(lines: Str) -> List<Report> {
 }
 
 // Joins on a new connection, which is named after the person.
-fn join(person: Str) -> Text {
-  send(person, `{"type":"join","token":"TOKEN"}`.replace("TOKEN", token_of(person)))
-}
+fn join(person: Str) -> Text { send(person, greeting(person)) }
 
-const add_house =
-  `{"type":"add","name":"house","x":500,"y":500,"width":1000,"depth":800,"floors":2}`
+fn join_all(people: [Str]) {
+  for person in people { _ = join(person) }
+}
 
 test "a confirmed block survives a power failure" {
   with_server(() => {
@@ -71,7 +72,7 @@ test "a confirmed block survives a power failure" {
 test "a bad request is told what's wrong with it" {
   with_server(() => {
     _ = join("ada")
-    expect send("ada", add_house.replace("1000", "0")).contains("width")
+    expect send("ada", add("house", 500, 500, 0, 800, 2)).contains("width")
     expect send("ada", add_house).starts_with(`{"type":"accepted","revision":2}`)
   })
 }
@@ -148,24 +149,18 @@ test "whoever has the tokens, a start names just those who can't join, in the si
 
 test "anyone else is told nothing, and is disconnected" {
   with_server(() => {
-    greeting = each(
-      `{"type":"join","token":"a-long-token-for-nobody"}`,
-      `{"type":"join","token":"a-long-token-for-stranger"}`,
-      add_house,
-    )
-    reply = write_bytes("visitor", "{greeting}\n{add_house}\n", 1s)
+    first_line = each(greeting("nobody"), greeting("stranger"), add_house)
+    reply = write_bytes("visitor", "{first_line}\n{add_house}\n", 1s)
     expect reply.is_closed()
     expect reply.bytes().utf8_lossy().trim_end()
       == `{"type":"refused","reason":"not_joined","detail":"Begin by joining with your token."}`
   })
 }
 
-const move_house = `{"type":"reshape","seen":2,"name":"house","to":{"x":200}}`
-
 test "when two people move a block at once, one of them is told that it has changed" {
   with_server(() => {
     simulate(only: [], () => {
-      for person in ["ada", "otto"] { _ = join(person) }
+      join_all(["ada", "otto"])
       _ = send("ada", add_house)
       replies = tasks.map(["ada", "otto"], person => send(person, move_house))
       expect replies.count(reply => reply.contains(`{"type":"accepted","revision":3}`)) == 1
@@ -174,8 +169,6 @@ test "when two people move a block at once, one of them is told that it has chan
   })
 }
 
-fn move_to(y: Int) -> Text { move_house.replace(`"x":200`, "\"y\":{y}") }
-
 test "everyone is sent each revision once, in order, with what was measured on it" {
   with_server(() => {
     simulate(only: [], () => {
@@ -183,9 +176,10 @@ test "everyone is sent each revision once, in order, with what was measured on i
         expect reports_in(join(person)).map(it => it.revision) == [1]
       }
 
+      moves = [600, 700].map(y => reshape_house("y", y, seen: 2)).join("\n")
       (to_ada, to_otto) = tasks.all(
-        () => send("ada", "{add_house}\n{move_to(600)}\n{move_to(700)}"),
-        () => send("otto", add_house.replace("house", "barn")),
+        () => send("ada", "{add_house}\n{moves}"),
+        () => send("otto", add("barn", 500, 500, 1000, 800, 2)),
       )
       reports = reports_in(receive("keller"))
       expect reports.map(it => it.revision) == [2, 3, 4, 5]
@@ -204,9 +198,11 @@ test "everyone is sent each revision once, in order, with what was measured on i
 
 test "someone who stops reading holds nobody up, and catches up afterward" {
   with_server(() => {
-    for person in ["ada", "keller"] { _ = join(person) }
+    join_all(["ada", "keller"])
     _ = send("ada", add_house)
-    for y in 1..=400 { expect send("ada", move_to(y)).contains("accepted") }
+    for y in 1..=400 {
+      expect send("ada", reshape_house("y", y, seen: 2)).contains("accepted")
+    }
 
     revisions = reports_in(receive("keller")).map(it => it.revision)
     expect revisions.is_sorted() and revisions.last() == 402 and revisions.size < 401
@@ -216,7 +212,7 @@ test "someone who stops reading holds nobody up, and catches up afterward" {
 // This runs many times, with a crash, a power loss or a bad disk at each step in turn.
 test "whatever fails, a revision that anyone has heard of is kept" {
   with_server(() => {
-    for person in ["ada", "keller"] { _ = join(person) }
+    join_all(["ada", "keller"])
     heard = simulate(() => send("ada", add_house) + receive("keller"))
 
     start([])
@@ -227,12 +223,9 @@ test "whatever fails, a revision that anyone has heard of is kept" {
   })
 }
 
-const agree = `{"type":"agree","seen":3}`
-const raise_house = `{"type":"reshape","seen":3,"name":"house","to":{"roof":10}}`
-
 // Ends at revision 3, with the house 2 m from Keller.
 fn propose_close_wall() {
-  for person in ["ada", "keller"] { _ = join(person) }
+  join_all(["ada", "keller"])
   expect reports_in(send("ada", "{add_house}\n{move_house}")).map(it => it.breaches) == [0, 1]
   _ = receive("keller")
 }
@@ -240,7 +233,7 @@ fn propose_close_wall() {
 test "an agreement lifts a breach for everyone, outlasts a restart, and lapses with a taller wall" {
   with_server(() => {
     propose_close_wall()
-    _ = send("keller", agree)
+    _ = send("keller", agree(3))
     expect reports_in(receive("ada"))[0].breaches == 0
 
     power_loss()
@@ -258,24 +251,21 @@ test "an agreement that crosses with a taller wall never covers it" {
   with_server(() => {
     simulate(only: [], () => {
       propose_close_wall()
-      _ = tasks.all(() => send("keller", agree), () => send("ada", raise_house))
+      _ = tasks.all(() => send("keller", agree(3)), () => send("ada", raise_house))
       latest = reports_in(join("otto"))[0]
       expect latest.blocks[0].roof == 10 and latest.distances[3].verdict is :breach
     })
   })
 }
 
-const add_shed = `{"type":"add","name":"shed","x":-900,"y":600,"width":200,"depth":200,"floors":1}`
-
 test "an agreement that crosses with a shed in the garden never stands" {
   with_server(() => {
     simulate(only: [], () => {
       propose_close_wall()
-      _ = tasks.all(() => send("keller", agree), () => send("ada", add_shed))
+      _ = tasks.all(() => send("keller", agree(3)), () => send("ada", add_shed))
       latest = reports_in(join("otto"))[0]
       expect latest.outside_plot == ["shed"] and latest.distances[3].verdict is :breach
-      expect send("keller", agree.replace("3", "{latest.revision}"))
-        .contains(`"reason":"outside_plot"`)
+      expect send("keller", agree(latest.revision)).contains(`"reason":"outside_plot"`)
     })
   })
 }
@@ -283,11 +273,10 @@ test "an agreement that crosses with a shed in the garden never stands" {
 test "only the team can remove a block, and its breach goes with it" {
   with_server(() => {
     propose_close_wall()
-    remove_house = `{"type":"remove","seen":3,"name":"house"}`
-    expect send("keller", remove_house).contains(`"reason":"not_allowed"`)
-    expect send("ada", remove_house.replace("3", "4")).contains(`"reason":"no_such_revision"`)
+    expect send("keller", remove("house", seen: 3)).contains(`"reason":"not_allowed"`)
+    expect send("ada", remove("house", seen: 4)).contains(`"reason":"no_such_revision"`)
 
-    latest = reports_in(send("ada", remove_house))[0]
+    latest = reports_in(send("ada", remove("house", seen: 3)))[0]
     expect latest.revision == 4 and latest.blocks.is_empty() and latest.breaches == 0
   })
 }
@@ -295,9 +284,9 @@ test "only the team can remove a block, and its breach goes with it" {
 test "a neighbor can withdraw, but can't flood the meeting" {
   with_server(() => {
     propose_close_wall()
-    _ = send("keller", agree)
-    expect reports_in(send("keller", `{"type":"withdraw"}`))[0].distances[3].verdict is :breach
-    expect send("keller", "{agree}\n".repeat(70).trim_end()).contains("try_later")
+    _ = send("keller", agree(3))
+    expect reports_in(send("keller", withdraw))[0].distances[3].verdict is :breach
+    expect send("keller", "{agree(3)}\n".repeat(70).trim_end()).contains("try_later")
     expect send("ada", raise_house).contains("accepted")
   })
 }
@@ -312,7 +301,7 @@ fn shadows_in(lines: Str) -> List<Text> {
 // centimeter. So the shadow is 1255 cm long, of which the last 555 are on Rossi's plot.
 test "a neighbor gets the shadow on their own plot, and the team gets them all" {
   with_server(() => {
-    for person in ["ada", "keller"] { _ = join(person) }
+    join_all(["ada", "keller"])
     all = shadows_in(send("ada", add_house))
     expect all.size == 2 and all[0].starts_with("keller morning")
     expect all[1] == "rossi winter-noon 555179"
@@ -334,15 +323,11 @@ fn meeting_with_rossi_up_to(north: Int) -> (Text, List<Text>) {
     start([])
     _ = join("ada")
     to_keller.add(join("keller").cut('\n').1 else "")
-    for change in [add_house, move_house.replace(`"seen":2`, `"seen":3`)] {
+    for change in [add_house, reshape_house("x", 200, seen: 3)] {
       _ = send("ada", change)
-      for seen in 1..=5 {
-        to_keller.add(send("keller", "\{\"type\":\"agree\",\"seen\":{seen}}"))
-      }
+      for seen in 1..=5 { to_keller.add(send("keller", agree(seen))) }
 
-      for line in ["nonsense", add_house, `{"type":"withdraw"}`] {
-        to_keller.add(send("keller", line))
-      }
+      for line in ["nonsense", add_house, withdraw] { to_keller.add(send("keller", line)) }
     }
 
     to_rossi = shadows_in(join("rossi"))
@@ -382,18 +367,17 @@ test "a request may be 32,768 bytes long, and a longer one is the last that's an
 
 test "so may a first line, and a longer one is refused without waiting for its end" {
   with_server(() => {
-    greeting = `{"type":"join","token":"a-long-token-for-ada"}`
-    expect send("fits", greeting.pad_end(32_768)).starts_with(`{"type":"welcome"`)
+    line = greeting("ada")
+    expect send("fits", line.pad_end(32_768)).starts_with(`{"type":"welcome"`)
 
-    too_long = each("{greeting.pad_end(32_769)}\n", greeting.pad_end(40_000))
+    too_long = each("{line.pad_end(32_769)}\n", line.pad_end(40_000))
     expect_too_long(write_bytes("too-long", too_long, 10s))
   })
 }
 
 test "a neighbor has 60 requests a minute on any connection, and the team has no limit" {
   with_server(() => {
-    for person in ["ada", "keller", "meier"] { _ = join(person) }
-    withdraw = `{"type":"withdraw"}`
+    join_all(["ada", "keller", "meier"])
     burst = "{withdraw}\n".repeat(61).trim_end()
     replies = send("keller", burst)
     expect replies.count("no_agreement") == 60 and replies.count("try_later") == 1
@@ -410,9 +394,9 @@ test "a neighbor has 60 requests a minute on any connection, and the team has no
 
 test "someone who leaves the server waiting a minute to send is disconnected" {
   with_server(() => {
-    for person in ["ada", "keller"] { _ = join(person) }
+    join_all(["ada", "keller"])
     _ = send("ada", add_house)
-    _ = send("ada", List.filled_by(100, y => move_to(y)).join("\n"))
+    _ = send("ada", List.filled_by(100, y => reshape_house("y", y, seen: 2)).join("\n"))
 
     (pause, is_closed) = each((50s, false), (70s, true))
     wait(pause)
@@ -422,9 +406,8 @@ test "someone who leaves the server waiting a minute to send is disconnected" {
 
 // Returns the names of the new connections that were welcomed. The rest have to be told why not.
 fn join_at_once(person: Str, prefix: Str, count: Int) -> List<Text> {
-  greeting = `{"type":"join","token":"TOKEN"}`.replace("TOKEN", token_of(person))
   names = List.filled_by(count, i => "{prefix}-{i}")
-  replies = tasks.map(names, name => write_bytes(name, "{greeting}\n", 10s))
+  replies = tasks.map(names, name => write_bytes(name, "{greeting(person)}\n", 10s))
   var welcomed = List<Text>()
   for i, reply in replies {
     if reply.bytes().starts_with(`{"type":"welcome"`) {
@@ -475,27 +458,14 @@ test "each neighbor has 16 connections of their own, and gets back each one that
 // been sent.
 fn with_agreed_house(scenario: fn()) {
   with_server(() => {
-    for person in ["ada", "keller"] { _ = join(person) }
-    _ = send("ada", add_house.replace(`"x":500`, `"x":200`))
-    _ = send("keller", `{"type":"agree","seen":2}`)
-    for person in ["otto", "meier", "rossi"] { _ = join(person) }
+    join_all(["ada", "keller"])
+    _ = send("ada", add("house", 200, 500, 1000, 800, 2))
+    _ = send("keller", agree(2))
+    join_all(["otto", "meier", "rossi"])
     _ = receive("ada")
     scenario()
   })
 }
-
-fn trying(edits: [Text]) -> Text {
-  `{"type":"try","seen":3,"edits":[EDITS]}`.replace("EDITS", edits.join(","))
-}
-
-fn house_to(fields: Str) -> Text {
-  `{"type":"reshape","name":"house","to":{FIELDS}}`.replace("FIELDS", fields)
-}
-
-const third_floor =
-  `{"type":"try","seen":3,"edits":[{"type":"reshape","name":"house","to":{"floors":3}}]}`
-
-fn on_trial(request: Str, number: Int) -> Text { "\{\"type\":\"{request}\",\"trial\":{number}}" }
 
 // Sends a request, and sums up the reply.
 fn ask(person: Str, request: Str) -> Text {
@@ -514,44 +484,44 @@ fn ask(person: Str, request: Str) -> Text {
 
 test "a trial makes no revision until it's taken, and can only be ended once" {
   with_agreed_house(() => {
-    expect send("ada", third_floor).starts_with(`{"type":"accepted","trial":1}`)
-    expect ask("otto", on_trial("drop", 1)) == "trial 1"
-    expect ask("otto", on_trial(each("take", "drop"), 1)) == "stale"
+    expect send("ada", try_third_floor).starts_with(`{"type":"accepted","trial":1}`)
+    expect ask("otto", drop_trial(1)) == "trial 1"
+    expect ask("otto", each(take_trial(1), drop_trial(1))) == "stale"
 
-    expect ask("ada", "{third_floor}\n{third_floor}") == "trial 2, trial 3"
-    for number in [0, 2, 4] { expect ask("ada", on_trial("take", number)) == "stale" }
+    expect ask("ada", "{try_third_floor}\n{try_third_floor}") == "trial 2, trial 3"
+    for number in [0, 2, 4] { expect ask("ada", take_trial(number)) == "stale" }
     expect reports_in(receive("rossi")).is_empty()
 
-    expect ask("otto", on_trial("take", 3)) == "revision 4"
+    expect ask("otto", take_trial(3)) == "revision 4"
     expect reports_in(receive("rossi")).map(it => (it.revision, it.blocks[0].floors)) == [(4, 3)]
-    expect ask("otto", on_trial("take", 3)) == "stale"
+    expect ask("otto", take_trial(3)) == "stale"
   })
 }
 
 test "each kind of edit ends a trial, and one that's refused doesn't" {
   with_agreed_house(() => {
-    _ = ask("ada", third_floor)
+    _ = ask("ada", try_third_floor)
     expect ask("otto", add_house) == "name_taken"
-    expect ask("keller", withdraw_all) == "revision 4"
-    expect ask("keller", agree) == "revision 5"
-    expect ask("ada", on_trial("take", 2)) == "stale"
+    expect ask("keller", withdraw) == "revision 4"
+    expect ask("keller", agree(3)) == "revision 5"
+    expect ask("ada", take_trial(2)) == "stale"
 
     (request, reply) = each(
       (add_shed, "revision 6"),
       (raise_house, "revision 6"),
-      (`{"type":"remove","seen":3,"name":"house"}`, "revision 6"),
-      (on_trial("drop", 3), "trial 3"),
+      (remove("house", seen: 3), "revision 6"),
+      (drop_trial(3), "trial 3"),
     )
     expect ask("otto", request) == reply
-    expect ask("ada", on_trial("take", 3)) == "stale"
+    expect ask("ada", take_trial(3)) == "stale"
   })
 }
 
 test "an edit in a trial has no `seen` of its own, and only changes the building" {
   with_agreed_house(() => {
-    inner = each(raise_house, agree, `{"type":"withdraw"}`, third_floor)
-    expect ask("ada", trying([inner])) == "bad_request"
-    expect ask("ada", trying([house_to(`"roof":10`)])) == "trial 1"
+    inner = each(raise_house, agree(3), withdraw, try_third_floor)
+    expect ask("ada", try_edits([inner], seen: 3)) == "bad_request"
+    expect ask("ada", try_edits([reshape_house("roof", 10)], seen: 3)) == "trial 1"
   })
 }
 
@@ -584,7 +554,7 @@ fn kellers(agreed_at: Int, lapsed_at: Int?) -> AgreementStatus {
 
 test "everyone is shown a trial, even if they join later, and is told when it's dropped" {
   with_agreed_house(() => {
-    to_ada = send("ada", third_floor)
+    to_ada = send("ada", try_third_floor)
     expect news_in(to_ada) == ["trial 1 on 3"] and not to_ada.contains("revision")
     shown = trials_in(to_ada)[0]
     expect shown.by == "ada" and shown.would_lapse == ["keller"]
@@ -599,10 +569,10 @@ test "everyone is shown a trial, even if they join later, and is told when it's 
     expect news_in(to_otto) == ["report 3", "trial 1 on 3"] and trials_in(to_otto) == [shown]
     expect reports_in(to_otto)[0].agreements == [kellers(3, none)]
 
-    expect send("otto", on_trial("drop", 1)).lines()
+    expect send("otto", drop_trial(1)).lines()
       == [`{"type":"accepted","trial":1}`, `{"type":"dropped","trial":1}`]
     for person in ["ada", "keller"] { expect news_in(receive(person)) == ["dropped 1"] }
-    expect ask("ada", on_trial("take", 1)) == "stale"
+    expect ask("ada", take_trial(1)) == "stale"
     expect news_in(rejoin("meier")) == ["report 3"]
   })
 }
@@ -612,15 +582,18 @@ fn findings_in(line: Str) -> Text { line.cut_text(`"breaches"`).1 else panic("it
 
 test "taking a trial of several edits gives what it showed, as the taker's change" {
   with_agreed_house(() => {
-    add_wing = `{"type":"add","name":"wing","x":1200,"y":500,"width":600,"depth":400,"floors":1}`
-    expect ask("ada", trying([house_to(`"x":100`), add_wing, house_to(`"x":300`)])) == "trial 1"
+    add_wing = add("wing", 1200, 500, 600, 400, 1)
+    expect ask(
+      "ada",
+      try_edits([reshape_house("x", 100), add_wing, reshape_house("x", 300)], seen: 3),
+    ) == "trial 1"
     tried = receive("otto")
     shown = trials_in(tried)[0]
     expect shown.floor_area.measured == 1_800_000 and shown.breaches == 0
     expect shown.distances[3].measured == 300 and shown.distances[3].verdict is :agreed
     expect shown.would_lapse.is_empty()
 
-    taken = send("otto", on_trial("take", 1))
+    taken = send("otto", take_trial(1))
     expect taken.starts_with(`{"type":"accepted","revision":4}`) and news_in(taken) == ["report 4"]
     expect findings_in(taken) == findings_in(tried.trim_end())
     expect reports_in(taken)[0].agreements == [kellers(3, none)]
@@ -630,9 +603,9 @@ test "taking a trial of several edits gives what it showed, as the taker's chang
 
 test "a trial is measured again after an agreement is withdrawn, and after one is made" {
   with_agreed_house(() => {
-    _ = ask("ada", trying([house_to(`"x":300`)]))
-    expect ask("keller", withdraw_all) == "revision 4"
-    expect ask("keller", agree) == "revision 5"
+    _ = ask("ada", try_edits([reshape_house("x", 300)], seen: 3))
+    expect ask("keller", withdraw) == "revision 4"
+    expect ask("keller", agree(3)) == "revision 5"
     lines = receive("meier")
     expect news_in(lines)
       == ["trial 1 on 3", "report 4", "trial 2 on 4", "report 5", "trial 3 on 5"]
@@ -642,10 +615,10 @@ test "a trial is measured again after an agreement is withdrawn, and after one i
 
 test "someone who falls far behind on trials is never left showing one that's over" {
   with_agreed_house(() => {
-    for _ in 0..200 { _ = send("ada", third_floor) }
+    for _ in 0..200 { _ = send("ada", try_third_floor) }
     (request, last_news) = each(
-      (on_trial("drop", 200), "trial 200 on 3, dropped 200"),
-      (third_floor, "trial 200 on 3, trial 201 on 3"),
+      (drop_trial(200), "trial 200 on 3, dropped 200"),
+      (try_third_floor, "trial 200 on 3, trial 201 on 3"),
       (raise_house, "trial 200 on 3, report 4"),
     )
     _ = send("ada", request)
@@ -656,8 +629,6 @@ test "someone who falls far behind on trials is never left showing one that's ov
 
 // ## Long lines
 
-fn try_on_bare_site(adds: [Text]) -> Text { trying(adds).replace(`"seen":3`, `"seen":1`) }
-
 fn expect_too_long(reply: scenarios.Reply) {
   expect reply.is_closed()
   expect reply.bytes().utf8_lossy().lines()
@@ -667,11 +638,11 @@ fn expect_too_long(reply: scenarios.Reply) {
 test "64 blocks can be tried at once, and a line that's too long is told so" {
   with_server(() => {
     _ = join("ada")
-    line = try_on_bare_site(List.filled_by(64, i => {
-      (x, y) = (500 + 100 * (i % 8), 500 + 100 * (i / 8))
-      json.encode(BlockEdit.add(samples.block("house-{i}", x, y, 100, 100, 2)))
-    }))
+    adds = List.filled_by(64, i => {
+      add("house-{i}", 500 + 100 * (i % 8), 500 + 100 * (i / 8), 100, 100, 2)
+    })
 
+    line = try_edits(adds, seen: 1)
     shown = trials_in(send("ada", line))
     expect shown.map(it => (it.trial, it.floor_area.measured, it.breaches)) == [(1, 1_280_000, 0)]
     expect ask("ada", line.pad_end(32_768)) == "trial 2"
@@ -690,7 +661,9 @@ test "so can the building that takes the most bytes to write" {
       json.encode(BlockEdit.add(Block { ..widest, level: -100, roof: 1_000 }))
     })
 
-    expect ask("ada", try_on_bare_site(adds).replace(":", ": ").replace(",", ", ")) == "trial 1"
+    // Many clients write a space after each colon and comma.
+    spaced = try_edits(adds, seen: 1).replace(":", ": ").replace(",", ", ")
+    expect ask("ada", spaced) == "trial 1"
   })
 }
 
@@ -707,12 +680,7 @@ test "each line is answered, whatever its size and ending, and however it arrive
   with_server(() => {
     for size in [drawn, 32_767, 32_768, 32_769] {
       if not is_first { _ = join("ada") }
-      request = if is_first {
-        `{"type":"join","token":"a-long-token-for-ada"}`
-      } else {
-        withdraw_all
-      }
-
+      request = if is_first { greeting("ada") } else { withdraw }
       line = request.pad_end(size) + if is_crlf { "\r\n" } else { "\n" }
 
       var reply = write_bytes("ada", line[..line.size - tail], 1s)
@@ -742,15 +710,15 @@ fn report_seen_by(person: Str) -> Report {
 
 test "a promise becomes an agreement in the revision that takes the trial, and can then lapse" {
   with_agreed_house(() => {
-    _ = ask("ada", third_floor)
-    expect ask("keller", on_trial("promise", 1)) == "trial 2"
+    _ = ask("ada", try_third_floor)
+    expect ask("keller", promise(1)) == "trial 2"
     shown = trial_seen_by("otto")
     expect shown.trial == 2 and shown.based_on == 3 and shown.promised == ["keller"]
     expect shown.would_lapse.is_empty() and shown.breaches == 0
     expect shown.distances[3].verdict is :agreed
 
-    expect ask("ada", on_trial("take", 1)) == "stale"
-    expect ask("ada", on_trial("take", 2)) == "revision 4"
+    expect ask("ada", take_trial(1)) == "stale"
+    expect ask("ada", take_trial(2)) == "revision 4"
     expect report_seen_by("otto").agreements == [kellers(4, none)]
     expect ask("ada", raise_house) == "revision 5"
     expect report_seen_by("otto").agreements == [kellers(4, 5)]
@@ -759,125 +727,121 @@ test "a promise becomes an agreement in the revision that takes the trial, and c
 
 test "a promise is void once its trial is replaced, even by the same one" {
   with_agreed_house(() => {
-    _ = ask("ada", third_floor)
-    expect ask("keller", on_trial("promise", 1)) == "trial 2"
-    expect ask("ada", third_floor) == "trial 3"
+    _ = ask("ada", try_third_floor)
+    expect ask("keller", promise(1)) == "trial 2"
+    expect ask("ada", try_third_floor) == "trial 3"
     shown = trial_seen_by("otto")
     expect shown.trial == 3 and shown.promised.is_empty() and shown.would_lapse == ["keller"]
 
-    for number in [1, 2, 4] { expect ask("keller", on_trial("promise", number)) == "stale" }
-    expect ask("ada", on_trial("take", 3)) == "revision 4"
+    for number in [1, 2, 4] { expect ask("keller", promise(number)) == "stale" }
+    expect ask("ada", take_trial(3)) == "revision 4"
     taken = report_seen_by("otto")
     expect taken.agreements == [kellers(3, 4)]
     expect taken.breaches == 1 and breached_sides(taken.distances) == [3]
   })
 }
 
-const withdraw_all = `{"type":"withdraw"}`
-
 test "withdrawing takes back a promise, and only makes a revision if an agreement stands" {
   with_agreed_house(() => {
-    _ = ask("ada", trying([house_to(`"y":1000`)]))
+    _ = ask("ada", try_edits([reshape_house("y", 1000)], seen: 3))
     tried = trial_seen_by("otto")
     expect tried.breaches == 2 and breached_sides(tried.distances) == [2, 3]
 
-    expect ask("meier", on_trial("promise", 1)) == "nothing_close"
-    expect ask("rossi", on_trial("promise", 1)) == "trial 2"
-    expect ask("keller", on_trial("promise", 1)) == "trial 3"
+    expect ask("meier", promise(1)) == "nothing_close"
+    expect ask("rossi", promise(1)) == "trial 2"
+    expect ask("keller", promise(1)) == "trial 3"
     by_both = trial_seen_by("otto")
     expect by_both.trial == 3 and by_both.promised == ["keller", "rossi"] and by_both.breaches == 0
 
-    expect ask("keller", withdraw_all) == "revision 4"
+    expect ask("keller", withdraw) == "revision 4"
     lines = receive("otto")
     expect news_in(lines) == ["report 4", "trial 4 on 4"]
     (present, by_one) = (reports_in(lines)[0], trials_in(lines)[0])
     expect present.blocks[0].y == 500 and present.agreements.is_empty() and present.breaches == 1
     expect by_one.promised == ["rossi"] and by_one.would_lapse.is_empty() and by_one.breaches == 1
 
-    expect ask("rossi", withdraw_all) == "trial 5"
+    expect ask("rossi", withdraw) == "trial 5"
     last = receive("otto")
     expect news_in(last) == ["trial 5 on 4"] and trials_in(last)[0].breaches == 2
-    expect ask("rossi", withdraw_all) == "no_agreement"
+    expect ask("rossi", withdraw) == "no_agreement"
   })
 }
 
 test "a repeated promise or agreement is accepted, and doesn't keep the trial from being taken" {
   with_agreed_house(() => {
-    _ = ask("ada", trying([house_to(`"roof":50`)]))
-    expect ask("keller", on_trial("promise", 1)) == "trial 2"
+    _ = ask("ada", try_edits([reshape_house("roof", 50)], seen: 3))
+    expect ask("keller", promise(1)) == "trial 2"
     _ = receive("otto")
 
-    expect send("keller", on_trial("promise", 1)) == `{"type":"accepted","trial":2}`
-    expect send("keller", agree) == `{"type":"accepted","revision":3}`
+    expect send("keller", promise(1)) == `{"type":"accepted","trial":2}`
+    expect send("keller", agree(3)) == `{"type":"accepted","revision":3}`
     expect receive("otto") == ""
 
-    expect ask("ada", on_trial("take", 2)) == "revision 4"
+    expect ask("ada", take_trial(2)) == "revision 4"
     expect report_seen_by("otto").agreements == [kellers(4, none)]
   })
 }
 
 test "a repeat is refused just as a first one would be" {
   with_agreed_house(() => {
-    _ = ask("ada", third_floor)
-    _ = ask("keller", on_trial("promise", 1))
-    for number in [0, 3] { expect ask("keller", on_trial("promise", number)) == "stale" }
-    expect ask("keller", agree.replace("3", "1")) == "stale"
-    expect ask("keller", agree.replace("3", "4")) == "no_such_revision"
+    _ = ask("ada", try_third_floor)
+    _ = ask("keller", promise(1))
+    for number in [0, 3] { expect ask("keller", promise(number)) == "stale" }
+    expect ask("keller", agree(1)) == "stale"
+    expect ask("keller", agree(4)) == "no_such_revision"
 
-    expect ask("ada", on_trial("take", 2)) == "revision 4"
-    expect ask("keller", on_trial("promise", 2)) == "stale"
-    expect ask("keller", agree) == "stale"
-    expect ask("keller", agree.replace("3", "4")) == "revision 4"
+    expect ask("ada", take_trial(2)) == "revision 4"
+    expect ask("keller", promise(2)) == "stale"
+    expect ask("keller", agree(3)) == "stale"
+    expect ask("keller", agree(4)) == "revision 4"
   })
 }
 
 test "agreeing to a wall that has moved back is no repeat, and holds the team to that" {
   with_agreed_house(() => {
-    expect ask("ada", reshape_house(`"x":300`)) == "revision 4"
+    expect ask("ada", reshape_house("x", 300, seen: 3)) == "revision 4"
     expect report_seen_by("otto").agreements == [kellers(3, none)]
 
-    expect ask("keller", agree) == "stale"
-    for _ in 0..2 {
-      expect ask("keller", agree.replace("3", "4")) == "revision 5"
-    }
+    expect ask("keller", agree(3)) == "stale"
+    for _ in 0..2 { expect ask("keller", agree(4)) == "revision 5" }
 
-    expect ask("ada", reshape_house(`"x":200`)) == "revision 6"
+    expect ask("ada", reshape_house("x", 200, seen: 3)) == "revision 6"
     expect report_seen_by("otto").agreements == [kellers(5, 6)]
   })
 }
 
 test "a refused request leaves the trial open, and an ordinary edit ends it without a word" {
   with_agreed_house(() => {
-    _ = ask("ada", third_floor)
-    remove_shed = `{"type":"remove","name":"shed"}`
-    expect ask("ada", trying([house_to(`"floors":1`), remove_shed])) == "no_such_block"
-    expect ask("ada", trying([])) == "bad_request"
+    _ = ask("ada", try_third_floor)
+    expect ask("ada", try_edits([reshape_house("floors", 1), remove("shed")], seen: 3))
+      == "no_such_block"
+    expect ask("ada", try_edits([], seen: 3)) == "bad_request"
     for number in [1, 9] {
-      for request in [third_floor, on_trial("take", number), on_trial("drop", number)] {
+      for request in [try_third_floor, take_trial(number), drop_trial(number)] {
         expect ask("keller", request) == "not_allowed"
       }
 
-      expect ask("ada", on_trial("promise", number)) == "not_allowed"
+      expect ask("ada", promise(number)) == "not_allowed"
     }
 
     expect news_in(rejoin("otto")) == ["report 3", "trial 1 on 3"]
 
-    expect ask("ada", trying([add_shed])) == "trial 2"
+    expect ask("ada", try_edits([add_shed], seen: 3)) == "trial 2"
     shown = trial_seen_by("otto")
     expect shown.blocks[0].floors == 2 and shown.would_lapse == ["keller"] and shown.breaches == 2
-    expect ask("keller", on_trial("promise", 2)) == "outside_plot"
+    expect ask("keller", promise(2)) == "outside_plot"
 
-    lines = send("otto", raise_house.replace(`"roof":10`, `"depth":700`))
+    lines = send("otto", reshape_house("depth", 700, seen: 3))
     expect news_in(lines) == ["report 4"] and reports_in(lines)[0].agreements == [kellers(3, none)]
-    expect ask("ada", on_trial("take", 2)) == "stale"
-    expect ask("ada", third_floor) == "stale"
+    expect ask("ada", take_trial(2)) == "stale"
+    expect ask("ada", try_third_floor) == "stale"
   })
 }
 
 test "a restart keeps a trial and its promises, unless the site file has changed" {
   with_agreed_house(() => {
-    _ = ask("ada", third_floor)
-    _ = ask("keller", on_trial("promise", 1))
+    _ = ask("ada", try_third_floor)
+    _ = ask("keller", promise(1))
     before = trial_seen_by("otto")
 
     kill()
@@ -889,9 +853,9 @@ test "a restart keeps a trial and its promises, unless the site file has changed
     start([])
     ended = rejoin("ada")
     expect news_in(ended) == ["report 4"] and reports_in(ended)[0].agreements == [kellers(3, none)]
-    expect ask("ada", on_trial("take", 2)) == "stale"
+    expect ask("ada", take_trial(2)) == "stale"
 
-    again = trials_in(send("ada", third_floor.replace(`"seen":3`, `"seen":4`)))[0]
+    again = trials_in(send("ada", try_edits([reshape_house("floors", 3)], seen: 4)))[0]
     expect again.trial == 3 and again.promised.is_empty() and again.breaches == 2
     expect again.heights[0].verdict is :breach and breached_sides(again.distances) == [3]
   })
@@ -908,8 +872,8 @@ fn fail_to_listen(site_file: [u8]) {
 
 test "a start that can't listen doesn't apply its site file, and one that can does" {
   with_agreed_house(() => {
-    _ = ask("ada", third_floor)
-    expect ask("keller", on_trial("promise", 1)) == "trial 2"
+    _ = ask("ada", try_third_floor)
+    expect ask("keller", promise(1)) == "trial 2"
 
     slip = samples.site_file.replace(`"distance": 400`, `"distance": 40`)
     fail_to_listen(slip)
@@ -928,7 +892,7 @@ test "a start that can't listen doesn't apply its site file, and one that can do
 
 test "someone who connects while a new site file is being saved is sent nothing from before" {
   with_agreed_house(() => {
-    _ = ask("ada", third_floor)
+    _ = ask("ada", try_third_floor)
     send_sigterm()
     write_file("site.json", samples.site_file.replace(`"distance": 400`, `"distance": 40`))
     set_disk_fault(:slow(500ms))
@@ -958,8 +922,8 @@ test "whatever fails in a start, nobody is let in on the old site file" {
 
 test "promises count toward a neighbor's 60 requests a minute" {
   with_agreed_house(() => {
-    _ = ask("ada", trying([house_to(`"y":1000`)]))
-    replies = send("rossi", "{on_trial("promise", 1)}\n".repeat(61).trim_end())
+    _ = ask("ada", try_edits([reshape_house("y", 1000)], seen: 3))
+    replies = send("rossi", "{promise(1)}\n".repeat(61).trim_end())
     expect replies.count("accepted") == 60 and replies.count("try_later") == 1
   })
 }
@@ -969,14 +933,14 @@ test "promises count toward a neighbor's 60 requests a minute" {
 test "a promise that crosses with a new trial never counts for it" {
   with_agreed_house(() => {
     simulate(only: [], () => {
-      _ = ask("ada", third_floor)
+      _ = ask("ada", try_third_floor)
       _ = tasks.all(
-        () => ask("keller", on_trial("promise", 1)),
-        () => ask("ada", trying([house_to(`"floors":9`)])),
+        () => ask("keller", promise(1)),
+        () => ask("ada", try_edits([reshape_house("floors", 9)], seen: 3)),
       )
       shown = trial_seen_by("otto")
       expect shown.blocks[0].floors == 9 and shown.promised.is_empty()
-      expect ask("otto", on_trial("take", shown.trial)) == "revision 4"
+      expect ask("otto", take_trial(shown.trial)) == "revision 4"
       expect report_seen_by("rossi").agreements == [kellers(3, 4)]
     })
   })
@@ -985,13 +949,13 @@ test "a promise that crosses with a new trial never counts for it" {
 test "when a take, a drop and a withdrawal cross, only the first acts on the trial" {
   with_agreed_house(() => {
     simulate(only: [], () => {
-      _ = ask("ada", trying([house_to(`"y":1000`)]))
-      _ = ask("rossi", on_trial("promise", 1))
+      _ = ask("ada", try_edits([reshape_house("y", 1000)], seen: 3))
+      _ = ask("rossi", promise(1))
       shown = trial_seen_by("meier")
       replies = tasks.all(
-        () => ask("ada", on_trial("take", 2)),
-        () => ask("otto", on_trial("drop", 2)),
-        () => ask("rossi", withdraw_all),
+        () => ask("ada", take_trial(2)),
+        () => ask("otto", drop_trial(2)),
+        () => ask("rossi", withdraw),
       )
 
       lines = receive("meier")
@@ -1013,12 +977,10 @@ test "when a take, a drop and a withdrawal cross, only the first acts on the tri
 test "repeats that cross with a take never make it stale" {
   with_agreed_house(() => {
     simulate(only: [], () => {
-      _ = ask("ada", third_floor)
-      _ = ask("keller", on_trial("promise", 1))
-      replies = tasks.all(
-        () => ask("keller", "{on_trial("promise", 1)}\n{agree}"),
-        () => ask("ada", on_trial("take", 2)),
-      )
+      _ = ask("ada", try_third_floor)
+      _ = ask("keller", promise(1))
+      replies =
+        tasks.all(() => ask("keller", "{promise(1)}\n{agree(3)}"), () => ask("ada", take_trial(2)))
       expect replies.1 == "revision 4"
       expect news_in(receive("otto")) == ["trial 1 on 3", "trial 2 on 3", "report 4"]
     })
@@ -1030,7 +992,8 @@ test "whatever fails, a repeat is only accepted once what it repeats is on disk"
   with_server(() => {
     propose_close_wall()
     _ = join_at_once("keller", "again", 1)
-    heard = simulate(() => tasks.map(["keller", "again-0"], name => send(name, agree)).join("\n"))
+    heard =
+      simulate(() => tasks.map(["keller", "again-0"], name => send(name, agree(3))).join("\n"))
 
     power_loss()
     start([])
@@ -1042,22 +1005,22 @@ test "whatever fails, a repeat is only accepted once what it repeats is on disk"
 
 test "whatever fails, a trial that anyone has heard of is kept, and its number isn't used again" {
   with_agreed_house(() => {
-    heard = simulate(() => send("ada", third_floor) + receive("keller"))
+    heard = simulate(() => send("ada", try_third_floor) + receive("keller"))
 
     start([])
     kept = trials_in(rejoin("otto")).size
     if heard.contains(`"trial":1`) { expect kept == 1 }
     if heard.contains("unavailable") { expect kept == 0 }
-    expect ask("otto", third_floor) == "trial {kept + 1}"
+    expect ask("otto", try_third_floor) == "trial {kept + 1}"
   })
 }
 
 test "whatever fails, a trial is taken with its promises, or is still open with them" {
   with_agreed_house(() => {
-    _ = ask("ada", third_floor)
-    _ = ask("keller", on_trial("promise", 1))
+    _ = ask("ada", try_third_floor)
+    _ = ask("keller", promise(1))
     shown = trial_seen_by("otto")
-    heard = simulate(() => send("ada", on_trial("take", 2)) + receive("keller"))
+    heard = simulate(() => send("ada", take_trial(2)) + receive("keller"))
 
     start([])
     kept = rejoin("otto")
@@ -1075,17 +1038,13 @@ test "whatever fails, a trial is taken with its promises, or is still open with 
 // Ends at revision 3, and passes on its report. Everyone has read all that they've been sent.
 fn with_house_and_wing(scenario: fn(Report)) {
   with_server(() => {
-    for person in ["ada", "otto", "keller"] { _ = join(person) }
-    add_wing = `{"type":"add","name":"wing","x":1400,"y":500,"width":600,"depth":400,"floors":1}`
+    join_all(["ada", "otto", "keller"])
+    add_wing = add("wing", 1400, 500, 600, 400, 1)
     expect ask("ada", "{add_house}\n{add_wing}") == "revision 2, revision 3"
     _ = receive("keller")
     scenario(report_seen_by("otto"))
   })
 }
-
-fn undo(seen: Int) -> Text { "\{\"type\":\"undo\",\"seen\":{seen}}" }
-
-fn reshape_house(fields: Str) -> Text { raise_house.replace(`"roof":10`, fields) }
 
 fn names_in(report: Report) -> List<Text> { report.blocks.map(it => it.name) }
 
@@ -1093,12 +1052,12 @@ test "an undo gives everyone the report from before the change, and sent twice i
   with_house_and_wing(third => {
     expect third.heights[0].measured == 650 and third.floor_area.measured == 1_800_000
     expect third.breaches == 0
-    _ = ask("ada", reshape_house(`"floors":4`))
+    _ = ask("ada", reshape_house("floors", 4, seen: 3))
     slip = report_seen_by("otto")
     expect slip.revision == 4 and slip.heights[0].measured == 1250
     expect slip.floor_area.measured == 3_400_000 and slip.breaches == 2
 
-    to_otto = send("otto", `{"type":"undo","seen":4}`)
+    to_otto = send("otto", undo(4))
     expect to_otto.starts_with(`{"type":"accepted","revision":5}`)
     fifth = Report { ..third, revision: 5 }
     expect reports_in(to_otto) == [fifth] and report_seen_by("ada") == fifth
@@ -1109,7 +1068,7 @@ test "an undo gives everyone the report from before the change, and sent twice i
 
 test "each undo goes one change further back, until there's none left" {
   with_house_and_wing(_ => {
-    _ = ask("ada", `{"type":"remove","seen":3,"name":"house"}`)
+    _ = ask("ada", remove("house", seen: 3))
     for seen in 4..=6 { expect ask("ada", undo(seen)) == "revision {seen + 1}" }
     reports = reports_in(receive("otto"))
     expect reports.map(it => names_in(it)) == [["wing"], ["house", "wing"], ["house"], []]
@@ -1122,28 +1081,28 @@ test "each undo goes one change further back, until there's none left" {
 
 test "a take is undone whole, which ends an open trial without a word" {
   with_house_and_wing(third => {
-    _ = ask("ada", trying([house_to(`"x":600`), `{"type":"remove","name":"wing"}`]))
-    expect ask("ada", on_trial("take", 1)) == "revision 4"
-    expect ask("ada", third_floor.replace(`"seen":3`, `"seen":4`)) == "trial 2"
+    _ = ask("ada", try_edits([reshape_house("x", 600), remove("wing")], seen: 3))
+    expect ask("ada", take_trial(1)) == "revision 4"
+    expect ask("ada", try_edits([reshape_house("floors", 3)], seen: 4)) == "trial 2"
     _ = receive("keller")
 
     expect ask("otto", undo(4)) == "revision 5"
     lines = receive("keller")
     expect news_in(lines) == ["report 5"] and reports_in(lines)[0].blocks == third.blocks
-    expect ask("ada", on_trial("take", 2)) == "stale"
+    expect ask("ada", take_trial(2)) == "stale"
   })
 }
 
 test "a refused undo changes nothing, and a trial that's dropped is no change" {
   with_house_and_wing(_ => {
-    _ = ask("ada", third_floor)
+    _ = ask("ada", try_third_floor)
     expect ask("keller", undo(9)) == "not_allowed"
     for seen in [0, 4, 9] { expect ask("ada", undo(seen)) == "no_such_revision" }
     expect ask("ada", undo(2)) == "stale"
     expect ask("ada", `{"type":"undo"}`) == "bad_request"
     expect news_in(rejoin("otto")) == ["report 3", "trial 1 on 3"]
 
-    expect ask("ada", on_trial("drop", 1)) == "trial 1"
+    expect ask("ada", drop_trial(1)) == "trial 1"
     expect ask("ada", undo(3)) == "revision 4"
     expect names_in(report_seen_by("otto")) == ["house"]
   })
@@ -1152,7 +1111,7 @@ test "a refused undo changes nothing, and a trial that's dropped is no change" {
 test "20 changes are remembered, and one more forgets the oldest" {
   with_house_and_wing(_ => {
     for i in 1..=22 {
-      expect ask("ada", reshape_house("\"roof\":{10 * i}")) == "revision {3 + i}"
+      expect ask("ada", reshape_house("roof", 10 * i, seen: 3)) == "revision {3 + i}"
     }
 
     for seen in 25..45 { expect ask("ada", undo(seen)) == "revision {seen + 1}" }
@@ -1168,7 +1127,7 @@ test "20 changes are remembered, and one more forgets the oldest" {
 
 test "a crash and a changed site file forget no change, and an undo keeps the new site" {
   with_house_and_wing(third => {
-    requests = [reshape_house(`"roof":50`), undo(4), reshape_house(`"depth":700`)]
+    requests = [reshape_house("roof", 50, seen: 3), undo(4), reshape_house("depth", 700, seen: 3)]
     expect ask("ada", requests.join("\n")) == "revision 4, revision 5, revision 6"
 
     kill()
@@ -1187,9 +1146,9 @@ test "a crash and a changed site file forget no change, and an undo keeps the ne
 
 test "a promise that became an agreement outlasts the undoing of its trial" {
   with_agreed_house(() => {
-    _ = ask("ada", third_floor)
-    _ = ask("keller", on_trial("promise", 1))
-    _ = ask("ada", on_trial("take", 2))
+    _ = ask("ada", try_third_floor)
+    _ = ask("keller", promise(1))
+    _ = ask("ada", take_trial(2))
     expect ask("ada", undo(4)) == "revision 5"
     undone = report_seen_by("otto")
     expect undone.blocks[0].floors == 2 and undone.agreements == [kellers(4, none)]
@@ -1229,8 +1188,8 @@ test "an agreement that crosses with an undo never covers the wall that comes ba
   with_server(() => {
     simulate(only: [], () => {
       propose_close_wall()
-      _ = ask("ada", reshape_house(`"x":300`))
-      _ = tasks.all(() => ask("keller", agree.replace("3", "4")), () => ask("ada", undo(4)))
+      _ = ask("ada", reshape_house("x", 300, seen: 3))
+      _ = tasks.all(() => ask("keller", agree(4)), () => ask("ada", undo(4)))
       latest = reports_in(join("otto"))[0]
       expect latest.blocks[0].x == 200 and latest.distances[3].verdict is :breach
     })
@@ -1285,14 +1244,14 @@ test "a first start that can't listen begins no meeting, and two servers can't s
 test "a reshape that alters nothing is a change all the same" {
   with_agreed_house(() => {
     third = reports_in(rejoin("otto"))[0]
-    _ = ask("ada", third_floor)
-    expect ask("otto", reshape_house("")) == "revision 4"
+    _ = ask("ada", try_third_floor)
+    expect ask("otto", `{"type":"reshape","seen":3,"name":"house","to":{}}`) == "revision 4"
     expect report_seen_by("ada") == Report { ..third, revision: 4 }
 
-    expect ask("ada", on_trial("take", 1)) == "stale"
+    expect ask("ada", take_trial(1)) == "stale"
     expect ask("ada", raise_house) == "stale"
-    expect ask("keller", agree) == "stale"
-    expect ask("keller", `{"type":"agree","seen":4}`) == "revision 4"
+    expect ask("keller", agree(3)) == "stale"
+    expect ask("keller", agree(4)) == "revision 4"
 
     expect ask("ada", undo(4)) == "revision 5"
     expect report_seen_by("otto") == Report { ..third, revision: 5 }
@@ -1301,19 +1260,19 @@ test "a reshape that alters nothing is a change all the same" {
 
 test "a new agreement leaves a promise on the trial, under the next number" {
   with_agreed_house(() => {
-    _ = ask("ada", reshape_house(`"x":300`))
-    _ = ask("ada", third_floor)
-    expect ask("keller", on_trial("promise", 1)) == "trial 2"
+    _ = ask("ada", reshape_house("x", 300, seen: 3))
+    _ = ask("ada", try_third_floor)
+    expect ask("keller", promise(1)) == "trial 2"
     _ = receive("otto")
 
-    expect ask("keller", `{"type":"agree","seen":4}`) == "revision 5"
+    expect ask("keller", agree(4)) == "revision 5"
     lines = receive("otto")
     expect news_in(lines) == ["report 5", "trial 3 on 5"]
     expect trials_in(lines)[0].promised == ["keller"]
 
-    expect ask("keller", on_trial("promise", 1)) == "trial 3"
-    expect ask("ada", on_trial("take", 2)) == "stale"
-    expect ask("ada", on_trial("take", 3)) == "revision 6"
+    expect ask("keller", promise(1)) == "trial 3"
+    expect ask("ada", take_trial(2)) == "stale"
+    expect ask("ada", take_trial(3)) == "revision 6"
     expect receive("otto")
       .contains(`"agreements":[{"neighbor":"keller","stands":true,"agreed_at":6}]`)
   })
@@ -1321,7 +1280,7 @@ test "a new agreement leaves a promise on the trial, under the next number" {
 
 test "an undo ends an agreement if a new storey height makes the old blocks taller" {
   with_agreed_house(() => {
-    _ = ask("ada", reshape_house(`"floors":1`))
+    _ = ask("ada", reshape_house("floors", 1, seen: 3))
     write_file("site.json", samples.site_file.replace(`height": 300`, `height": 320`))
     start([])
     fifth = reports_in(rejoin("ada"))[0]
@@ -1341,8 +1300,8 @@ test "an agreement lapses when the plot changes hands, and the new neighbor make
     expect fourth.revision == 4 and fourth.agreements == [kellers(3, 4)]
     expect breached_sides(fourth.distances) == [3]
 
-    expect ask("huber", agree) == "stale"
-    fifth = reports_in(send("huber", `{"type":"agree","seen":4}`))[0]
+    expect ask("huber", agree(3)) == "stale"
+    fifth = reports_in(send("huber", agree(4)))[0]
     hubers = AgreementStatus { neighbor: "huber", stands: true, agreed_at: 5, lapsed_at: none }
     expect fifth.revision == 5 and fifth.breaches == 0
     expect fifth.agreements == [kellers(3, 4), hubers]
