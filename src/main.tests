@@ -7,55 +7,21 @@ import server/scenarios {
 }
 import ./building { Block }
 import ./proposal { BlockEdit }
-import ./protocol { Message }
-import ./report { AgreementStatus, DistanceFinding, Report }
+import ./report { AgreementStatus, Report }
 import ./review
 import ./samples
+import ./trial_report { TrialReport }
+import ./scenes/harness {
+  ask, breached_sides, join, join_all, join_at_once, kellers, news_in, propose_close_wall, receive,
+  rejoin, report_seen_by, reports_in, send, site_file_where, tokens_for, trial_seen_by, trials_in,
+  with_agreed_house, with_server,
+}
 import ./scenes/requests {
   add, add_house, add_shed, agree, drop_trial, greeting, move_house, promise, raise_house, remove,
   reshape_house, take_trial, token_of, try_edits, try_third_floor, undo, withdraw,
 }
-import ./trial_report { TrialReport }
 
 with scenarios
-
-fn tokens_for(holders: [Str]) -> Text {
-  "TOKENS={holders.map(name => "{name}:{token_of(name)}").join(",")}"
-}
-
-fn with_server(scenario: fn()) {
-  tokens = tokens_for(["ada", "otto", "keller", "meier", "rossi", "stranger"])
-  scenarios.run(
-    main,
-    settings: ["--listen", "127.0.0.1:8090", "--site", "site.json", "--data", "data", tokens],
-    files: [("site.json", samples.site_file)],
-    scenario,
-  )
-}
-
-// Sends a line on the named connection, which stays open, and returns the lines that come back.
-fn send(connection: Str, line: Str) -> Text {
-  write_bytes(connection, "{line}\n", 10s).bytes().utf8_lossy().trim_end()
-}
-
-fn receive(connection: Str) -> Text { write_bytes(connection, "", 1s).bytes().utf8_lossy() }
-
-fn messages_in(lines: Str) -> List<Message> {
-  lines.lines().map(line => {
-    json.try_decode<Message>(line) else panic("that isn't a message: {line}")
-  })
-}
-
-fn reports_in(lines: Str) -> List<Report> {
-  messages_in(lines).filter_map(message => if message is :report(it) { it } else { none })
-}
-
-// Joins on a new connection, which is named after the person.
-fn join(person: Str) -> Text { send(person, greeting(person)) }
-
-fn join_all(people: [Str]) {
-  for person in people { _ = join(person) }
-}
 
 test "a confirmed block survives a power failure" {
   with_server(() => {
@@ -79,7 +45,7 @@ test "a bad request is told what's wrong with it" {
 
 test "a changed site file makes a new revision" {
   with_server(() => {
-    write_file("site.json", samples.site_file.replace(`"height": 1000`, `"height": 900`))
+    write_file("site.json", site_file_where(it => it.limits.height = 900))
     start([])
     _ = join("ada")
     expect send("ada", add_house).starts_with(`{"type":"accepted","revision":3}`)
@@ -88,7 +54,7 @@ test "a changed site file makes a new revision" {
 
 test "the server doesn't start on a site file that has a slip" {
   with_server(() => {
-    write_file("bad.json", samples.site_file.replace(`["otto"]`, `["ada"]`))
+    write_file("bad.json", site_file_where(it => it.officers = ["ada"]))
     ended = run_command("--listen 127.0.0.1:8091 --site bad.json --data other")
     expect ended.exit_code == 2 and ended.stderr.contains("ada is listed twice")
   })
@@ -209,7 +175,6 @@ test "someone who stops reading holds nobody up, and catches up afterward" {
   })
 }
 
-// This runs many times, with a crash, a power loss or a bad disk at each step in turn.
 test "whatever fails, a revision that anyone has heard of is kept" {
   with_server(() => {
     join_all(["ada", "keller"])
@@ -221,13 +186,6 @@ test "whatever fails, a revision that anyone has heard of is kept" {
     if heard.contains(`"revision":2`) { expect kept.revision == 2 }
     if heard.contains("unavailable") { expect kept.revision == 1 }
   })
-}
-
-// Ends at revision 3, with the house 2 m from Keller.
-fn propose_close_wall() {
-  join_all(["ada", "keller"])
-  expect reports_in(send("ada", "{add_house}\n{move_house}")).map(it => it.breaches) == [0, 1]
-  _ = receive("keller")
 }
 
 test "an agreement lifts a breach for everyone, outlasts a restart, and lapses with a taller wall" {
@@ -404,22 +362,6 @@ test "someone who leaves the server waiting a minute to send is disconnected" {
   })
 }
 
-// Returns the names of the new connections that were welcomed. The rest have to be told why not.
-fn join_at_once(person: Str, prefix: Str, count: Int) -> List<Text> {
-  names = List.filled_by(count, i => "{prefix}-{i}")
-  replies = tasks.map(names, name => write_bytes(name, "{greeting(person)}\n", 10s))
-  var welcomed = List<Text>()
-  for i, reply in replies {
-    if reply.bytes().starts_with(`{"type":"welcome"`) {
-      welcomed.push(names[i])
-    } else {
-      expect reply.is_closed() and reply.bytes().contains(`"reason":"too_many_connections"`)
-    }
-  }
-
-  welcomed
-}
-
 type Few = Int where 0 <= it <= 20
 type Ending = hangs_up | sends_too_much
 
@@ -450,36 +392,6 @@ test "each neighbor has 16 connections of their own, and gets back each one that
 
     expect join_at_once("ada", "ada", 20).size == 20
   })
-}
-
-// ## Trials
-
-// Ends at revision 3, in which Keller has agreed to the house. Everyone has read all that they've
-// been sent.
-fn with_agreed_house(scenario: fn()) {
-  with_server(() => {
-    join_all(["ada", "keller"])
-    _ = send("ada", add("house", 200, 500, 1000, 800, 2))
-    _ = send("keller", agree(2))
-    join_all(["otto", "meier", "rossi"])
-    _ = receive("ada")
-    scenario()
-  })
-}
-
-// Sends a request, and sums up the reply.
-fn ask(person: Str, request: Str) -> Text {
-  replies = messages_in(send(person, request)).filter_map(message => match message {
-    :accepted(it) => match (it.revision, it.trial) {
-      (some(revision), none) => some("revision {revision}")
-      (none, some(trial)) => some("trial {trial}")
-      else => panic("a reply has either a revision or a trial")
-    }
-    :refused(it) => some(it.reason.name)
-    else => none
-  })
-
-  replies.join(", ")
 }
 
 test "a trial makes no revision until it's taken, and can only be ended once" {
@@ -523,33 +435,6 @@ test "an edit in a trial has no `seen` of its own, and only changes the building
     expect ask("ada", try_edits([inner], seen: 3)) == "bad_request"
     expect ask("ada", try_edits([reshape_house("roof", 10)], seen: 3)) == "trial 1"
   })
-}
-
-fn trials_in(lines: Str) -> List<TrialReport> {
-  messages_in(lines).filter_map(message => if message is :trial(it) { it } else { none })
-}
-
-// Sums up what a client was sent unasked.
-fn news_in(lines: Str) -> List<Text> {
-  messages_in(lines).filter_map(message => match message {
-    :report(it) => some("report {it.revision}")
-    :trial(it) => some("trial {it.trial} on {it.based_on}")
-    :dropped(it) => some("dropped {it.trial}")
-    else => none
-  })
-}
-
-fn rejoin(person: Str) -> Text {
-  close(person)
-  join(person)
-}
-
-fn breached_sides(distances: [DistanceFinding]) -> List<Int> {
-  distances.filter(it => it.verdict is :breach).map(it => it.side)
-}
-
-fn kellers(agreed_at: Int, lapsed_at: Int?) -> AgreementStatus {
-  AgreementStatus { neighbor: "keller", stands: lapsed_at is none, agreed_at, lapsed_at }
 }
 
 test "everyone is shown a trial, even if they join later, and is told when it's dropped" {
@@ -627,8 +512,6 @@ test "someone who falls far behind on trials is never left showing one that's ov
   })
 }
 
-// ## Long lines
-
 fn expect_too_long(reply: scenarios.Reply) {
   expect reply.is_closed()
   expect reply.bytes().utf8_lossy().lines()
@@ -695,17 +578,6 @@ test "each line is answered, whatever its size and ending, and however it arrive
       close("ada")
     }
   })
-}
-
-// ## Promises
-
-// The last trial that somebody who has only been watching was sent.
-fn trial_seen_by(person: Str) -> TrialReport {
-  trials_in(receive(person)).last() else panic("{person} was sent no trial")
-}
-
-fn report_seen_by(person: Str) -> Report {
-  reports_in(receive(person)).last() else panic("{person} was sent no report")
 }
 
 test "a promise becomes an agreement in the revision that takes the trial, and can then lapse" {
@@ -849,7 +721,7 @@ test "a restart keeps a trial and its promises, unless the site file has changed
     kept = rejoin("otto")
     expect news_in(kept) == ["report 3", "trial 2 on 3"] and trials_in(kept) == [before]
 
-    write_file("site.json", samples.site_file.replace(`"height": 1000`, `"height": 900`))
+    write_file("site.json", site_file_where(it => it.limits.height = 900))
     start([])
     ended = rejoin("ada")
     expect news_in(ended) == ["report 4"] and reports_in(ended)[0].agreements == [kellers(3, none)]
@@ -875,7 +747,7 @@ test "a start that can't listen doesn't apply its site file, and one that can do
     _ = ask("ada", try_third_floor)
     expect ask("keller", promise(1)) == "trial 2"
 
-    slip = samples.site_file.replace(`"distance": 400`, `"distance": 40`)
+    slip = site_file_where(it => it.limits.distance = 40)
     fail_to_listen(slip)
     start([])
     kept = rejoin("ada")
@@ -894,7 +766,7 @@ test "someone who connects while a new site file is being saved is sent nothing 
   with_agreed_house(() => {
     _ = ask("ada", try_third_floor)
     send_sigterm()
-    write_file("site.json", samples.site_file.replace(`"distance": 400`, `"distance": 40`))
+    write_file("site.json", site_file_where(it => it.limits.distance = 40))
     set_disk_fault(:slow(500ms))
     since = checkpoint()
     start([])
@@ -905,10 +777,9 @@ test "someone who connects while a new site file is being saved is sent nothing 
   })
 }
 
-// This runs many times, with a crash, a power loss or a bad disk at each step in turn.
 test "whatever fails in a start, nobody is let in on the old site file" {
   with_agreed_house(() => {
-    write_file("site.json", samples.site_file.replace(`"distance": 400`, `"distance": 40`))
+    write_file("site.json", site_file_where(it => it.limits.distance = 40))
     heard = simulate(() => {
       start([])
       rejoin("ada")
@@ -927,8 +798,6 @@ test "promises count toward a neighbor's 60 requests a minute" {
     expect replies.count("accepted") == 60 and replies.count("try_later") == 1
   })
 }
-
-// ## Trials under races and failures
 
 test "a promise that crosses with a new trial never counts for it" {
   with_agreed_house(() => {
@@ -987,7 +856,6 @@ test "repeats that cross with a take never make it stale" {
   })
 }
 
-// These run many times, with a crash, a power loss or a bad disk at each step in turn.
 test "whatever fails, a repeat is only accepted once what it repeats is on disk" {
   with_server(() => {
     propose_close_wall()
@@ -1032,8 +900,6 @@ test "whatever fails, a trial is taken with its promises, or is still open with 
     }
   })
 }
-
-// ## Undoing
 
 // Ends at revision 3, and passes on its report. Everyone has read all that they've been sent.
 fn with_house_and_wing(scenario: fn(Report)) {
@@ -1131,7 +997,7 @@ test "a crash and a changed site file forget no change, and an undo keeps the ne
     expect ask("ada", requests.join("\n")) == "revision 4, revision 5, revision 6"
 
     kill()
-    write_file("site.json", samples.site_file.replace(`"height": 1000`, `"height": 600`))
+    write_file("site.json", site_file_where(it => it.limits.height = 600))
     start([])
     for person in ["ada", "otto"] { expect news_in(rejoin(person)) == ["report 7"] }
     expect ask("otto", undo(6)) == "revision 8"
@@ -1154,8 +1020,6 @@ test "a promise that became an agreement outlasts the undoing of its trial" {
     expect undone.blocks[0].floors == 2 and undone.agreements == [kellers(4, none)]
   })
 }
-
-// ## Undoing under races and failures
 
 test "when two people undo the same slip at once, only that is undone" {
   with_house_and_wing(third => {
@@ -1196,7 +1060,6 @@ test "an agreement that crosses with an undo never covers the wall that comes ba
   })
 }
 
-// These run many times, with a crash, a power loss or a bad disk at each step in turn.
 test "whatever fails, a change that's kept can be undone, and a lost one isn't remembered" {
   with_house_and_wing(third => {
     _ = simulate(() => send("ada", raise_house))
@@ -1224,12 +1087,10 @@ test "whatever fails, an undo that's sent again afterward has undone just one ch
   })
 }
 
-// ## Where several rules meet
-
 test "a first start that can't listen begins no meeting, and two servers can't share one" {
   with_server(() => {
     send_sigterm()
-    write_file("slip.json", samples.site_file.replace(`"distance": 400`, `"distance": 40`))
+    write_file("slip.json", site_file_where(it => it.limits.distance = 40))
     in_use = scenarios.peer_port(0)
     expect run_command("--listen 127.0.0.1:{in_use} --site slip.json --data new").exit_code == 1
 
@@ -1281,7 +1142,7 @@ test "a new agreement leaves a promise on the trial, under the next number" {
 test "an undo ends an agreement if a new storey height makes the old blocks taller" {
   with_agreed_house(() => {
     _ = ask("ada", reshape_house("floors", 1, seen: 3))
-    write_file("site.json", samples.site_file.replace(`height": 300`, `height": 320`))
+    write_file("site.json", site_file_where(it => it.storey_height = 320))
     start([])
     fifth = reports_in(rejoin("ada"))[0]
     expect fifth.revision == 5 and fifth.agreements == [kellers(3, none)]
