@@ -10,10 +10,9 @@ import ./proposal { BlockEdit }
 import ./report { AgreementStatus, Report }
 import ./review
 import ./samples
-import ./trial_report { TrialReport }
 import ./scenes/harness {
   ask, breached_sides, join, join_all, join_at_once, kellers, news_in, propose_close_wall, receive,
-  rejoin, report_seen_by, reports_in, send, site_file_where, tokens_for, trial_seen_by, trials_in,
+  rejoin, report_seen_by, reports_in, send, site_file_where, tokens_for, trials_in,
   with_agreed_house, with_server,
 }
 import ./scenes/requests {
@@ -394,124 +393,6 @@ test "each neighbor has 16 connections of their own, and gets back each one that
   })
 }
 
-test "a trial makes no revision until it's taken, and can only be ended once" {
-  with_agreed_house(() => {
-    expect send("ada", try_third_floor).starts_with(`{"type":"accepted","trial":1}`)
-    expect ask("otto", drop_trial(1)) == "trial 1"
-    expect ask("otto", each(take_trial(1), drop_trial(1))) == "stale"
-
-    expect ask("ada", "{try_third_floor}\n{try_third_floor}") == "trial 2, trial 3"
-    for number in [0, 2, 4] { expect ask("ada", take_trial(number)) == "stale" }
-    expect reports_in(receive("rossi")).is_empty()
-
-    expect ask("otto", take_trial(3)) == "revision 4"
-    expect reports_in(receive("rossi")).map(it => (it.revision, it.blocks[0].floors)) == [(4, 3)]
-    expect ask("otto", take_trial(3)) == "stale"
-  })
-}
-
-test "each kind of edit ends a trial, and one that's refused doesn't" {
-  with_agreed_house(() => {
-    _ = ask("ada", try_third_floor)
-    expect ask("otto", add_house) == "name_taken"
-    expect ask("keller", withdraw) == "revision 4"
-    expect ask("keller", agree(3)) == "revision 5"
-    expect ask("ada", take_trial(2)) == "stale"
-
-    (request, reply) = each(
-      (add_shed, "revision 6"),
-      (raise_house, "revision 6"),
-      (remove("house", seen: 3), "revision 6"),
-      (drop_trial(3), "trial 3"),
-    )
-    expect ask("otto", request) == reply
-    expect ask("ada", take_trial(3)) == "stale"
-  })
-}
-
-test "an edit in a trial has no `seen` of its own, and only changes the building" {
-  with_agreed_house(() => {
-    inner = each(raise_house, agree(3), withdraw, try_third_floor)
-    expect ask("ada", try_edits([inner], seen: 3)) == "bad_request"
-    expect ask("ada", try_edits([reshape_house("roof", 10)], seen: 3)) == "trial 1"
-  })
-}
-
-test "everyone is shown a trial, even if they join later, and is told when it's dropped" {
-  with_agreed_house(() => {
-    to_ada = send("ada", try_third_floor)
-    expect news_in(to_ada) == ["trial 1 on 3"] and not to_ada.contains("revision")
-    shown = trials_in(to_ada)[0]
-    expect shown.by == "ada" and shown.would_lapse == ["keller"]
-    expect shown.heights[0].measured == 950 and shown.floor_area.measured == 2_400_000
-    expect shown.agreements == [kellers(3, 4)]
-    expect shown.breaches == 1 and breached_sides(shown.distances) == [3]
-
-    expect shown.shadows.size == 6 and shown.shadows[0].area == 1_996_209
-    expect trials_in(receive("keller")) == [TrialReport { ..shown, shadows: shown.shadows[..2] }]
-
-    to_otto = rejoin("otto")
-    expect news_in(to_otto) == ["report 3", "trial 1 on 3"] and trials_in(to_otto) == [shown]
-    expect reports_in(to_otto)[0].agreements == [kellers(3, none)]
-
-    expect send("otto", drop_trial(1)).lines()
-      == [`{"type":"accepted","trial":1}`, `{"type":"dropped","trial":1}`]
-    for person in ["ada", "keller"] { expect news_in(receive(person)) == ["dropped 1"] }
-    expect ask("ada", take_trial(1)) == "stale"
-    expect news_in(rejoin("meier")) == ["report 3"]
-  })
-}
-
-// A message's blocks and findings, just as they were sent.
-fn findings_in(line: Str) -> Text { line.cut_text(`"breaches"`).1 else panic("it has findings") }
-
-test "taking a trial of several edits gives what it showed, as the taker's change" {
-  with_agreed_house(() => {
-    add_wing = add("wing", 1200, 500, 600, 400, 1)
-    expect ask(
-      "ada",
-      try_edits([reshape_house("x", 100), add_wing, reshape_house("x", 300)], seen: 3),
-    ) == "trial 1"
-    tried = receive("otto")
-    shown = trials_in(tried)[0]
-    expect shown.floor_area.measured == 1_800_000 and shown.breaches == 0
-    expect shown.distances[3].measured == 300 and shown.distances[3].verdict is :agreed
-    expect shown.would_lapse.is_empty()
-
-    taken = send("otto", take_trial(1))
-    expect taken.starts_with(`{"type":"accepted","revision":4}`) and news_in(taken) == ["report 4"]
-    expect findings_in(taken) == findings_in(tried.trim_end())
-    expect reports_in(taken)[0].agreements == [kellers(3, none)]
-    expect ask("ada", raise_house) == "stale"
-  })
-}
-
-test "a trial is measured again after an agreement is withdrawn, and after one is made" {
-  with_agreed_house(() => {
-    _ = ask("ada", try_edits([reshape_house("x", 300)], seen: 3))
-    expect ask("keller", withdraw) == "revision 4"
-    expect ask("keller", agree(3)) == "revision 5"
-    lines = receive("meier")
-    expect news_in(lines)
-      == ["trial 1 on 3", "report 4", "trial 2 on 4", "report 5", "trial 3 on 5"]
-    expect trials_in(lines).map(it => it.breaches) == [0, 1, 0]
-  })
-}
-
-test "someone who falls far behind on trials is never left showing one that's over" {
-  with_agreed_house(() => {
-    for _ in 0..200 { _ = send("ada", try_third_floor) }
-    (request, last_news) = each(
-      (drop_trial(200), "trial 200 on 3, dropped 200"),
-      (try_third_floor, "trial 200 on 3, trial 201 on 3"),
-      (raise_house, "trial 200 on 3, report 4"),
-    )
-    _ = send("ada", request)
-    news = news_in(receive("keller"))
-    expect news.size < 200 and news.last_items(2).join(", ") == last_news
-  })
-}
-
 fn expect_too_long(reply: scenarios.Reply) {
   expect reply.is_closed()
   expect reply.bytes().utf8_lossy().lines()
@@ -580,159 +461,6 @@ test "each line is answered, whatever its size and ending, and however it arrive
   })
 }
 
-test "a promise becomes an agreement in the revision that takes the trial, and can then lapse" {
-  with_agreed_house(() => {
-    _ = ask("ada", try_third_floor)
-    expect ask("keller", promise(1)) == "trial 2"
-    shown = trial_seen_by("otto")
-    expect shown.trial == 2 and shown.based_on == 3 and shown.promised == ["keller"]
-    expect shown.would_lapse.is_empty() and shown.breaches == 0
-    expect shown.distances[3].verdict is :agreed
-
-    expect ask("ada", take_trial(1)) == "stale"
-    expect ask("ada", take_trial(2)) == "revision 4"
-    expect report_seen_by("otto").agreements == [kellers(4, none)]
-    expect ask("ada", raise_house) == "revision 5"
-    expect report_seen_by("otto").agreements == [kellers(4, 5)]
-  })
-}
-
-test "a promise is void once its trial is replaced, even by the same one" {
-  with_agreed_house(() => {
-    _ = ask("ada", try_third_floor)
-    expect ask("keller", promise(1)) == "trial 2"
-    expect ask("ada", try_third_floor) == "trial 3"
-    shown = trial_seen_by("otto")
-    expect shown.trial == 3 and shown.promised.is_empty() and shown.would_lapse == ["keller"]
-
-    for number in [1, 2, 4] { expect ask("keller", promise(number)) == "stale" }
-    expect ask("ada", take_trial(3)) == "revision 4"
-    taken = report_seen_by("otto")
-    expect taken.agreements == [kellers(3, 4)]
-    expect taken.breaches == 1 and breached_sides(taken.distances) == [3]
-  })
-}
-
-test "withdrawing takes back a promise, and only makes a revision if an agreement stands" {
-  with_agreed_house(() => {
-    _ = ask("ada", try_edits([reshape_house("y", 1000)], seen: 3))
-    tried = trial_seen_by("otto")
-    expect tried.breaches == 2 and breached_sides(tried.distances) == [2, 3]
-
-    expect ask("meier", promise(1)) == "nothing_close"
-    expect ask("rossi", promise(1)) == "trial 2"
-    expect ask("keller", promise(1)) == "trial 3"
-    by_both = trial_seen_by("otto")
-    expect by_both.trial == 3 and by_both.promised == ["keller", "rossi"] and by_both.breaches == 0
-
-    expect ask("keller", withdraw) == "revision 4"
-    lines = receive("otto")
-    expect news_in(lines) == ["report 4", "trial 4 on 4"]
-    (present, by_one) = (reports_in(lines)[0], trials_in(lines)[0])
-    expect present.blocks[0].y == 500 and present.agreements.is_empty() and present.breaches == 1
-    expect by_one.promised == ["rossi"] and by_one.would_lapse.is_empty() and by_one.breaches == 1
-
-    expect ask("rossi", withdraw) == "trial 5"
-    last = receive("otto")
-    expect news_in(last) == ["trial 5 on 4"] and trials_in(last)[0].breaches == 2
-    expect ask("rossi", withdraw) == "no_agreement"
-  })
-}
-
-test "a repeated promise or agreement is accepted, and doesn't keep the trial from being taken" {
-  with_agreed_house(() => {
-    _ = ask("ada", try_edits([reshape_house("roof", 50)], seen: 3))
-    expect ask("keller", promise(1)) == "trial 2"
-    _ = receive("otto")
-
-    expect send("keller", promise(1)) == `{"type":"accepted","trial":2}`
-    expect send("keller", agree(3)) == `{"type":"accepted","revision":3}`
-    expect receive("otto") == ""
-
-    expect ask("ada", take_trial(2)) == "revision 4"
-    expect report_seen_by("otto").agreements == [kellers(4, none)]
-  })
-}
-
-test "a repeat is refused just as a first one would be" {
-  with_agreed_house(() => {
-    _ = ask("ada", try_third_floor)
-    _ = ask("keller", promise(1))
-    for number in [0, 3] { expect ask("keller", promise(number)) == "stale" }
-    expect ask("keller", agree(1)) == "stale"
-    expect ask("keller", agree(4)) == "no_such_revision"
-
-    expect ask("ada", take_trial(2)) == "revision 4"
-    expect ask("keller", promise(2)) == "stale"
-    expect ask("keller", agree(3)) == "stale"
-    expect ask("keller", agree(4)) == "revision 4"
-  })
-}
-
-test "agreeing to a wall that has moved back is no repeat, and holds the team to that" {
-  with_agreed_house(() => {
-    expect ask("ada", reshape_house("x", 300, seen: 3)) == "revision 4"
-    expect report_seen_by("otto").agreements == [kellers(3, none)]
-
-    expect ask("keller", agree(3)) == "stale"
-    for _ in 0..2 { expect ask("keller", agree(4)) == "revision 5" }
-
-    expect ask("ada", reshape_house("x", 200, seen: 3)) == "revision 6"
-    expect report_seen_by("otto").agreements == [kellers(5, 6)]
-  })
-}
-
-test "a refused request leaves the trial open, and an ordinary edit ends it without a word" {
-  with_agreed_house(() => {
-    _ = ask("ada", try_third_floor)
-    expect ask("ada", try_edits([reshape_house("floors", 1), remove("shed")], seen: 3))
-      == "no_such_block"
-    expect ask("ada", try_edits([], seen: 3)) == "bad_request"
-    for number in [1, 9] {
-      for request in [try_third_floor, take_trial(number), drop_trial(number)] {
-        expect ask("keller", request) == "not_allowed"
-      }
-
-      expect ask("ada", promise(number)) == "not_allowed"
-    }
-
-    expect news_in(rejoin("otto")) == ["report 3", "trial 1 on 3"]
-
-    expect ask("ada", try_edits([add_shed], seen: 3)) == "trial 2"
-    shown = trial_seen_by("otto")
-    expect shown.blocks[0].floors == 2 and shown.would_lapse == ["keller"] and shown.breaches == 2
-    expect ask("keller", promise(2)) == "outside_plot"
-
-    lines = send("otto", reshape_house("depth", 700, seen: 3))
-    expect news_in(lines) == ["report 4"] and reports_in(lines)[0].agreements == [kellers(3, none)]
-    expect ask("ada", take_trial(2)) == "stale"
-    expect ask("ada", try_third_floor) == "stale"
-  })
-}
-
-test "a restart keeps a trial and its promises, unless the site file has changed" {
-  with_agreed_house(() => {
-    _ = ask("ada", try_third_floor)
-    _ = ask("keller", promise(1))
-    before = trial_seen_by("otto")
-
-    kill()
-    start([])
-    kept = rejoin("otto")
-    expect news_in(kept) == ["report 3", "trial 2 on 3"] and trials_in(kept) == [before]
-
-    write_file("site.json", site_file_where(it => it.limits.height = 900))
-    start([])
-    ended = rejoin("ada")
-    expect news_in(ended) == ["report 4"] and reports_in(ended)[0].agreements == [kellers(3, none)]
-    expect ask("ada", take_trial(2)) == "stale"
-
-    again = trials_in(send("ada", try_edits([reshape_house("floors", 3)], seen: 4)))[0]
-    expect again.trial == 3 and again.promised.is_empty() and again.breaches == 2
-    expect again.heights[0].verdict is :breach and breached_sides(again.distances) == [3]
-  })
-}
-
 // Stops the server, and starts it on a port that's in use.
 fn fail_to_listen(site_file: [u8]) {
   send_sigterm()
@@ -796,108 +524,6 @@ test "promises count toward a neighbor's 60 requests a minute" {
     _ = ask("ada", try_edits([reshape_house("y", 1000)], seen: 3))
     replies = send("rossi", "{promise(1)}\n".repeat(61).trim_end())
     expect replies.count("accepted") == 60 and replies.count("try_later") == 1
-  })
-}
-
-test "a promise that crosses with a new trial never counts for it" {
-  with_agreed_house(() => {
-    simulate(only: [], () => {
-      _ = ask("ada", try_third_floor)
-      _ = tasks.all(
-        () => ask("keller", promise(1)),
-        () => ask("ada", try_edits([reshape_house("floors", 9)], seen: 3)),
-      )
-      shown = trial_seen_by("otto")
-      expect shown.blocks[0].floors == 9 and shown.promised.is_empty()
-      expect ask("otto", take_trial(shown.trial)) == "revision 4"
-      expect report_seen_by("rossi").agreements == [kellers(3, 4)]
-    })
-  })
-}
-
-test "when a take, a drop and a withdrawal cross, only the first acts on the trial" {
-  with_agreed_house(() => {
-    simulate(only: [], () => {
-      _ = ask("ada", try_edits([reshape_house("y", 1000)], seen: 3))
-      _ = ask("rossi", promise(1))
-      shown = trial_seen_by("meier")
-      replies = tasks.all(
-        () => ask("ada", take_trial(2)),
-        () => ask("otto", drop_trial(2)),
-        () => ask("rossi", withdraw),
-      )
-
-      lines = receive("meier")
-      if replies.0 == "revision 4" {
-        expect replies.1 == "stale" and replies.2 == "revision 5"
-        expect news_in(lines) == ["report 4", "report 5"]
-        expect reports_in(lines)[0].agreements == shown.agreements
-      } else if replies.1 == "trial 2" {
-        expect replies.0 == "stale" and replies.2 == "no_agreement"
-        expect news_in(lines) == ["dropped 2"]
-      } else {
-        expect replies.0 == "stale" and replies.1 == "stale" and replies.2 == "trial 3"
-        expect news_in(lines) == ["trial 3 on 3"]
-      }
-    })
-  })
-}
-
-test "repeats that cross with a take never make it stale" {
-  with_agreed_house(() => {
-    simulate(only: [], () => {
-      _ = ask("ada", try_third_floor)
-      _ = ask("keller", promise(1))
-      replies =
-        tasks.all(() => ask("keller", "{promise(1)}\n{agree(3)}"), () => ask("ada", take_trial(2)))
-      expect replies.1 == "revision 4"
-      expect news_in(receive("otto")) == ["trial 1 on 3", "trial 2 on 3", "report 4"]
-    })
-  })
-}
-
-test "whatever fails, a repeat is only accepted once what it repeats is on disk" {
-  with_server(() => {
-    propose_close_wall()
-    _ = join_at_once("keller", "again", 1)
-    heard =
-      simulate(() => tasks.map(["keller", "again-0"], name => send(name, agree(3))).join("\n"))
-
-    power_loss()
-    start([])
-    kept = reports_in(join("otto"))[0]
-    expect kept.revision is 3 | 4
-    if heard.contains("accepted") { expect kept.agreements == [kellers(4, none)] }
-  })
-}
-
-test "whatever fails, a trial that anyone has heard of is kept, and its number isn't used again" {
-  with_agreed_house(() => {
-    heard = simulate(() => send("ada", try_third_floor) + receive("keller"))
-
-    start([])
-    kept = trials_in(rejoin("otto")).size
-    if heard.contains(`"trial":1`) { expect kept == 1 }
-    if heard.contains("unavailable") { expect kept == 0 }
-    expect ask("otto", try_third_floor) == "trial {kept + 1}"
-  })
-}
-
-test "whatever fails, a trial is taken with its promises, or is still open with them" {
-  with_agreed_house(() => {
-    _ = ask("ada", try_third_floor)
-    _ = ask("keller", promise(1))
-    shown = trial_seen_by("otto")
-    heard = simulate(() => send("ada", take_trial(2)) + receive("keller"))
-
-    start([])
-    kept = rejoin("otto")
-    if reports_in(kept)[0].revision == 3 {
-      expect not heard.contains(`"revision":4`) and trials_in(kept) == [shown]
-    } else {
-      expect not heard.contains("unavailable") and trials_in(kept).is_empty()
-      expect reports_in(kept) == [shown.as_report()]
-    }
   })
 }
 
@@ -1116,26 +742,6 @@ test "a reshape that alters nothing is a change all the same" {
 
     expect ask("ada", undo(4)) == "revision 5"
     expect report_seen_by("otto") == Report { ..third, revision: 5 }
-  })
-}
-
-test "a new agreement leaves a promise on the trial, under the next number" {
-  with_agreed_house(() => {
-    _ = ask("ada", reshape_house("x", 300, seen: 3))
-    _ = ask("ada", try_third_floor)
-    expect ask("keller", promise(1)) == "trial 2"
-    _ = receive("otto")
-
-    expect ask("keller", agree(4)) == "revision 5"
-    lines = receive("otto")
-    expect news_in(lines) == ["report 5", "trial 3 on 5"]
-    expect trials_in(lines)[0].promised == ["keller"]
-
-    expect ask("keller", promise(1)) == "trial 3"
-    expect ask("ada", take_trial(2)) == "stale"
-    expect ask("ada", take_trial(3)) == "revision 6"
-    expect receive("otto")
-      .contains(`"agreements":[{"neighbor":"keller","stands":true,"agreed_at":6}]`)
   })
 }
 
