@@ -91,13 +91,14 @@ test "a start that can't listen doesn't apply its site file, and one that can do
     start([])
     kept = rejoin("ada")
     expect news_in(kept) == ["report 3", "trial 2 on 3"]
-    expect reports_in(kept)[0].agreements == [kellers(3, none)]
+    expect reports_in(kept)[0].findings().agreements == [kellers(3, none)]
     expect trials_in(kept)[0].promised == ["keller"]
 
     write_file("site.json", slip)
     start([])
     ended = rejoin("ada")
-    expect news_in(ended) == ["report 4"] and reports_in(ended)[0].agreements == [kellers(3, 4)]
+    expect news_in(ended) == ["report 4"]
+      and reports_in(ended)[0].findings().agreements == [kellers(3, 4)]
   })
 }
 

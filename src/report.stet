@@ -1,5 +1,6 @@
 // Measures one revision against the office's limits. A report is the only way that a finding is
 // sent, and it has the revision's number and blocks.
+import format { Flat }
 import ./agreement { Agreement }
 import ./building { Block }
 import ./envelope
@@ -30,8 +31,8 @@ pub data AgreementStatus { neighbor: Name, stands: Bool, agreed_at: Int, lapsed_
 
 pub data ShadowFinding { neighbor: Name, sun: Name, area: Int, patches: List<List<Point>> }
 
-pub data Report {
-  revision: Int,
+// A building, and all that was measured on it. A report and a trial each have one.
+pub data Findings {
   breaches: Int,
   blocks: List<Block>,
   heights: List<HeightFinding>,
@@ -41,6 +42,11 @@ pub data Report {
   agreements: List<AgreementStatus>,
   shadows: List<ShadowFinding>,
 }
+
+// `Flat` has JSON write the findings' members beside `revision`.
+pub data Report { revision: Int, flat: Flat<Findings> }
+
+pub fn Report.findings(self) -> read Findings { @flat.value }
 
 // ## What each finding has to say
 
@@ -158,7 +164,13 @@ pub proof fn excused_wall_was_agreed(
 // ## Measuring
 
 pub fn measure(review: Review) -> Report {
-  claim result.revision == review.revision and result.blocks == review.blocks()
+  claim result.revision == review.revision and result.findings() == findings_on(review)
+
+  Report { revision: review.revision, flat: Flat(findings_on(review)) }
+}
+
+pub fn findings_on(review: Review) -> Findings {
+  claim result.blocks == review.blocks()
 
   // **Findings.** Each block, side and agreement has one, and all of them are of this revision.
   claim result.heights.size == result.blocks.size
@@ -205,8 +217,7 @@ pub fn measure(review: Review) -> Report {
     }
   }
 
-  Report {
-    revision: review.revision,
+  Findings {
     breaches,
     blocks,
     heights,
@@ -231,22 +242,22 @@ pub proof fn ignores_editors(one: Review, other: Review) {
 
   prove one.solids() == other.solids()
 
-  if measure(one) returns first and measure(other) returns second {
+  if findings_on(one) returns first and findings_on(other) returns second {
     prove first.heights == second.heights
     prove first.distances == second.distances
   }
 }
 
-// The report as one person may see it.
-pub fn Report.shown_to(take self, site: Site, person: Name) -> Report {
+// The findings as one person may see them.
+pub fn Findings.shown_to(take self, site: Site, person: Name) -> Findings {
   // **Shadows.** A neighbor gets all of their own, and nobody else's. All else is the same for
   // everyone.
   claim result.shadows
     == if site.is_in_team(person) { @shadows } else { @shadows.filter(it => it.neighbor == person) }
-  claim result == Report { ..self, shadows: result.shadows }
+  claim result == Findings { ..self, shadows: result.shadows }
 
   if site.is_in_team(person) { return self }
-  Report { ..self, shadows: @shadows.filter(it => it.neighbor == person) }
+  Findings { ..self, shadows: @shadows.filter(it => it.neighbor == person) }
 }
 
 fn check_height(site: Site, block: Block) -> HeightFinding {

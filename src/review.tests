@@ -99,12 +99,13 @@ fn Review.move(edit self, name: Name, x: Int) { @reshape("ada", @revision, name,
 
 // The report's revision, when Keller's agreement lapsed, and the number of breaches.
 fn Review.outcome(self) -> (Int, Int?, Int) {
-  found = report.measure(self)
-  (found.revision, found.agreements[0].lapsed_at, found.breaches)
+  measured = report.measure(self)
+  found = measured.findings()
+  (measured.revision, found.agreements[0].lapsed_at, found.breaches)
 }
 
 fn Review.kellers_side(self) -> (Int?, report.Verdict) {
-  found = report.measure(self).distances[3]
+  found = report.findings_on(self).distances[3]
   (found.measured, found.verdict)
 }
 
@@ -112,7 +113,7 @@ test "an agreement lapses when the house moves deep into the garden, and stays l
   var review = with_agreement()
   review.move("house", -1400)
   expect review.outcome() == (4, 4, 1) and review.kellers_side() == (400, :ok)
-  expect report.measure(review).outside_plot == ["house"]
+  expect report.findings_on(review).outside_plot == ["house"]
   expect review.agree("keller", 4) fails :outside_plot
 
   review.move("house", 200)
@@ -177,7 +178,7 @@ test "two neighbors' plots may overlap, and a shed on both ends both agreements"
   expect review.outcome() == (4, none, 0)
 
   review.add("ada", block("shed", -900, 1200, 200, 200, 1))
-  found = report.measure(review)
+  found = report.findings_on(review)
   expect review.outcome() == (5, 5, 3) and found.agreements[1].lapsed_at == 5
   expect found.distances.map(it => it.verdict) == [:ok, :ok, :breach, :breach]
   expect found.outside_plot == ["shed"]

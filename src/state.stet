@@ -1,4 +1,5 @@
 // The stored data, and the rules that every change to it has to follow.
+import format { Flat }
 import server/saved_state
 import server/store
 import ./history { History }
@@ -214,22 +215,28 @@ pub fn State.news_after(self, sent: Progress) -> News? {
 pub fn State.trial_report_for(self, number: Int, person: Name) -> TrialReport {
   // It's a published one, as that person may see it.
   claim @trial_reports.row(number) is some(published)
-    and result == published.report.shown_to(@review().site, person)
-  claim @review().site.is_in_team(person) or every it in result.shadows { it.neighbor == person }
+    and result == TrialReport { ..published.report, flat: result.flat }
+    and result.findings() == published.report.findings().shown_to(@review().site, person)
+  claim @review().site.is_in_team(person)
+    or every it in result.findings().shadows { it.neighbor == person }
 
   published = @trial_reports.get(number) else panic("only a trial that's kept is news")
-  published.report.shown_to(@review().site, person)
+  var shown = take published.report
+  shown.flat = Flat(shown.flat.value.shown_to(@review().site, person))
+  shown
 }
 
 // The next report for a person who has had the one on `revision`.
 pub fn State.report_after(self, revision: Int, person: Name) -> Report {
   // It's a published one, as that person may see it.
   claim (@reports.row(revision + 1) else @reports.row(@review().revision)) is some(published)
-    and result == published.shown_to(@review().site, person)
-  claim @review().site.is_in_team(person) or every it in result.shadows { it.neighbor == person }
+    and result.revision == published.revision
+    and result.findings() == published.findings().shown_to(@review().site, person)
+  claim @review().site.is_in_team(person)
+    or every it in result.findings().shadows { it.neighbor == person }
 
   next = @reports.get(revision + 1)
     else @reports.get(@review().revision)
     else panic("the latest revision has a report")
-  next.shown_to(@review().site, person)
+  Report { ..next, flat: Flat(next.flat.value.shown_to(@review().site, person)) }
 }

@@ -71,9 +71,9 @@ test "a meeting that was saved with the wrong neighbor on a side carries on once
 
   state.open(with_rossi_around_keller("keller"))
   corrected = state.report_after(3, "ada")
-  expect corrected.revision == 4 and corrected.agreements[0].lapsed_at == 4
-  expect corrected.distances[3].verdict is :breach
+  expect corrected.revision == 4 and corrected.findings().agreements[0].lapsed_at == 4
+  expect corrected.findings().distances[3].verdict is :breach
 
   _ = state.answer(:agree(Agree { seen: 4 }), "keller")
-  expect state.report_after(4, "ada").distances[3].verdict is :agreed
+  expect state.report_after(4, "ada").findings().distances[3].verdict is :agreed
 }

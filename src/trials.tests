@@ -264,7 +264,7 @@ fn expect_shown(state: State, model: Model) {
 
   shown = state.trial_report_for(model.last_number, "ada")
   expect shown.as_report() == taken.report_after(model.revision, "ada")
-  expect shown.blocks == trial.blocks and shown.promised == in_order(trial.promised)
+  expect shown.findings().blocks == trial.blocks and shown.promised == in_order(trial.promised)
   expect shown.would_lapse == model.site.neighbors
     .map(it => it.name)
     .filter(it => model.stands(it) and not after.stands(it))

@@ -20,7 +20,9 @@ test "only the team can remove a block, and its breach goes with it" {
     expect send("ada", remove("house", seen: 4)).contains(`"reason":"no_such_revision"`)
 
     latest = reports_in(send("ada", remove("house", seen: 3)))[0]
-    expect latest.revision == 4 and latest.blocks.is_empty() and latest.breaches == 0
+    expect latest.revision == 4
+      and latest.findings().blocks.is_empty()
+      and latest.findings().breaches == 0
   })
 }
 
@@ -70,13 +72,13 @@ test "everyone is sent each revision once, in order, with what was measured on i
       reports = reports_in(receive("keller"))
       expect reports.map(it => it.revision) == [2, 3, 4, 5]
       for it in reports {
-        expect it.heights.map(height => height.measured)
-          == it.blocks.map(block => 700 - block.y / 10)
+        expect it.findings().heights.map(height => height.measured)
+          == it.findings().blocks.map(block => 700 - block.y / 10)
       }
 
       for (person, lines) in [("ada", to_ada), ("otto", to_otto)] {
-        expect reports_in("{lines}\n{receive(person)}".trim()).map(it => it.heights)
-          == reports.map(it => it.heights)
+        expect reports_in("{lines}\n{receive(person)}".trim()).map(it => it.findings().heights)
+          == reports.map(it => it.findings().heights)
       }
     })
   })
@@ -101,7 +103,7 @@ test "whatever fails, a revision that anyone has heard of is kept" {
 
     start([])
     kept = reports_in(join("otto"))[0]
-    expect (kept.revision, kept.blocks.size) is (1, 0) | (2, 1)
+    expect (kept.revision, kept.findings().blocks.size) is (1, 0) | (2, 1)
     if heard.contains(`"revision":2`) { expect kept.revision == 2 }
     if heard.contains("unavailable") { expect kept.revision == 1 }
   })

@@ -2,12 +2,13 @@
 //
 // One that calls `simulate` runs many times, with a crash, a power loss or a bad disk at each step
 // in turn. With `only: []` nothing fails, but requests cross in different orders.
+import format { Flat }
 import json
 import tasks
 import server/scenarios { close, write_bytes }
 import ../main
 import ../protocol { Message }
-import ../report { AgreementStatus, DistanceFinding, Report }
+import ../report { AgreementStatus, DistanceFinding, Findings, Report }
 import ../samples
 import ../site { Site }
 import ../trial_report { TrialReport }
@@ -45,6 +46,11 @@ pub fn breached_sides(distances: [DistanceFinding]) -> List<Int> {
 
 pub fn kellers(agreed_at: Int, lapsed_at: Int?) -> AgreementStatus {
   AgreementStatus { neighbor: "keller", stands: lapsed_at is none, agreed_at, lapsed_at }
+}
+
+// Keller's two shadows come first.
+pub fn with_kellers_shadows(all: Findings) -> Flat<Findings> {
+  Flat(Findings { ..all, shadows: all.shadows[..2] })
 }
 
 // ## Talking to it
@@ -146,6 +152,7 @@ pub fn with_agreed_house(scenario: fn()) {
 // Ends at revision 3, with the house 2 m from Keller.
 pub fn propose_close_wall() {
   join_all(["ada", "keller"])
-  expect reports_in(send("ada", "{add_house}\n{move_house}")).map(it => it.breaches) == [0, 1]
+  expect reports_in(send("ada", "{add_house}\n{move_house}")).map(it => it.findings().breaches)
+    == [0, 1]
   _ = receive("keller")
 }

@@ -53,7 +53,8 @@ test "64 blocks can be tried at once, and a line that's too long is told so" {
 
     line = try_edits(adds, seen: 1)
     shown = trials_in(send("ada", line))
-    expect shown.map(it => (it.trial, it.floor_area.measured, it.breaches)) == [(1, 1_280_000, 0)]
+    expect shown.map(it => (it.trial, it.findings().floor_area.measured, it.findings().breaches))
+      == [(1, 1_280_000, 0)]
     expect ask("ada", line.pad_end(32_768)) == "trial 2"
 
     expect_too_long(write_bytes("ada", "{line.pad_end(32_769)}\n", 10s))

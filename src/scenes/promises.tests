@@ -18,14 +18,14 @@ test "a promise becomes an agreement in the revision that takes the trial, and c
     expect ask("keller", promise(1)) == "trial 2"
     shown = trial_seen_by("otto")
     expect shown.trial == 2 and shown.based_on == 3 and shown.promised == ["keller"]
-    expect shown.would_lapse.is_empty() and shown.breaches == 0
-    expect shown.distances[3].verdict is :agreed
+    expect shown.would_lapse.is_empty() and shown.findings().breaches == 0
+    expect shown.findings().distances[3].verdict is :agreed
 
     expect ask("ada", take_trial(1)) == "stale"
     expect ask("ada", take_trial(2)) == "revision 4"
-    expect report_seen_by("otto").agreements == [kellers(4, none)]
+    expect report_seen_by("otto").findings().agreements == [kellers(4, none)]
     expect ask("ada", raise_house) == "revision 5"
-    expect report_seen_by("otto").agreements == [kellers(4, 5)]
+    expect report_seen_by("otto").findings().agreements == [kellers(4, 5)]
   })
 }
 
@@ -39,7 +39,7 @@ test "a promise is void once its trial is replaced, even by the same one" {
 
     for number in [1, 2, 4] { expect ask("keller", promise(number)) == "stale" }
     expect ask("ada", take_trial(3)) == "revision 4"
-    taken = report_seen_by("otto")
+    taken = report_seen_by("otto").findings()
     expect taken.agreements == [kellers(3, 4)]
     expect taken.breaches == 1 and breached_sides(taken.distances) == [3]
   })
@@ -48,25 +48,31 @@ test "a promise is void once its trial is replaced, even by the same one" {
 test "withdrawing takes back a promise, and only makes a revision if an agreement stands" {
   with_agreed_house(() => {
     _ = ask("ada", try_edits([reshape_house("y", 1000)], seen: 3))
-    tried = trial_seen_by("otto")
+    tried = trial_seen_by("otto").findings()
     expect tried.breaches == 2 and breached_sides(tried.distances) == [2, 3]
 
     expect ask("meier", promise(1)) == "nothing_close"
     expect ask("rossi", promise(1)) == "trial 2"
     expect ask("keller", promise(1)) == "trial 3"
     by_both = trial_seen_by("otto")
-    expect by_both.trial == 3 and by_both.promised == ["keller", "rossi"] and by_both.breaches == 0
+    expect by_both.trial == 3
+      and by_both.promised == ["keller", "rossi"]
+      and by_both.findings().breaches == 0
 
     expect ask("keller", withdraw) == "revision 4"
     lines = receive("otto")
     expect news_in(lines) == ["report 4", "trial 4 on 4"]
     (present, by_one) = (reports_in(lines)[0], trials_in(lines)[0])
-    expect present.blocks[0].y == 500 and present.agreements.is_empty() and present.breaches == 1
-    expect by_one.promised == ["rossi"] and by_one.would_lapse.is_empty() and by_one.breaches == 1
+    expect present.findings().blocks[0].y == 500
+      and present.findings().agreements.is_empty()
+      and present.findings().breaches == 1
+    expect by_one.promised == ["rossi"]
+      and by_one.would_lapse.is_empty()
+      and by_one.findings().breaches == 1
 
     expect ask("rossi", withdraw) == "trial 5"
     last = receive("otto")
-    expect news_in(last) == ["trial 5 on 4"] and trials_in(last)[0].breaches == 2
+    expect news_in(last) == ["trial 5 on 4"] and trials_in(last)[0].findings().breaches == 2
     expect ask("rossi", withdraw) == "no_agreement"
   })
 }
@@ -102,9 +108,9 @@ test "a promise that crosses with a new trial never counts for it" {
         () => ask("ada", try_edits([reshape_house("floors", 9)], seen: 3)),
       )
       shown = trial_seen_by("otto")
-      expect shown.blocks[0].floors == 9 and shown.promised.is_empty()
+      expect shown.findings().blocks[0].floors == 9 and shown.promised.is_empty()
       expect ask("otto", take_trial(shown.trial)) == "revision 4"
-      expect report_seen_by("rossi").agreements == [kellers(3, 4)]
+      expect report_seen_by("rossi").findings().agreements == [kellers(3, 4)]
     })
   })
 }
@@ -114,7 +120,7 @@ test "when a take, a drop and a withdrawal cross, only the first acts on the tri
     simulate(only: [], () => {
       _ = ask("ada", try_edits([reshape_house("y", 1000)], seen: 3))
       _ = ask("rossi", promise(1))
-      shown = trial_seen_by("meier")
+      shown = trial_seen_by("meier").findings()
       replies = tasks.all(
         () => ask("ada", take_trial(2)),
         () => ask("otto", drop_trial(2)),
@@ -125,7 +131,7 @@ test "when a take, a drop and a withdrawal cross, only the first acts on the tri
       if replies.0 == "revision 4" {
         expect replies.1 == "stale" and replies.2 == "revision 5"
         expect news_in(lines) == ["report 4", "report 5"]
-        expect reports_in(lines)[0].agreements == shown.agreements
+        expect reports_in(lines)[0].findings().agreements == shown.agreements
       } else if replies.1 == "trial 2" {
         expect replies.0 == "stale" and replies.2 == "no_agreement"
         expect news_in(lines) == ["dropped 2"]

@@ -20,7 +20,7 @@ test "a repeated promise or agreement is accepted, and doesn't keep the trial fr
     expect receive("otto") == ""
 
     expect ask("ada", take_trial(2)) == "revision 4"
-    expect report_seen_by("otto").agreements == [kellers(4, none)]
+    expect report_seen_by("otto").findings().agreements == [kellers(4, none)]
   })
 }
 
@@ -42,13 +42,13 @@ test "a repeat is refused just as a first one would be" {
 test "agreeing to a wall that has moved back is no repeat, and holds the team to that" {
   with_agreed_house(() => {
     expect ask("ada", reshape_house("x", 300, seen: 3)) == "revision 4"
-    expect report_seen_by("otto").agreements == [kellers(3, none)]
+    expect report_seen_by("otto").findings().agreements == [kellers(3, none)]
 
     expect ask("keller", agree(3)) == "stale"
     for _ in 0..2 { expect ask("keller", agree(4)) == "revision 5" }
 
     expect ask("ada", reshape_house("x", 200, seen: 3)) == "revision 6"
-    expect report_seen_by("otto").agreements == [kellers(5, 6)]
+    expect report_seen_by("otto").findings().agreements == [kellers(5, 6)]
   })
 }
 
@@ -78,6 +78,6 @@ test "whatever fails, a repeat is only accepted once what it repeats is on disk"
     start([])
     kept = reports_in(join("otto"))[0]
     expect kept.revision is 3 | 4
-    if heard.contains("accepted") { expect kept.agreements == [kellers(4, none)] }
+    if heard.contains("accepted") { expect kept.findings().agreements == [kellers(4, none)] }
   })
 }

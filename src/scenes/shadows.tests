@@ -6,7 +6,8 @@ import ./requests { add_house, agree, reshape_house, withdraw }
 with scenarios
 
 fn shadows_in(lines: Str) -> List<Text> {
-  reports_in(lines)[0].shadows
+  reports_in(lines)[0]
+    .findings().shadows
     .filter(it => it.area > 0)
     .map(it => "{it.neighbor} {it.sun} {it.area}")
 }
@@ -22,7 +23,7 @@ test "a neighbor gets the shadow on their own plot, and the team gets them all" 
 
     pushed = receive("keller")
     expect shadows_in(pushed) == all[..1]
-    expect reports_in(pushed)[0].shadows.map(it => it.neighbor) == ["keller", "keller"]
+    expect reports_in(pushed)[0].findings().shadows.map(it => it.neighbor) == ["keller", "keller"]
     expect shadows_in(join("rossi")) == all[1..]
     expect shadows_in(join("meier")) == []
     expect shadows_in(join("otto")) == all

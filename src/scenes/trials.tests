@@ -1,9 +1,10 @@
 // Trying a change, and then taking or dropping it.
+import json
 import server/scenarios { kill, start, write_file }
 import ../trial_report { TrialReport }
 import ./harness {
   ask, breached_sides, kellers, news_in, receive, rejoin, reports_in, send, site_file_where,
-  trial_seen_by, trials_in, with_agreed_house,
+  trial_seen_by, trials_in, with_agreed_house, with_kellers_shadows,
 }
 import ./requests {
   add, add_house, add_shed, agree, drop_trial, promise, raise_house, remove, reshape_house,
@@ -23,7 +24,8 @@ test "a trial makes no revision until it's taken, and can only be ended once" {
     expect reports_in(receive("rossi")).is_empty()
 
     expect ask("otto", take_trial(3)) == "revision 4"
-    expect reports_in(receive("rossi")).map(it => (it.revision, it.blocks[0].floors)) == [(4, 3)]
+    expect reports_in(receive("rossi")).map(it => (it.revision, it.findings().blocks[0].floors))
+      == [(4, 3)]
     expect ask("otto", take_trial(3)) == "stale"
   })
 }
@@ -42,22 +44,39 @@ test "everyone is shown a trial, even if they join later, and is told when it's 
     expect news_in(to_ada) == ["trial 1 on 3"] and not to_ada.contains("revision")
     shown = trials_in(to_ada)[0]
     expect shown.by == "ada" and shown.would_lapse == ["keller"]
-    expect shown.heights[0].measured == 950 and shown.floor_area.measured == 2_400_000
-    expect shown.agreements == [kellers(3, 4)]
-    expect shown.breaches == 1 and breached_sides(shown.distances) == [3]
+    expect shown.findings().heights[0].measured == 950
+      and shown.findings().floor_area.measured == 2_400_000
+    expect shown.findings().agreements == [kellers(3, 4)]
+    expect shown.findings().breaches == 1 and breached_sides(shown.findings().distances) == [3]
 
-    expect shown.shadows.size == 6 and shown.shadows[0].area == 1_996_209
-    expect trials_in(receive("keller")) == [TrialReport { ..shown, shadows: shown.shadows[..2] }]
+    expect shown.findings().shadows.size == 6 and shown.findings().shadows[0].area == 1_996_209
+    expect trials_in(receive("keller"))
+      == [TrialReport { ..shown, flat: with_kellers_shadows(shown.findings()) }]
 
     to_otto = rejoin("otto")
     expect news_in(to_otto) == ["report 3", "trial 1 on 3"] and trials_in(to_otto) == [shown]
-    expect reports_in(to_otto)[0].agreements == [kellers(3, none)]
+    expect reports_in(to_otto)[0].findings().agreements == [kellers(3, none)]
 
     expect send("otto", drop_trial(1)).lines()
       == [`{"type":"accepted","trial":1}`, `{"type":"dropped","trial":1}`]
     for person in ["ada", "keller"] { expect news_in(receive(person)) == ["dropped 1"] }
     expect ask("ada", take_trial(1)) == "stale"
     expect news_in(rejoin("meier")) == ["report 3"]
+  })
+}
+
+fn member_names(line: Str) -> Text {
+  message = json.parse(line)
+  message.root().entries().map(it => it.name).join(" ")
+}
+
+test "a report and a trial have their findings as members of their own, in the same order" {
+  with_agreed_house(() => {
+    _ = ask("ada", try_third_floor)
+    members = rejoin("otto").lines()[1..].map(line => member_names(line))
+    findings = "breaches blocks heights floor_area distances outside_plot agreements shadows"
+    expect members
+      == ["type revision {findings}", "type trial based_on by would_lapse promised {findings}"]
   })
 }
 
@@ -73,14 +92,15 @@ test "taking a trial of several edits gives what it showed, as the taker's chang
     ) == "trial 1"
     tried = receive("otto")
     shown = trials_in(tried)[0]
-    expect shown.floor_area.measured == 1_800_000 and shown.breaches == 0
-    expect shown.distances[3].measured == 300 and shown.distances[3].verdict is :agreed
+    expect shown.findings().floor_area.measured == 1_800_000 and shown.findings().breaches == 0
+    expect shown.findings().distances[3].measured == 300
+      and shown.findings().distances[3].verdict is :agreed
     expect shown.would_lapse.is_empty()
 
     taken = send("otto", take_trial(1))
     expect taken.starts_with(`{"type":"accepted","revision":4}`) and news_in(taken) == ["report 4"]
     expect findings_in(taken) == findings_in(tried.trim_end())
-    expect reports_in(taken)[0].agreements == [kellers(3, none)]
+    expect reports_in(taken)[0].findings().agreements == [kellers(3, none)]
     expect ask("ada", raise_house) == "stale"
   })
 }
@@ -93,7 +113,7 @@ test "a trial is measured again after an agreement is withdrawn, and after one i
     lines = receive("meier")
     expect news_in(lines)
       == ["trial 1 on 3", "report 4", "trial 2 on 4", "report 5", "trial 3 on 5"]
-    expect trials_in(lines).map(it => it.breaches) == [0, 1, 0]
+    expect trials_in(lines).map(it => it.findings().breaches) == [0, 1, 0]
   })
 }
 
@@ -134,11 +154,14 @@ test "a refused request leaves the trial open, and an ordinary edit ends it with
 
     expect ask("ada", try_edits([add_shed], seen: 3)) == "trial 2"
     shown = trial_seen_by("otto")
-    expect shown.blocks[0].floors == 2 and shown.would_lapse == ["keller"] and shown.breaches == 2
+    expect shown.findings().blocks[0].floors == 2
+      and shown.would_lapse == ["keller"]
+      and shown.findings().breaches == 2
     expect ask("keller", promise(2)) == "outside_plot"
 
     lines = send("otto", reshape_house("depth", 700, seen: 3))
-    expect news_in(lines) == ["report 4"] and reports_in(lines)[0].agreements == [kellers(3, none)]
+    expect news_in(lines) == ["report 4"]
+      and reports_in(lines)[0].findings().agreements == [kellers(3, none)]
     expect ask("ada", take_trial(2)) == "stale"
     expect ask("ada", try_third_floor) == "stale"
   })
@@ -174,12 +197,14 @@ test "a restart keeps a trial and its promises, unless the site file has changed
     write_file("site.json", site_file_where(it => it.limits.height = 900))
     start([])
     ended = rejoin("ada")
-    expect news_in(ended) == ["report 4"] and reports_in(ended)[0].agreements == [kellers(3, none)]
+    expect news_in(ended) == ["report 4"]
+      and reports_in(ended)[0].findings().agreements == [kellers(3, none)]
     expect ask("ada", take_trial(2)) == "stale"
 
     again = trials_in(send("ada", try_edits([reshape_house("floors", 3)], seen: 4)))[0]
-    expect again.trial == 3 and again.promised.is_empty() and again.breaches == 2
-    expect again.heights[0].verdict is :breach and breached_sides(again.distances) == [3]
+    expect again.trial == 3 and again.promised.is_empty() and again.findings().breaches == 2
+    expect again.findings().heights[0].verdict is :breach
+      and breached_sides(again.findings().distances) == [3]
   })
 }
 

@@ -4,7 +4,8 @@ import server/scenarios { kill, start, write_file }
 import ../report { Report }
 import ./harness {
   ask, breached_sides, join, join_all, kellers, news_in, propose_close_wall, receive, rejoin,
-  report_seen_by, reports_in, send, site_file_where, with_agreed_house, with_server,
+  report_seen_by, reports_in, send, site_file_where, with_agreed_house, with_kellers_shadows,
+  with_server,
 }
 import ./requests {
   add, add_house, agree, drop_trial, promise, raise_house, remove, reshape_house, take_trial,
@@ -24,22 +25,24 @@ fn with_house_and_wing(scenario: fn(Report)) {
   })
 }
 
-fn names_in(report: Report) -> List<Text> { report.blocks.map(it => it.name) }
+fn names_in(report: Report) -> List<Text> { report.findings().blocks.map(it => it.name) }
 
 test "an undo gives everyone the report from before the change, and sent twice it undoes once" {
   with_house_and_wing(third => {
-    expect third.heights[0].measured == 650 and third.floor_area.measured == 1_800_000
-    expect third.breaches == 0
+    expect third.findings().heights[0].measured == 650
+      and third.findings().floor_area.measured == 1_800_000
+    expect third.findings().breaches == 0
     _ = ask("ada", reshape_house("floors", 4, seen: 3))
     slip = report_seen_by("otto")
-    expect slip.revision == 4 and slip.heights[0].measured == 1250
-    expect slip.floor_area.measured == 3_400_000 and slip.breaches == 2
+    expect slip.revision == 4 and slip.findings().heights[0].measured == 1250
+    expect slip.findings().floor_area.measured == 3_400_000 and slip.findings().breaches == 2
 
     to_otto = send("otto", undo(4))
     expect to_otto.starts_with(`{"type":"accepted","revision":5}`)
     fifth = Report { ..third, revision: 5 }
     expect reports_in(to_otto) == [fifth] and report_seen_by("ada") == fifth
-    expect report_seen_by("keller") == Report { ..fifth, shadows: third.shadows[..2] }
+    expect report_seen_by("keller")
+      == Report { ..fifth, flat: with_kellers_shadows(third.findings()) }
     expect ask("otto", undo(4)) == "stale"
   })
 }
@@ -50,7 +53,7 @@ test "each undo goes one change further back, until there's none left" {
     for seen in 4..=6 { expect ask("ada", undo(seen)) == "revision {seen + 1}" }
     reports = reports_in(receive("otto"))
     expect reports.map(it => names_in(it)) == [["wing"], ["house", "wing"], ["house"], []]
-    expect reports[2].revision == 6 and reports[2].floor_area.measured == 1_600_000
+    expect reports[2].revision == 6 and reports[2].findings().floor_area.measured == 1_600_000
 
     expect ask("ada", undo(7)) == "nothing_to_undo"
     expect ask("ada", undo(6)) == "stale"
@@ -66,7 +69,8 @@ test "a take is undone whole, which ends an open trial without a word" {
 
     expect ask("otto", undo(4)) == "revision 5"
     lines = receive("keller")
-    expect news_in(lines) == ["report 5"] and reports_in(lines)[0].blocks == third.blocks
+    expect news_in(lines) == ["report 5"]
+      and reports_in(lines)[0].findings().blocks == third.findings().blocks
     expect ask("ada", take_trial(2)) == "stale"
   })
 }
@@ -94,7 +98,9 @@ test "20 changes are remembered, and one more forgets the oldest" {
 
     for seen in 25..45 { expect ask("ada", undo(seen)) == "revision {seen + 1}" }
     last = reports_in(rejoin("otto"))[0]
-    expect last.revision == 45 and last.blocks[0].roof == 20 and last.heights[0].measured == 670
+    expect last.revision == 45
+      and last.findings().blocks[0].roof == 20
+      and last.findings().heights[0].measured == 670
     expect ask("ada", undo(45)) == "nothing_to_undo"
 
     // They stay forgotten once there's room again.
@@ -109,7 +115,7 @@ test "a promise that became an agreement outlasts the undoing of its trial" {
     _ = ask("keller", promise(1))
     _ = ask("ada", take_trial(2))
     expect ask("ada", undo(4)) == "revision 5"
-    undone = report_seen_by("otto")
+    undone = report_seen_by("otto").findings()
     expect undone.blocks[0].floors == 2 and undone.agreements == [kellers(4, none)]
   })
 }
@@ -120,11 +126,12 @@ test "an undo ends an agreement if a new storey height makes the old blocks tall
     write_file("site.json", site_file_where(it => it.storey_height = 320))
     start([])
     fifth = reports_in(rejoin("ada"))[0]
-    expect fifth.revision == 5 and fifth.agreements == [kellers(3, none)]
+    expect fifth.revision == 5 and fifth.findings().agreements == [kellers(3, none)]
 
     sixth = reports_in(send("ada", undo(4)))[0]
-    expect sixth.revision == 6 and sixth.heights[0].measured == 690
-    expect sixth.agreements == [kellers(3, 6)] and breached_sides(sixth.distances) == [3]
+    expect sixth.revision == 6 and sixth.findings().heights[0].measured == 690
+    expect sixth.findings().agreements == [kellers(3, 6)]
+      and breached_sides(sixth.findings().distances) == [3]
   })
 }
 
@@ -140,8 +147,8 @@ test "a crash and a changed site file forget no change, and an undo keeps the ne
     start([])
     for person in ["ada", "otto"] { expect news_in(rejoin(person)) == ["report 7"] }
     expect ask("otto", undo(6)) == "revision 8"
-    eighth = report_seen_by("ada")
-    expect eighth.blocks == third.blocks and eighth.heights[0].limit == 600
+    eighth = report_seen_by("ada").findings()
+    expect eighth.blocks == third.findings().blocks and eighth.heights[0].limit == 600
     expect eighth.breaches == 1 and eighth.heights[0].verdict is :breach
 
     expect ask("otto", undo(8)) == "revision 9"
@@ -155,7 +162,7 @@ test "when two people undo the same slip at once, only that is undone" {
       _ = ask("ada", raise_house)
       replies = tasks.map(["ada", "otto"], person => ask(person, undo(4)))
       expect replies.sorted() == ["revision 5", "stale"]
-      expect report_seen_by("keller").blocks == third.blocks
+      expect report_seen_by("keller").findings().blocks == third.findings().blocks
     })
   })
 }
@@ -165,7 +172,7 @@ test "an undo that crosses with a new change never takes that back" {
     simulate(only: [], () => {
       replies = tasks.all(() => ask("otto", undo(3)), () => ask("ada", raise_house))
       latest = report_seen_by("keller")
-      expect latest.blocks[0].roof == 10
+      expect latest.findings().blocks[0].roof == 10
       if replies.0 == "stale" {
         expect replies.1 == "revision 4" and names_in(latest) == ["house", "wing"]
       } else {
@@ -182,7 +189,7 @@ test "an agreement that crosses with an undo never covers the wall that comes ba
       propose_close_wall()
       _ = ask("ada", reshape_house("x", 300, seen: 3))
       _ = tasks.all(() => ask("keller", agree(4)), () => ask("ada", undo(4)))
-      latest = reports_in(join("otto"))[0]
+      latest = reports_in(join("otto"))[0].findings()
       expect latest.blocks[0].x == 200 and latest.distances[3].verdict is :breach
     })
   })
@@ -194,8 +201,9 @@ test "whatever fails, a change that's kept can be undone, and a lost one isn't r
 
     start([])
     kept = reports_in(rejoin("otto"))[0]
-    undone = reports_in(send("otto", undo(kept.revision)))[0]
-    expect undone.blocks == if kept.revision == 4 { third.blocks } else { third.blocks[..1] }
+    undone = reports_in(send("otto", undo(kept.revision)))[0].findings()
+    expect undone.blocks
+      == if kept.revision == 4 { third.findings().blocks } else { third.findings().blocks[..1] }
   })
 }
 
