@@ -1,6 +1,4 @@
-fn solid(west: Int, south: Int, east: Int, north: Int, top: Int) -> Solid {
-  Solid { footprint: Rect { west, south, east, north }, top }
-}
+import ./samples { solid }
 
 fn along(x0: Int, y0: Int, x1: Int, y1: Int, width: Int, solids: [Solid]) -> Envelope {
   line = Segment { from: Point { x: x0, y: y0 }, to: Point { x: x1, y: y1 } }

@@ -1,6 +1,4 @@
-import ./samples { grown }
-
-fn outline_of(corners: [(Int, Int)]) -> List<Point> { corners.map(((x, y)) => Point { x, y }) }
+import ./samples { grown, points_at }
 
 fn segment(x0: Int, y0: Int, x1: Int, y1: Int) -> Segment {
   Segment { from: Point { x: x0, y: y0 }, to: Point { x: x1, y: y1 } }
@@ -18,20 +16,20 @@ test "a point's distance is to the nearest part of a segment, rounded down" {
 }
 
 test "an outline may be concave, but mustn't cross or touch itself" {
-  expect is_simple(outline_of([(0, 0), (4, 0), (0, 3)]))
-  expect is_simple(outline_of([(0, 0), (0, 4), (2, 1), (4, 4), (4, 0), (2, 0)]))
+  expect is_simple(points_at([(0, 0), (4, 0), (0, 3)]))
+  expect is_simple(points_at([(0, 0), (0, 4), (2, 1), (4, 4), (4, 0), (2, 0)]))
 
   expect not is_simple([])
-  expect not is_simple(outline_of([(0, 0), (4, 0), (2, 0)]))
-  expect not is_simple(outline_of([(0, 0), (4, 4), (4, 0), (0, 4)]))
-  expect not is_simple(outline_of([(0, 0), (4, 0), (4, 4), (0, 0)]))
-  expect not is_simple(outline_of([(0, 0), (4, 0), (4, 4), (2, 0), (0, 4)]))
+  expect not is_simple(points_at([(0, 0), (4, 0), (2, 0)]))
+  expect not is_simple(points_at([(0, 0), (4, 4), (4, 0), (0, 4)]))
+  expect not is_simple(points_at([(0, 0), (4, 0), (4, 4), (0, 0)]))
+  expect not is_simple(points_at([(0, 0), (4, 0), (4, 4), (2, 0), (0, 4)]))
 }
 
 fn rect(west: Int, south: Int, east: Int, north: Int) -> Rect { Rect { west, south, east, north } }
 
 test "a rectangle is enclosed only if no part of it is outside" {
-  notched = outline_of([(0, 0), (10, 0), (10, 10), (6, 10), (6, 4), (4, 4), (4, 10), (0, 10)])
+  notched = points_at([(0, 0), (10, 0), (10, 10), (6, 10), (6, 4), (4, 4), (4, 10), (0, 10)])
   for outline in [notched, notched.reversed()] {
     expect encloses(outline, rect(0, 0, 10, 4))
     expect encloses(outline, rect(1, 2, 3, 6))       // Its center is level with two corners.
@@ -109,7 +107,7 @@ test "a rectangle is enclosed exactly if the outline covers all of its area" (
   depth: Short,
 ) {
   outline = grown(
-    outline_of([(-12, -12), (12, -12), (0, 12)]),
+    points_at([(-12, -12), (12, -12), (0, 12)]),
     corners.map(it => Point { x: it.0, y: it.1 }),
   )
   for x in -13..=12 {
@@ -125,8 +123,8 @@ test "a rectangle is enclosed exactly if the outline covers all of its area" (
 // ## Between two outlines
 
 test "ground that's inside both outlines, or is only touched, isn't covered" {
-  ours = outline_of([(0, 0), (30, 0), (30, 20), (0, 20)])
-  theirs = outline_of([(-20, 0), (3, 0), (3, 20), (-20, 20)])
+  ours = points_at([(0, 0), (30, 0), (30, 20), (0, 20)])
+  theirs = points_at([(-20, 0), (3, 0), (3, 20), (-20, 20)])
   expect rect(-1, 5, 10, 10).covers_ground(theirs, ours)
   expect rect(-9, 5, -8, 6).covers_ground(theirs, ours)
   expect rect(-50, -50, 50, 50).covers_ground(theirs, ours)
@@ -139,8 +137,8 @@ test "ground that's inside both outlines, or is only touched, isn't covered" {
 
 test "the thinnest sliver counts, even on the largest plots" {
   far = 1_000_000
-  ours = outline_of([(-far, -far), (far, -far), (far - 1, far - 2)])
-  theirs = outline_of([(-far, -far), (far, -far), (far, far - 1)])
+  ours = points_at([(-far, -far), (far, -far), (far - 1, far - 2)])
+  theirs = points_at([(-far, -far), (far, -far), (far, far - 1)])
 
   // Their long sides part by less than a trillionth of a centimeter in the first one.
   expect rect(-far, -far, 1 - far, 1 - far).covers_ground(theirs, ours)
@@ -184,9 +182,9 @@ test "ground is covered exactly if some area is inside one outline and outside t
   width: Span,
   depth: Span,
 ) {
-  one = grown(outline_of([(-5, -5), (5, -5), (0, 5)]), first.map(it => Point { x: it.0, y: it.1 }))
+  one = grown(points_at([(-5, -5), (5, -5), (0, 5)]), first.map(it => Point { x: it.0, y: it.1 }))
   other = grown(
-    if is_alike { one.reversed() } else { outline_of([(5, 5), (5, -5), (-2, 1)]) },
+    if is_alike { one.reversed() } else { points_at([(5, 5), (5, -5), (-2, 1)]) },
     second.map(it => Point { x: it.0, y: it.1 }),
   )
   for (inside, outside) in [(one, other), (other, one)] {

@@ -1,7 +1,7 @@
 // When an agreement lapses. Each part's own tests are beside it, and use the helpers here.
 import ./proposal { RemoveBlock, ReshapeBlock }
 import ./report
-import ./samples { block, hillside }
+import ./samples { as_plot, block, hillside, points_at }
 import ./site { BoundaryCorner, Corner, Limits, Neighbor }
 
 // Revision 2, with a house that's well inside the plot.
@@ -161,14 +161,14 @@ test "a sliver of the neighbor's plot that's drawn inside ours counts as ours" {
 
 test "two neighbors' plots may overlap, and a shed on both ends both agreements" {
   var site = hillside()
-  site.neighbors[2].plot = samples.plot_of([
+  site.neighbors[2].plot = as_plot(points_at([
     (-2000, 1000),
     (0, 1000),
     (0, 2000),
     (5500, 2000),
     (5500, 4500),
     (-2000, 4500),
-  ])
+  ]))
   expect site.problem() is none
 
   var review = Review.new(site)

@@ -1,7 +1,7 @@
 // What the tests of several modules share.
 import json
-import ./building { Block, Floors, Length }
-import ./geometry { Coordinate, Point, is_simple }
+import ./building { Block, Floors, Length, Solid }
+import ./geometry { Coordinate, Point, Rect, is_simple }
 import ./names { Name }
 import ./site { Corner, Site }
 
@@ -13,13 +13,16 @@ pub fn hillside() -> Site {
   json.decode<Site>(site_file) catch _ { panic("the example is valid") }
 }
 
-pub fn plot_of(corners: [(Int, Int)]) -> List<Corner> { corners.map(((x, y)) => Corner { x, y }) }
+pub fn points_at(corners: [(Int, Int)]) -> List<Point> { corners.map(((x, y)) => Point { x, y }) }
+
+// The outline as a site file has it.
+pub fn as_plot(outline: [Point]) -> List<Corner> { outline.map(it => Corner { x: it.x, y: it.y }) }
 
 // Rossi's plot goes around Keller's, and touches both ends of the west side.
 pub fn with_rossi_around_keller(west_neighbor: Name) -> Site {
   var site = hillside()
   site.boundary[3].neighbor = west_neighbor
-  site.neighbors[2].plot = plot_of([
+  site.neighbors[2].plot = as_plot(points_at([
     (-2000, 2000),
     (5500, 2000),
     (5500, 4500),
@@ -28,7 +31,7 @@ pub fn with_rossi_around_keller(west_neighbor: Name) -> Site {
     (0, -500),
     (0, 0),
     (-2000, 0),
-  ])
+  ]))
   site
 }
 
@@ -41,6 +44,10 @@ pub fn block(
   floors: Floors,
 ) -> Block {
   Block { name, x, y, width, depth, floors }
+}
+
+pub fn solid(west: Int, south: Int, east: Int, north: Int, top: Int) -> Solid {
+  Solid { footprint: Rect { west, south, east, north }, top }
 }
 
 // Few lists of corners are simple, so this leaves out each corner that would spoil the outline.

@@ -1,15 +1,9 @@
-import ./geometry { Rect }
+import ./samples { points_at, solid }
 import ./site { Azimuth, Elevation }
 
 const flat = Ground { height: 0, east_slope: 0, north_slope: 0 }
 
-fn solid(west: Int, south: Int, east: Int, north: Int, top: Int) -> Solid {
-  Solid { footprint: Rect { west, south, east, north }, top }
-}
-
 fn sun_at(azimuth: Azimuth, elevation: Elevation) -> Sun { Sun { name: "sun", azimuth, elevation } }
-
-fn plot_of(corners: [(Int, Int)]) -> List<Point> { corners.map(((x, y)) => Point { x, y }) }
 
 // At noon, with the sun at 45 degrees, on a plot that begins at y = 0.
 fn at_noon(solids: [Solid], ground: Ground) -> Shade {
@@ -17,7 +11,7 @@ fn at_noon(solids: [Solid], ground: Ground) -> Shade {
     solids,
     ground,
     sun_at(180.0, 45.0),
-    plot_of([(-5000, 0), (5000, 0), (5000, 5000), (-5000, 5000)]),
+    points_at([(-5000, 0), (5000, 0), (5000, 5000), (-5000, 5000)]),
   )
 }
 
@@ -53,7 +47,7 @@ test "a roof that's flush with the ground doesn't make any ground count twice" {
 }
 
 test "a shadow falls away from the sun" {
-  west = plot_of([(-900, -900), (0, -900), (0, 900), (-900, 900)])
+  west = points_at([(-900, -900), (0, -900), (0, 900), (-900, 900)])
   post = solid(0, 0, 100, 100, 300)
   for (azimuth, area) in [(90.0, 30_000), (270.0, 0), (0.0, 0), (360.0, 0), (180.0, 0)] {
     expect cast([post], flat, sun_at(azimuth, 45.0), west).area == area
@@ -110,7 +104,7 @@ test "the patches cover, once, just the spots of a concave plot from which the s
   )
   ground = Ground { height: 2 * m, east_slope: 100 * tilt.0, north_slope: 100 * tilt.1 }
   sun = sun_at(F64(15 * bearing), F64(18 + 6 * height))
-  notched = plot_of([(0, 0), (0, 20 * m), (10 * m, 10 * m), (20 * m, 20 * m), (20 * m, 0)])
+  notched = points_at([(0, 0), (0, 20 * m), (10 * m, 10 * m), (20 * m, 20 * m), (20 * m, 0)])
   shade = cast(solids, ground, sun, notched)
 
   for column in -1..21 {

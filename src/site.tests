@@ -1,4 +1,4 @@
-import ./samples { grown, hillside, plot_of }
+import ./samples { as_plot, grown, hillside, points_at }
 
 fn problem_after(slip: fn(edit Site)) -> Text {
   var site = hillside()
@@ -61,7 +61,7 @@ test "each end of a shared side may be 5 cm from the neighbor's outline, and no 
 
 test "so may the rest of it, unless it's on their plot" {
   (x, problem) = each((-5, "none"), (-6, "side 3 doesn't run along keller's plot"), (50, "none"))
-  notched = plot_of([
+  notched = points_at([
     (-2000, 0),
     (0, 0),
     (0, 900),
@@ -71,7 +71,7 @@ test "so may the rest of it, unless it's on their plot" {
     (0, 2000),
     (-2000, 2000),
   ])
-  expect problem_after(site => site.neighbors[0].plot = notched) == problem
+  expect problem_after(site => site.neighbors[0].plot = as_plot(notched)) == problem
 }
 
 // ## Any side and any plot
@@ -88,7 +88,7 @@ fn sharing(side: Segment, plot: [Point]) -> Site {
       BoundaryCorner { x: to.x, y: to.y, neighbor: none },
       BoundaryCorner { x: from.x, y: from.y + 1, neighbor: none },
     ],
-    neighbors: [Neighbor { name: "keller", plot: plot_of(plot.map(it => (it.x, it.y))) }],
+    neighbors: [Neighbor { name: "keller", plot: as_plot(plot) }],
   }
 }
 
@@ -153,19 +153,19 @@ test "a short gap is found on the longest side" {
     (far, far),
     (-far, far),
   ]
-  plot = corners.map(((x, y)) => Point { x, y })
+  plot = points_at(corners)
   expect sharing(Segment { from: plot[0], to: plot[5] }, plot).problem() == problem
 }
 
 test "so is the widest, where the numbers are largest" {
   far = 1_000_000
   corners = [(-far, -far), (-far, far), (far, far), (1 - far, far - 1)]
-  plot = corners.map(((x, y)) => Point { x, y })
+  plot = points_at(corners)
   for outline in [plot, plot.reversed()] {
     expect sharing(Segment { from: plot[0], to: plot[2] }, outline).problem() == strays
   }
 
   // This edge crosses the side at right angles, and is as long.
-  across = [(-far, -far), (far, -far), (-far, far)].map(((x, y)) => Point { x, y })
+  across = points_at([(-far, -far), (far, -far), (-far, far)])
   expect not Segment { from: plot[0], to: plot[2] }.keeps_to(across, 5)
 }
