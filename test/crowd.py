@@ -1,16 +1,9 @@
 #!/usr/bin/env python3
-"""Has one neighbor open more connections than the built server has room for.
+"""Has one neighbor open more connections than the built server has room for."""
+from contextlib import suppress
 
-The test runner sets PROGRAM and PORT, and starts this in an empty folder.
-"""
-import json
-import os
-import resource
-import socket
-import subprocess
+from harness import Client, running
 
-PORT = int(os.environ["PORT"])
-PEOPLE = ["ada", "keller", "meier"]
 FILES = 512  # The server has one for each connection.
 
 
@@ -30,32 +23,12 @@ SITE = {
 }
 
 
-def join(name):
-    """Returns the connection, which stays open, or None if they weren't let in."""
-    connection = socket.create_connection(("127.0.0.1", PORT), timeout=60)
-    try:
-        connection.sendall(b'{"type":"join","token":"a-long-token-for-%s"}\n' % name.encode())
-        if connection.makefile("rb").readline().startswith(b'{"type":"welcome"'):
-            return connection
-    except ConnectionError:
-        pass
-    connection.close()
+with running(SITE, max_files=FILES):
+    held = [Client("keller")]
+    for _ in range(FILES - 1):
+        with suppress(ConnectionError):
+            held.append(Client("keller"))
 
-
-with open("site.json", "w") as file:
-    json.dump(SITE, file)
-
-server = subprocess.Popen(
-    [os.environ["PROGRAM"], f"--listen=127.0.0.1:{PORT}", "--site=site.json", "--data=data"],
-    env=os.environ | {"TOKENS": ",".join(f"{name}:a-long-token-for-{name}" for name in PEOPLE)},
-    stdout=subprocess.PIPE,
-    preexec_fn=lambda: resource.setrlimit(resource.RLIMIT_NOFILE, (FILES, FILES)),
-)
-try:
-    assert server.stdout.readline().startswith(b"listening")
-    held = [join("keller") for _ in range(FILES)]
-    assert held[0], "Keller can't join at all"
-    assert join("ada"), "the architect is shut out"
-    assert join("meier"), "another neighbor is shut out"
-finally:
-    server.kill()
+    # The architect and the other neighbor still get in.
+    Client("ada")
+    Client("meier")

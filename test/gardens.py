@@ -3,16 +3,9 @@
 
 Each neighbor's plot is drawn deep into ours, with 64 corners. 63 blocks cover most of those corners
 and reach out over the street, so only the exact geometry can tell that they're in nobody's garden.
-
-The test runner sets PROGRAM and PORT, and starts this in an empty folder.
 """
-import json
-import os
-import socket
-import subprocess
-import time
+from harness import Client, running, timed
 
-PORT = int(os.environ["PORT"])
 NEIGHBORS = [f"n{i}" for i in range(32)]
 
 
@@ -37,53 +30,27 @@ SITE = {
 }
 
 
-class Client:
-    def __init__(self, name):
-        self.socket = socket.create_connection(("127.0.0.1", PORT), timeout=60)
-        self.messages = map(json.loads, self.socket.makefile("rb"))
-        self.send(type="join", token=f"a-long-token-for-{name}")
-
-    def send(self, **request):
-        self.socket.sendall(json.dumps(request).encode() + b"\n")
-
-    def change(self, **request):
-        """Returns the report on the new revision."""
-        self.send(**request)
-        reply = next(it for it in self.messages if it["type"] in ("accepted", "refused"))
-        assert reply["type"] == "accepted", reply
-        return next(it for it in self.messages if it["revision"] == reply["revision"])
-
-
 def lapsed(report):
     return [it["neighbor"] for it in report["agreements"] if not it["stands"]]
 
 
-with open("site.json", "w") as file:
-    json.dump(SITE, file)
-
-tokens = ",".join(f"{name}:a-long-token-for-{name}" for name in ["ada"] + NEIGHBORS)
-server = subprocess.Popen(
-    [os.environ["PROGRAM"], f"--listen=127.0.0.1:{PORT}", "--site=site.json", "--data=data"],
-    env=os.environ | {"TOKENS": tokens},
-    stdout=subprocess.PIPE,
-)
-try:
-    assert server.stdout.readline().startswith(b"listening")
+with running(SITE):
     ada = Client("ada")
     ada.change(type="add", name="wall", x=0, y=-300, width=3200, depth=100, floors=1)
     for i in range(63):
         hall = {"x": -i, "y": -6000, "width": 4000, "depth": 4000}
-        report = ada.change(type="add", name=f"hall-{i}", floors=1, **hall)
+        seen = ada.change(type="add", name=f"hall-{i}", floors=1, **hall)
+        assert f"hall-{i}" in ada.report_on(seen)["outside_plot"]
     for name in NEIGHBORS:
-        report = Client(name).change(type="agree", seen=report["revision"])
+        neighbor = Client(name)
+        seen = neighbor.change(type="agree", seen=seen)
+        assert lapsed(neighbor.report_on(seen)) == []
 
-    began = time.monotonic()
-    report = ada.change(type="reshape", seen=report["revision"], name="hall-0", to={"roof": 1})
-    print(f"one change took {time.monotonic() - began:.2f} s")
+    with timed("one change"):
+        seen = ada.change(type="reshape", seen=seen, name="hall-0", to={"roof": 1})
+    report = ada.report_on(seen)
     assert len(report["agreements"]) == 32 and lapsed(report) == []
 
     shed = {"x": 750, "y": 999, "width": 1, "depth": 1}
-    report = ada.change(type="reshape", seen=report["revision"], name="hall-0", to=shed)
-    assert lapsed(report) == ["n7"]
-finally:
-    server.kill()
+    seen = ada.change(type="reshape", seen=seen, name="hall-0", to=shed)
+    assert lapsed(ada.report_on(seen)) == ["n7"]

@@ -1,21 +1,12 @@
 #!/usr/bin/env python3
-"""Runs the built server on the largest site and building that it allows, with everyone connected.
-
-The test runner sets PROGRAM and PORT, and starts this in an empty folder.
-"""
-import json
+"""Runs the built server on the largest site and building allowed, with everyone connected."""
 import math
-import os
-import socket
-import subprocess
-import time
 from concurrent.futures import ThreadPoolExecutor
 
-PORT = int(os.environ["PORT"])
+from harness import Client, running, timed
+
 NEIGHBORS = [f"n{i}" for i in range(32)]
 RADIUS = 5000
-REPORT = b'{"type":"report"'
-TRIAL = b'{"type":"trial"'
 
 
 def at(turns, radius):
@@ -49,50 +40,6 @@ WALLS = [
 ]
 
 
-class Client:
-    def __init__(self, name):
-        self.socket = socket.create_connection(("127.0.0.1", PORT), timeout=60)
-        self.lines = self.socket.makefile("rb")
-        self.send(type="join", token=f"a-long-token-for-{name}")
-        assert self.next()["name"] == name
-
-    def send(self, **request):
-        self.socket.sendall(json.dumps(request, separators=",:").encode() + b"\n")
-
-    def next(self):
-        return json.loads(self.lines.readline())
-
-    def change(self, **request):
-        """Returns the number of the new revision, or else of the trial."""
-        self.send(**request)
-        reply = json.loads(next(line for line in self.lines if not line.startswith((REPORT, TRIAL))))
-        assert reply["type"] == "accepted", reply
-        return reply.get("revision") or reply["trial"]
-
-    def report_on(self, revision):
-        """Skips the earlier reports without parsing them, which would take most of the time."""
-        start = b'%s,"revision":%d,' % (REPORT, revision)
-        return json.loads(next(line for line in self.lines if line.startswith(start)))
-
-    def trial(self, number):
-        start = b'%s,"trial":%d,' % (TRIAL, number)
-        return json.loads(next(line for line in self.lines if line.startswith(start)))
-
-
-def start(site):
-    with open("site.json", "w") as file:
-        json.dump(site, file)
-
-    tokens = ",".join(f"{name}:a-long-token-for-{name}" for name in ["ada"] + NEIGHBORS)
-    server = subprocess.Popen(
-        [os.environ["PROGRAM"], f"--listen=127.0.0.1:{PORT}", "--site=site.json", "--data=data"],
-        env=os.environ | {"TOKENS": tokens},
-        stdout=subprocess.PIPE,
-    )
-    assert server.stdout.readline().startswith(b"listening")
-    return server
-
-
 def build_and_agree():
     ada = Client("ada")
     for i, wall in enumerate(WALLS):
@@ -113,9 +60,8 @@ def raise_a_wall():
     neighbors = [Client(name) for name in NEIGHBORS]
     seen = ada.next()["revision"]
 
-    began = time.monotonic()
-    latest = ada.change(type="reshape", seen=seen, name="wall-0", to={"roof": 1})
-    print(f"one change took {time.monotonic() - began:.2f} s")
+    with timed("one change"):
+        latest = ada.change(type="reshape", seen=seen, name="wall-0", to={"roof": 1})
     raised = ada.report_on(latest)
     assert 0 < sum(it["stands"] for it in raised["agreements"]) < 32
     for name, neighbor in zip(NEIGHBORS, neighbors):
@@ -130,9 +76,8 @@ def try_raising_all(seen):
     neighbors = [Client(name) for name in NEIGHBORS]
     edits = [{"type": "reshape", "name": f"wall-{i % 64}", "to": {"roof": 2}} for i in range(630)]
 
-    began = time.monotonic()
-    number = ada.change(type="try", seen=seen, edits=edits)
-    print(f"a trial took {time.monotonic() - began:.2f} s")
+    with timed("a trial"):
+        number = ada.change(type="try", seen=seen, edits=edits)
     assert ada.trial(number)["would_lapse"]
 
     # Each has a thread, since the server doesn't read from a client that has stopped reading.
@@ -140,20 +85,17 @@ def try_raising_all(seen):
         neighbor.change(type="promise", trial=number)
         return neighbor.trial(number + 32)
 
-    began = time.monotonic()
-    with ThreadPoolExecutor(32) as threads:
+    with timed("32 promises"), ThreadPoolExecutor(32) as threads:
         to_neighbors = threads.map(promise, neighbors)
         shown = ada.trial(number + 32)
-    print(f"32 promises took {time.monotonic() - began:.2f} s")
     assert shown["promised"] == NEIGHBORS and shown["would_lapse"] == []
     for name, got in zip(NEIGHBORS, to_neighbors):
         own = [it for it in shown["shadows"] if it["neighbor"] == name]
         assert got == shown | {"shadows": own}
 
-    began = time.monotonic()
-    for neighbor in neighbors:
-        assert neighbor.change(type="promise", trial=number) == number + 32
-    print(f"32 repeats took {time.monotonic() - began:.2f} s")
+    with timed("32 repeats"):
+        for neighbor in neighbors:
+            assert neighbor.change(type="promise", trial=number) == number + 32
     return shown
 
 
@@ -170,9 +112,8 @@ def undo_all(before_take):
     ada = Client("ada")
     seen = ada.next()["revision"]
 
-    began = time.monotonic()
-    seen = ada.change(type="undo", seen=seen)
-    print(f"an undo took {time.monotonic() - began:.2f} s")
+    with timed("an undo"):
+        seen = ada.change(type="undo", seen=seen)
     undone = ada.report_on(seen)
     for field in ["blocks", "heights", "floor_area", "shadows"]:
         assert undone[field] == before_take[field]
@@ -185,28 +126,17 @@ def undo_all(before_take):
 
 
 # Shadows take nearly all of the time, so the suns are only added once the building is complete.
-server = start(SITE | {"suns": []})
-try:
+with running(SITE | {"suns": []}):
     build_and_agree()
-    server.kill()
-    server.wait()
-    server = start(SITE)
+with running(SITE):
     last = raise_a_wall()
-    server.kill()
-    server.wait()
-    server = start(SITE)
+with running(SITE):
     watcher = Client("ada")
     assert watcher.next() == last
     shown = try_raising_all(last["revision"])
-    server.kill()
-    server.wait()
-    server = start(SITE)
+with running(SITE):
     take(shown)
-    server.kill()
-    server.wait()
-    server = start(SITE)
+with running(SITE) as server:
     undo_all(last)
     server.terminate()
     assert server.wait(10) == 0
-finally:
-    server.kill()
