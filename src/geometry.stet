@@ -310,27 +310,30 @@ pub fn Rect.covers_ground(self, inside: [Point], outside: [Point]) -> Bool {
   // An outline has no holes, so `outside` can't surround such ground by itself. It also borders on
   // a wall or on an edge of `inside`, so it's enough to look along those. The walls have it on
   // their left.
-  corners = @corners()
-  edges(corners).any(wall => wall.has_ground_on_left(corners, inside, outside))
+  edges(@corners()).any(wall => wall.has_ground_on_left(self, inside, outside))
     or edges(inside).any(edge => {
       @is_crossed_by(edge)
-        and [edge, edge.reversed()].any(line => line.has_ground_on_left(corners, inside, outside))
+        and [edge, edge.reversed()].any(line => line.has_ground_on_left(self, inside, outside))
     })
 }
 
-// Whether any ground just to the left of the line is within both `first` and `second`, and not
-// within `outside`.
-fn Segment.has_ground_on_left(self, first: [Point], second: [Point], outside: [Point]) -> Bool {
-  (one, other, unwanted) = (@crossings(first), @crossings(second), @crossings(outside))
-  [one, other, unwanted].any(places => places.any(at => {
-    is_within_after(at, one) and is_within_after(at, other) and not is_within_after(at, unwanted)
+// Whether any ground just to the left of the line is under `rect`, inside one outline and outside
+// the other.
+fn Segment.has_ground_on_left(self, rect: Rect, inside: [Point], outside: [Point]) -> Bool {
+  rect_crossings = @crossings(rect.corners())
+  inside_crossings = @crossings(inside)
+  outside_crossings = @crossings(outside)
+  [rect_crossings, inside_crossings, outside_crossings].any(places => places.any(at => {
+    is_within_after(at, rect_crossings)
+      and is_within_after(at, inside_crossings)
+      and not is_within_after(at, outside_crossings)
   }))
 }
 
 // A place that's `along / steps` of the way along a line. It may be beyond either end.
 data Fraction { along: Int, steps: Int } where steps > 0
 
-// Where a walk crosses the outline, if it keeps just to the left of the line and has no ends.
+// Where the line would cross the outline, if it had no ends and ran just to the left of here.
 fn Segment.crossings(self, outline: [Point]) -> List<Fraction> {
   edges(outline)
     .filter(edge => (@leftward(edge.from) > 0) != (@leftward(edge.to) > 0))
@@ -341,7 +344,7 @@ fn Segment.crossings(self, outline: [Point]) -> List<Fraction> {
     })
 }
 
-// Whether the walk is within the outline just after `at`. Each crossing leads in or out.
+// Whether that line is within the outline just after `at`. Each crossing leads in or out.
 fn is_within_after(at: Fraction, crossings: [Fraction]) -> Bool {
   crossings_up_to(at, crossings) % 2 == 1
 }
@@ -358,17 +361,17 @@ pub fn Segment.keeps_to(self, outline: [Point], tolerance: Int) -> Bool {
   require @from != @to
 
   steps = (@from.squared_distance_to(@to) - 1).isqrt() + 1
-  Walk {
+  SideCheck {
     line: self,
     steps,
     edges: edges(outline),
     crossings: @crossings(outline),
     tolerance,
-  }.keeps_to_outline(0, steps)
+  }.passes(0, steps)
 }
 
-// Its spots are numbered from 0 to `steps`.
-data Walk {
+// The line's spots are numbered from 0 to `steps`.
+data SideCheck {
   line: Segment,
   steps: Int,
   edges: List<Segment>,
@@ -377,7 +380,7 @@ data Walk {
 }
 
 // A line can have millions of spots, so this settles a whole stretch at once where it can.
-fn Walk.keeps_to_outline(self, first: Int, last: Int) -> Bool {
+fn SideCheck.passes(self, first: Int, last: Int) -> Bool {
   require 0 <= first <= last
   decreases last - first
 
@@ -391,16 +394,16 @@ fn Walk.keeps_to_outline(self, first: Int, last: Int) -> Bool {
   middle = (first + last) / 2
 
   // allow(deep-input): a line can only be halved 24 times.
-  @keeps_to_outline(first, middle) and @keeps_to_outline(middle + 1, last)
+  @passes(first, middle) and @passes(middle + 1, last)
 }
 
-fn Walk.crossed_by(self, spot: Int) -> Int {
+fn SideCheck.crossed_by(self, spot: Int) -> Int {
   crossings_up_to(Fraction { along: spot, steps: @steps }, @crossings)
 }
 
 // As `Segment.distance_to` would say, but a spot needn't be at whole centimeters. Multiplying by
 // `steps` makes it exact.
-fn Walk.is_near(self, spot: Int, edge: Segment) -> Bool {
+fn SideCheck.is_near(self, spot: Int, edge: Segment) -> Bool {
   Segment { from, to } = @line
   x: i128 = @steps * (from.x - edge.from.x) + spot * (to.x - from.x)
   y: i128 = @steps * (from.y - edge.from.y) + spot * (to.y - from.y)
