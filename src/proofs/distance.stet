@@ -1,4 +1,4 @@
-// Why the distances in geometry.stet are the true ones, rounded down.
+// Why the distances in geometry/distances.stet are the true ones, rounded down.
 part of geometry
 
 // ## Vectors
