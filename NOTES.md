@@ -85,6 +85,6 @@ None.
 **Meetings that an earlier release saved**
 - An agreement that was saved standing with a block in that neighbor's garden opens unchanged, and
   lapses in the next revision, even one that clears the garden.
-- Changes from before there was an `undo` aren't remembered, and nor is when such a block was
-  removed. So if only those removals have come since its `seen`, an `undo` is refused as
-  `nothing_to_undo`, and not as `stale`.
+- A release that had no `undo` remembered no changes, and didn't record when a block was removed. So
+  if only such removals have come since its `seen`, an `undo` is refused as `nothing_to_undo`, and
+  not as `stale`.

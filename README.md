@@ -1,27 +1,23 @@
 # Building Envelope Review
 
-A TCP server for a consent meeting. An architect and the officers move and resize blocks on a
-sloping plot. After each change, everyone gets a report on that revision's height, floor area and
-boundary distances. Each neighbor also gets the shadow on their own plot, and can agree to a closer
-wall. A change can be tried before it's made, and undone afterward. The design is saved, so a
-meeting can carry on after a restart.
+This is a TCP server for a meeting on whether a building may have consent. The architects and the
+consent officers, who are called the team, move and resize blocks on a sloping plot. Each change
+makes a numbered revision, and everyone gets a report on how it meets the office's limits for
+height, floor area and distance from the boundary. Each neighbor also gets the shadow on their own
+plot, and can agree to a closer wall. A change can be tried before it's made, and undone afterward.
+The meeting is saved, so it can carry on after a restart.
 
-## Running it
+## Running a meeting
+Describe the plots, the limits and the people in a [site file](#the-site-file). Give each person a
+token, which you make from 16 random bytes, and list those in `TOKENS` as `name:token` pairs. Then
+start the server, with a data folder that's just for this meeting. This runs the example site:
 
     stet build
     TOKENS=ada:ada-0123456789abcdef,keller:keller-0123456789abcdef \
       tmp/main --listen 127.0.0.1:7400 --site example/site.json --data data
 
-`TOKENS` has a `name:token` pair for each person in the site file. Make real tokens from 16 random
-bytes. The server starts even if some are missing, but first writes a line such as "otto has no
-token" to standard error for each. Connections aren't encrypted, so use a tunnel on a network that
-you don't trust.
-
-The site file takes effect once the server listens, before anyone is sent anything. A start that
-can't listen exits with 1, and leaves the meeting as it was.
-
-In another bash, Ada puts a house 2 m from Keller, which is a breach. Keller agrees to it. Then Ada
-raises the roof, so the agreement lapses and the breach is back.
+It prints some [warnings](#for-the-office), and then says that it's listening. Now paste this into
+another bash. Ada is the architect, and Keller is a neighbor.
 
     exec 3<>/dev/tcp/127.0.0.1/7400 4<>/dev/tcp/127.0.0.1/7400
     ada() { echo "$1" >&3; sleep 0.2; }
@@ -32,6 +28,47 @@ raises the roof, so the agreement lapses and the breach is back.
     keller '{"type":"agree","seen":2}'
     ada '{"type":"reshape","seen":3,"name":"house","to":{"roof":50}}'
     timeout 1 cat <&4
+
+It prints all that Keller was sent. Revision 1 is the empty plot. In revision 2, Ada's house is 2 m
+from him, which is a breach. In revision 3 he has agreed to it, and there's none. In revision 4 she
+has raised the roof, so his agreement has lapsed and the breach is back.
+
+Stop the server with Ctrl-C. To run the example again, delete the folder `data` first.
+
+## For the office
+**Get the survey right.** Neighbors' plots aren't checked against each other, so they may overlap.
+If one is drawn over another, the wrong person could be named on a side, and agree to a wall there.
+
+**Use a tunnel on a network that you don't trust,** since connections aren't encrypted.
+
+**A neighbor can hold up a trial.** Each time that they withdraw or promise afresh, it gets a new
+number. So one who keeps doing both makes the team's `take` stale.
+
+**Check the revision after you copy or restore the data folder.** Join, and see that the report is
+the last one that the meeting had. A file that's cut short opens at an earlier revision, with only a
+line in the log. A withdrawn agreement could then stand again, and revision numbers be used twice.
+
+**Allow 1 GB of memory for a very large site.** The example needs less than 100 MB, but a long
+meeting with 32 neighbors, 8 suns and 64 blocks reached 530 MB, and contrived plots took up to 5 GB.
+The limit is the machine's or the container's, unless you set one, as in `STET_MEMORY=1G`. A server
+that runs short refuses changes as `unavailable` and drops connections, until you restart it.
+
+The server starts despite these warnings, which it writes to standard error:
+
+| Warning | What to do |
+|-|-|
+| "otto has no token" | That person can't join. If they should, add them to `TOKENS` |
+| `DATA_THERE` | The data folder had no meeting, so a new one has begun. From now on, set `DATA_THERE=1`, and the server will refuse to start if the folder is mistyped or lost |
+| `BACKUP_SENT` | The server knows of no backup on another machine. If Stet's backup tool sends one, set this to the folder with its receipt. If you need none, or copy the data folder yourself while the server is stopped, set `BACKUP_SENT=none` |
+
+| Exit code | What it means |
+|-|-|
+| 0 | The server was asked to stop, and did |
+| 1 | It couldn't listen, which leaves the meeting as it was, or it failed in a way that isn't listed here |
+| 2 | An option, a variable or the site file is wrong, or this release can't use the data |
+| 3 | Another server has the data folder, or the folder is older than its last backup |
+| 4 | The data is damaged |
+| 101, 102, 143 | It hit a bug, ran out of memory, or was stopped partway through a write |
 
 ## If you're a neighbor
 Your agreement is about the part of the building that's closer to your boundary than the office's
@@ -81,6 +118,9 @@ Walls follow those axes, so for a building at an angle, turn the whole site and 
 A side that names a neighbor has to run along their plot, or the server exits with 2. Its ends have
 to be within 5 cm of their outline, and so does every spot between that isn't on their plot.
 
+To change the site, edit the file and restart the server. It takes effect once the server listens,
+before anyone is sent anything.
+
 ## The protocol
 Each message is one line of JSON, whose `type` says what it is. Begin with `join`. The server sends a
 `welcome` with your `name`, your `role` and the `site`, then the latest `report`, and then one for
@@ -108,8 +148,21 @@ is beside you if it's too close to one of your sides, or in your garden.
 
 Each later request gets one reply, in order, though reports may come between. It's `accepted` with
 the new `revision`, or with `trial` if it made none, once that's on disk. Or it's `refused` with a
-`reason` and a `detail` (src/refusal.stet lists them). If the connection ends with no reply, join
-again and read the report and any trial.
+`reason` and a `detail`. If the connection ends with no reply, join again and read the report and
+any trial.
+
+| `reason` | |
+|-|-|
+| `bad_request` | The line isn't a request |
+| `not_joined` | The first line isn't a `join` with the token of someone in the site file |
+| `try_later`, `too_many_connections` | You've made too many requests, or have too many connections |
+| `not_allowed` | Your role can't make that request |
+| `no_such_revision`, `no_such_block` | There has been no revision `seen`, or no block has that `name` |
+| `stale` | What you were looking at has changed |
+| `name_taken`, `too_many_blocks` | The block can't be added |
+| `nothing_close`, `outside_plot` | There's no wall to agree to, or a block beside you is outside the plot |
+| `no_agreement`, `nothing_to_undo` | There's nothing to withdraw, or to undo |
+| `unavailable` | The change couldn't be saved, and wasn't made |
 
 A neighbor's repeat is refused just as a first request would be. Otherwise it's accepted, but it
 changes nothing, and nobody is sent a report or a trial for it.
@@ -123,14 +176,20 @@ changes nothing, and nobody is sent a report or a trial for it.
 | `revision`, `blocks` | Exactly what was measured |
 | `breaches` | How many there are |
 | `heights` | For each `block`, from its top to the lowest ground under it, rounded up |
-| `floor_area` | The total, and the area of each of the `storeys` |
-| `distances` | For each `side`, counted from 0, the distance to the nearest block, rounded down, and the blocks that are `too_close` |
+| `floor_area` | The total, and the `level` and `area` of each of the `storeys` |
+| `distances` | For each `side`, counted from 0, its `neighbor`, the distance to the nearest block, rounded down, and the blocks that are `too_close` |
 | `outside_plot` | The blocks that aren't wholly on the plot, each of which is a breach |
 | `agreements` | Whether each `neighbor`'s `stands`, and the revisions that it was `agreed_at` and `lapsed_at` |
-| `shadows` | For each `neighbor` and `sun`, the `area` on the plan, and convex `patches` that don't overlap. A neighbor gets only their own |
+| `shadows` | For each `neighbor` and `sun`, the `area` on the plan, and `patches`, each a list of corners with `x` and `y` |
 
 A height, floor area or distance has `measured`, `limit` and a `verdict`, which is `ok`, `breach` or,
-for a distance, `agreed`. While there are no blocks, a distance has no `measured`.
+for a distance, `agreed`. A field that has no value is left out. So a street has no `neighbor`, a
+distance has no `measured` while there are no blocks, and an agreement that stands has no
+`lapsed_at`.
+
+Patches are convex and don't overlap, except that rounding their corners to whole centimeters can
+dent one slightly. A neighbor is sent only their own shadows. The others aren't a secret, since
+everyone gets the site and the blocks that they come from.
 
 ## Trials
 A trial shows everyone what some edits would do, and changes nothing until it's taken.
@@ -178,8 +237,7 @@ trial. It only puts back blocks, so the site stays as it is, and no agreement co
 Another `undo` goes one change further back. An `undo` can't itself be undone, and there's no redo.
 After a new change, `undo` takes that one back, and then goes on with the earlier ones that haven't
 been undone. Up to 20 changes are remembered, and one more forgets the oldest for good. A restart
-forgets none, even after a crash or with a changed site file. A meeting that an earlier release
-saved has nothing to undo yet.
+forgets none, even after a crash or with a changed site file.
 
 The first of these that applies refuses an `undo`, and nothing changes:
 
@@ -191,101 +249,49 @@ The first of these that applies refuses an `undo`, and nothing changes:
 | `nothing_to_undo` | No change is remembered |
 
 ## What's proved
-**Measuring**
-- A storey's floor area is the number of square centimeters on which any block has a floor there,
-  however the blocks overlap. No storey is left out or listed twice, the total is their sum, and
-  it's a breach exactly when that's over the limit.
-- A height is never understated and is less than a centimeter over. It's a breach exactly when
-  that's over the limit. Working out a block's top from its floors and roof is only tested.
-- A distance is the true one from the nearest block to that side, rounded down. A side with a block
-  too close to it is a breach exactly when its own neighbor has no agreement that stands.
-- A report has the number and the blocks of one revision, a finding on each of its blocks, sides and
-  agreements, and the count of all their breaches. Whether a block is outside the plot is only
-  tested.
+- **Floor area.** Each square centimeter of floor counts exactly once, however the blocks overlap.
+- **Height and distance.** The height of a block's top is never understated, and its distance from a
+  side is never overstated. Each is less than a centimeter out.
+- **Verdicts.** A height, floor area or distance is a breach exactly if it's beyond its limit. The
+  one exception is the distance to a side whose own neighbor has an agreement that stands.
+- **Revisions.** Each saved change to the design takes the next number, and all of a report's
+  findings are of the revision that it names.
+- **Consent.** Only a neighbor's own `agree`, or their own promise on a trial that's taken, makes
+  their agreement stand. An `agree` covers just the blocks beside them, as they saw them.
+- **Lapsing.** An agreement only excuses a wall that's too close to a spot of the boundary if an
+  agreed block was as tall, and as close to that spot. It lapses in any new revision in which a
+  block is found in that garden. While the garden stays clear, it survives any edit that builds
+  nothing new or taller too close to that neighbor.
+- **Repeats.** A repeated `agree` or `promise` changes nothing in the meeting.
+- **Editing.** Only the team can change the building.
+- **Trials.** A trial changes neither the design nor any agreement until it's taken. Taking it gives
+  just the blocks and findings that its number showed.
+- **Undoing.** An `undo` gives back exactly the blocks from before the last remembered change, and
+  only if there has been no change or `undo` since its `seen`.
+- **Shadows.** Each report or trial that a neighbor is sent has their own, and nobody else's.
+- **Starting.** No change is saved until the server listens.
 
-**Agreements**
-- After an `add`, a `reshape` or an `undo`, an agreement stands exactly if it stood before, it
-  allows every block, and no block is in that neighbor's garden. A `remove` leaves it alone.
-- The same goes for a new site, if the ground, the minimum distance and that neighbor's sides are
-  unchanged. The sides may be listed in any order or direction. Otherwise the agreement lapses.
-- In no new revision does an agreement stand with a block in that neighbor's garden, and their
-  `agree` is refused while one is there. Whether a block is in a garden is only tested. If an
-  earlier release saved such an agreement, it opens as it was, and lapses in the next revision, even
-  one that clears the garden.
-- An agreement allows a block exactly if each square centimeter that's too close to one of that
-  neighbor's sides is in or behind an agreed block that's at least as tall. So it allows any change
-  that builds nothing new or taller there.
-- It never allows a block too close to a spot on their boundary, unless an agreed one was as tall
-  and as close to that very spot. The rest of what "behind" means is only tested: a wall may move
-  back, and a gap mustn't be filled.
-- After every change that's saved, each agreement that stands is about just its neighbor's sides,
-  and allows the whole building. That's proved from a new data folder on, and isn't checked when one
-  is read.
-- Only a neighbor's own `agree`, or their promise on a trial that's taken, makes their agreement
-  stand.
-- `agree` covers just the blocks that are beside that neighbor, as they were in revision `seen`. An
-  `add`, `reshape` or `remove` that isn't beside them doesn't get it refused.
-- A repeated `agree` or `promise` leaves the design, the agreements, the trial, its number and what
-  can be undone just as they were. Any other `agree` that's accepted makes a revision, and being a
-  repeat makes no difference to whether one is accepted. A repeat's reply, that nobody else is sent
-  anything for it, and when a repeated `promise` is accepted are only tested.
+The proofs trust the store, the listener and the JSON library, and they don't rule out a crash. They
+follow a meeting from a new data folder on, so they also trust what's read from an existing one.
 
-**Trials**
-- `try`, `promise` and `drop` change neither the design nor any agreement. Nor does `withdraw`, if
-  that neighbor has no agreement that stands.
-- `take` needs the open trial's latest number. Whoever takes it, the new report has just the blocks
-  and findings that were shown under that number. Working out those blocks from the edits is only
-  tested.
-- Whenever the open trial or the design changes and a trial is left open, it gets the next number.
-  That's also checked at every save.
-- A promise is only made by that neighbor's own request, naming a number that the open trial has
-  had. The trial has the same blocks and site under all those numbers, and its promises never pass
-  to a trial with other blocks. `withdraw` leaves that neighbor with no promise. That `drop` or
-  another `try` always voids the promises is only tested.
-- Taking a trial makes each promise an agreement to the trial's blocks beside that neighbor. That it
-  covers nothing more, such as the blocks of their old agreement, is only tested.
-- Anyone else's agreement is judged on the finished building, as after an `add`. A neighbor is in
-  `would_lapse` exactly if theirs stands now and wouldn't then.
+## What's only tested
+Everything else is only tested, and these are the parts that matter most:
+- Where a block's top is, given its floors and roof, and whether it's outside the plot or in a
+  garden.
+- That a wall may move back without ending an agreement, and that filling a gap ends one.
+- The shape and area of a shadow.
+- Which blocks a trial's edits give, that a promise covers no others, and that `drop` or another
+  `try` voids it.
+- Who counts as having changed a block after a `take` or an `undo`, which decides what's `stale`.
+- Signing in, the limits on clients, and the order in which messages arrive.
+- For most requests, that a good one is accepted, and that any other is refused for the right
+  reason.
+- Reading and checking the site file, putting it to use at a start, and what a restart keeps.
 
-**Undoing**
-- Each accepted `add`, `reshape`, `remove` and `take` is remembered, with the blocks from just
-  before it. It only pushes out the oldest change, and only if 20 are remembered already. Apart from
-  `undo`, no other request alters the blocks or what's remembered. That a restart leaves both alone,
-  even with a changed site file, is only tested.
-- An `undo` gives back exactly the blocks from before the last remembered change, in the same order.
-  It forgets just that change, and ends any open trial.
-- It's only accepted if there has been no change or `undo` since its `seen`.
+The geometry, and whole meetings with trials and undos, are compared with slow models. Races,
+crashes and disk faults run in simulation.
 
-**Revisions and people**
-- Each saved change to the design takes the next revision number, which is also checked at every
-  save. The only report that it publishes is the one on the design that it saves.
-- No change is saved until the server has begun to listen. That the site file is then applied before
-  anyone is let in is only tested.
-- Only the team can change the building. That a neighbor can't `try` or `drop` is only tested.
-- An `add`, `reshape` or `remove` touches just the block that it names. A `reshape` or `remove` is
-  refused if somebody else has added or reshaped that block since its `seen`.
-- A request acts in the name that its connection signed in with, but signing in is only tested.
-- Each report or trial that's sent is a published one, filtered for that same name. A neighbor's has
-  the shadow on their own plot for each sun, and nobody else's. The shape and area of a shadow are
-  only tested. Shadows aren't a secret, since everyone gets the site and the blocks that they come
-  from.
-
-**Where the proofs stop**
-- A `take` or an `undo` also records who changed each block, and when. That's only tested. So after
-  either, it isn't proved that an old edit is `stale`, or that a change elsewhere won't get an
-  `agree` refused.
-- Unless a rule above says so, it's only tested that a good request is accepted, and that a refusal
-  gives the right reason.
-- Reading the site file, checking it and putting it to use at a start are only tested.
-- The proofs are about calls that return, so they don't rule out a panic. They trust the store, the
-  listener and the JSON library.
-
-The rest is only tested. Shadows, gardens, blocks outside the plot, "behind", whether a side runs
-along a neighbor's plot, and whole meetings with trials and undos are compared with slow models.
-Delivery, including where a trial comes among the reports, races, crashes, disk faults, the limits
-on clients and the warnings about tokens run in simulation. The other checks on a site file have
-examples.
-
+## Speed
 test/largest.py runs the largest site, on which a change, an undo, a trial or a promise takes up to
 about half a second. So does a change in test/gardens.py, where 63 blocks each cross 32 jagged
 plots. While a trial is open, `agree` and `withdraw` can take twice as long, since both the design
@@ -295,10 +301,27 @@ blocks that overlap by 1 cm, along a slanted side, each block adds about 0.1 s t
 is measured or taken.
 
 ## The code
-In src/, **main** starts the server, **talk** handles a connection, and **protocol** has its messages.
-**seats** limits a neighbor's connections. **state** saves a **review**, which is the **site**, the
-**building** and each **agreement**. **envelope** decides what an agreement allows. **report**
-measures a revision, with **floors** and **shadows**. **geometry** is exact, and only shadows use
-the floating point in **convex**. **trials** keeps the open trial, which is a **proposal** and its
-promises, and **trial_report** measures it. **history** keeps the changes that can be undone.
-The longer proofs are in src/proofs/, and `stet prove` saves its long searches in proofs/.
+A request goes from talk to state, where meeting carries it out and report measures the result.
+
+| In src/ | |
+|-|-|
+| main, talk, seats | Starting the server, handling a connection, and limiting a neighbor's connections |
+| protocol, refusal | The messages |
+| meeting | What each request does |
+| state | What's saved, the rules for every save, and what each client is due |
+| review | The design, and the rules that every change keeps. review/ has each kind of change |
+| site, building, placed, names | The site file, the blocks, who last changed each, and valid names |
+| agreement, envelope | A neighbor's agreement, and what it allows |
+| trials, proposal, history | The open trial, its edits, and the changes that can be undone |
+| report, trial_report | The findings on a revision or a trial, and who gets which shadows |
+| floors, shadows, convex | Floor area, shadows, and the floating point that only shadows use |
+| geometry | Exact shapes. geometry/ has distances, outlines, gardens and the check along a side |
+| proofs/ | The longer proofs |
+
+A file's tests are beside it, and samples.tests has what they share. src/main.tests and src/scenes/
+run the whole server in simulation, and the scripts in test/ run the built one. `stet prove` keeps
+its long searches in proofs/, and `stet accept` records the saved types in saved/. NOTES.md has the
+rules that must always hold. Before a change lands, run these:
+
+    stet prove --thorough
+    stet test --thorough --scripts
