@@ -14,8 +14,6 @@ proof fn quotients_bound(dx: Int, dy: Int, low: Int, high: Int, along: Int, step
     prove (dx * low).floor_div(dy) == (dx * -low).floor_div(-dy)
     prove (dx * high).floor_div(dy) == (dx * -high).floor_div(-dy)
     quotients_bound(dx, -dy, -high, -low, along, steps)
-  } else {
-    mul_monotonic(along * dy, steps * high, dx.abs())
   }
 }
 
@@ -105,14 +103,6 @@ proof fn corner_hides(x: Int, y: Int, away: Vector, p: Vector) {
   require away.x > 0, away.y > 0, x < 0, away.x * x + away.y * y >= 0, p.y >= y
   require away.x * (p.y - y) >= away.y * (p.x - x)
   claim y > 0 and squared(x) + squared(y) <= squared(p.x) + squared(p.y)
-
-  prove y > 0
-
-  mul_nonnegative(y, p.y - y)
-  if p.x > x {
-    mul_monotonic(away.y * (p.x - x), away.x * (p.y - y), y)
-    mul_monotonic(-away.x * x, away.y * y, p.x - x)
-  }
 
   // So the step from the corner to `p` leads away from the spot.
   prove x * (p.x - x) + y * (p.y - y) >= 0
